@@ -1,0 +1,143 @@
+// Decides what becomes of each line of a billing file, and so of the file. It uses no ports.
+import time { Date }
+import ./billing { Control, Record }
+import ./flags { Flag }
+import ./money
+import ./retention
+import ./tally { Tally }
+
+pub data DateRange { oldest: Date, newest: Date }
+
+// Describes some records. `dates` is none if none of them has a readable date.
+pub data Summary { records: Int = 0, total: money.Total = 0, dates: DateRange? = none }
+
+pub fn Summary.has_expired(self, cutoff: Date) -> Bool {
+  @dates is some(dates) and retention.is_expired(dates.oldest, cutoff)
+}
+
+spec fn covers(summary: Summary, day: Date) -> Bool {
+  summary.dates is some(dates) and dates.oldest <= day and day <= dates.newest
+}
+
+fn Summary.add(edit self, record: Record) {
+  @records += 1
+  if record.amount is some(amount) { @total += amount }
+  if record.date is some(day) {
+    dates = @dates else DateRange { oldest: day, newest: day }
+    @dates = DateRange { oldest: min(dates.oldest, day), newest: max(dates.newest, day) }
+  }
+}
+
+// What the next count or total line should say, in the original file and in the trimmed one.
+data Balance { original: i128 = 0, kept: i128 = 0 }
+
+pub type Verdict = keep | delete | trim
+
+// One pass over one file.
+pub type Sieve {
+  pub readonly cutoff: Date,
+  pub readonly original_count: Int = 0,
+  pub readonly kept: Summary = Summary {},
+  pub readonly removed: Tally = Tally(),
+  pub readonly flags: List<Flag> = [],
+  line_number: Int = 0,
+  count: Balance = Balance {},
+  total: Balance = Balance {},
+}
+  claim @kept.records + @removed.total == @original_count
+
+pub fn Sieve.new(cutoff: Date) -> Sieve { Sieve { cutoff } }
+
+// Takes the file's next line, with its ending, and appends what the trimmed file has in its place.
+pub fn Sieve.sift(edit self, line: [u8], edit output: List<u8>) {
+  claim @cutoff == old @cutoff
+  claim match billing.parse(line) {
+    :record(record) => @original_count == old @original_count + 1
+      and if record.date is some(day) and day < @cutoff {
+        output == old output and @removed.total == old @removed.total + 1
+      } else {
+        output == old output + line and @kept.records == old @kept.records + 1
+      }
+    :header | :blank => output == old output + line and @original_count == old @original_count
+    :count(_) | :total(_) =>
+      output.starts_with(old output) and @original_count == old @original_count
+  }
+
+  // No kept record is forgotten, or lies outside the range of dates.
+  claim @kept.records >= old @kept.records
+  claim every day: Date {
+    if covers(old @kept, day) { covers(@kept, day) }
+  }
+
+  claim if billing.parse(line) is :record(record) and record.date is some(day) and day >= @cutoff {
+    covers(@kept, day)
+  }
+
+  claim if billing.parse(line) is :record(record) and record.date is none {
+    @flags.last() is some(flag)
+      and flag.reason is :unreadable_date
+      and flag.line + flag.lines - 1 == @line_number
+  }
+
+  @line_number += 1
+  match billing.parse(line) {
+    :record(record) => if @admit(record) { output.extend(line) }
+    :header | :blank => output.extend(line)
+    :count(control) => output.append(@correct_count(control))
+    :total(control) => output.append(@correct_total(control))
+  }
+}
+
+pub fn Sieve.verdict(self) -> Verdict {
+  // A file goes whole only if every record in it has expired, and is left alone only if none has.
+  claim (result is :delete) == (@removed.total == @original_count and @original_count != 0)
+  claim (result is :keep) == (@kept.records == @original_count)
+
+  if @removed.total == 0 { :keep } else if @kept.records == 0 { :delete } else { :trim }
+}
+
+// Counts the record, and returns whether it's kept.
+fn Sieve.admit(edit self, record: Record) -> Bool {
+  amount = record.amount else 0  // A total is the sum of the amounts that can be read.
+  @original_count += 1
+  @count.original += 1
+  @total.original += amount
+  if record.date is some(day) and retention.is_expired(day, @cutoff) {
+    @removed.add(day, record.kind.utf8_lossy(), 1)
+    return false
+  }
+
+  @kept.add(record)
+  @count.kept += 1
+  @total.kept += amount
+  if record.date is none {
+    @flag(:unreadable_date)
+  } else if record.amount is none {
+    @flag(:unreadable_amount)
+  }
+
+  true
+}
+
+fn Sieve.correct_count(edit self, control: Control) -> List<u8> {
+  count = replace(edit @count, Balance {})
+  if not (control.figure.parse_digits(10) is some(stated) and stated == count.original) {
+    @flag(:wrong_count(control.figure.utf8_lossy(), "{count.original}"))
+  }
+
+  concat([control.before, "{count.kept}", control.after])
+}
+
+fn Sieve.correct_total(edit self, control: Control) -> List<u8> {
+  total = replace(edit @total, Balance {})
+  if not money.states(control.figure, total.original) {
+    @flag(:wrong_total(control.figure.utf8_lossy(), money.format(total.original)))
+  }
+
+  concat([control.before, money.format(total.kept), control.after])
+}
+
+fn Sieve.flag(edit self, take reason: flags.Reason) {
+  trimmed_line = @line_number - @removed.total
+  flags.add(edit @flags, Flag { reason, line: @line_number, trimmed_line })
+}

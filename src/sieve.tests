@@ -1,0 +1,75 @@
+import ./helpers { day }
+
+fn sifted(lines: [Text]) -> (Sieve, Text) {
+  var sieve = Sieve(day("2020-01-05")), output = List<u8>()
+  for line in lines { sieve.sift(line, edit output) }
+  (sieve, output.utf8_lossy())
+}
+
+test "the cutoff's own day is kept, and the count and total are corrected" {
+  (sieve, output) = sifted([
+    "HDR|north\r\n",
+    "SMS|2021-06-01|0.05|b\r\n",
+    "SMS|2020-01-04|1.00|a\r\n",
+    "VOICE|2020-01-05|-2.125|c\r\n",
+    "COUNT|003|x\r\n",
+    "TOTAL|-1.075",
+  ])
+
+  expect output
+    == "HDR|north\r\nSMS|2021-06-01|0.05|b\r\nVOICE|2020-01-05|-2.125|c\r\nCOUNT|2|x\r\nTOTAL|-2.075"
+  expect sieve.kept.dates == DateRange { oldest: day("2020-01-05"), newest: day("2021-06-01") }
+  expect sieve.verdict() == :trim and sieve.flags.is_empty()
+}
+
+test "each batch in a file has its own count and total" {
+  batch: List<Text> = ["A|2020-01-01|1\n", "A|2020-01-09|2\n", "COUNT|2\n", "TOTAL|3\n"]
+  (sieve, output) = sifted(batch + batch)
+  expect output == "A|2020-01-09|2\nCOUNT|1\nTOTAL|2.00\n".repeat(2)
+  expect sieve.flags.is_empty()
+}
+
+test "flags give their lines before and after the trim" {
+  (sieve, _) = sifted([
+    "A|2020-01-01|1\n", "?\n", "A|soon|2\n", "A|2020-01-09|free\n", "COUNT|9\n", "TOTAL|9\n",
+  ])
+
+  expect sieve.flags[0].describe(was_trimmed: false) == "lines 2-3: unreadable date"
+  expect sieve.flags.map(flag => flag.describe(was_trimmed: true)) == [
+    "lines 1-2: unreadable date",
+    "line 3: unreadable amount",
+    "line 4: the count was 9, but should have been 4",
+    "line 5: the total was 9, but should have been 3.00",
+  ]
+}
+
+expect sifted([]).0.verdict() == :keep
+expect sifted(["HDR|x\n", "COUNT|0\n"]).0.verdict() == :keep
+expect sifted(["A|9999-12-31|1\n"]).0.verdict() == :keep
+expect sifted(["HDR|x\n", "A|2020-01-04|free\n", "\n", "COUNT|1\n"]).0.verdict() == :delete
+expect sifted(["A|2020-01-04|1\n", "A|2020-01-32|1\n"]).0.verdict() == :trim
+
+// A day of January 2020, where 0 makes the date unreadable.
+type DayOfMonth = Int where 0 <= it <= 9
+type Kind = sms | voice
+data Sample { kind: Kind, day: DayOfMonth, amount: i16 }
+
+fn Sample.line(self) -> Text { "{@kind.name}|2020-01-0{@day}|{@amount}|é\n" }
+
+test "matches a plain model" (samples: List<Sample>) {
+  kept = samples.filter(sample => sample.day is 0 | 5..=9)
+  (sieve, output) = sifted(samples.map(sample => sample.line()) + ["COUNT|?\n", "TOTAL|?\n"])
+
+  expect output
+    == kept.map(sample => sample.line()).join("")
+      + "COUNT|{kept.size}\nTOTAL|{kept.sum(sample => Int(sample.amount))}.00\n"
+  expect sieve.original_count == samples.size and sieve.kept.records == kept.size
+  expect sieve.flags.filter(flag => flag.reason is :unreadable_date).sum(flag => flag.lines)
+    == samples.count(sample => sample.day == 0)
+  for kind in Kind.all {
+    for number in 1..=4 {
+      expect (sieve.removed.counts.get((day("2020-01-0{number}"), "{kind.name}")) else 0)
+        == samples.count(sample => sample.kind == kind and sample.day == number)
+    }
+  }
+}

@@ -1,0 +1,25 @@
+// Numbers of records, by day and record type.
+import time { Date }
+
+pub type Tally { pub readonly counts: Map<(Date, Text), Int> = Map(), pub readonly total: Int = 0 }
+  claim @total == @counts.values().sum()
+
+pub fn Tally.new() -> Tally { Tally {} }
+
+pub fn Tally.add(edit self, day: Date, kind: Str, count: Int) {
+  claim @total == old @total + count
+
+  key: (Date, Text) = (day, kind)
+  @counts.get_or_insert(key, 0) += count
+  @total += count
+}
+
+pub fn Tally.add_all(edit self, other: Tally) {
+  claim @total == old @total + other.total
+
+  for at, entry in other.counts.entry_list() {
+    invariant @total == old @total + other.counts.values()[..at].sum()
+
+    @add(entry.key.0, entry.key.1, entry.value)
+  }
+}
