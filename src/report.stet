@@ -1,0 +1,108 @@
+// What a run has to tell its user.
+import io
+import printf
+import time { Date }
+import unicode
+import ./sieve { Sieve }
+import ./tally { Tally }
+
+// What became of some files and their records.
+pub type Account {
+  kept_files: Int = 0,
+  trimmed_files: Int = 0,
+  deleted_files: Int = 0,
+  original: Int = 0,
+  kept: Int = 0,
+  removed: Tally = Tally(),
+  changes: List<Text> = [],
+  flags: List<Text> = [],
+}
+  claim @kept + @removed.total == @original
+
+pub fn Account.new() -> Account { Account {} }
+
+// The account of one file, once its verdict is carried out. In a dry run, flags keep the numbers
+// that their lines have now.
+pub fn Account.of_file(path: Str, file: Sieve, is_dry_run: Bool) -> Account {
+  claim result.original == file.original_count and result.removed.total == file.removed.total
+
+  var account = Account {
+    original: file.original_count,
+    kept: file.kept.records,
+    removed: file.removed,
+    flags: file.flags.map(flag => "{path}: {flag.describe(was_trimmed: not is_dry_run)}"),
+  }
+
+  match file.verdict() {
+    :keep => account.kept_files = 1
+    :trim => {
+      account.trimmed_files = 1
+      account.changes.push("trim {path}: {file.removed.total} removed, {file.kept.records} kept")
+    }
+    :delete => {
+      account.deleted_files = 1
+      account.changes.push("delete {path}: {file.removed.total} removed")
+    }
+  }
+
+  account
+}
+
+pub fn Account.add(edit self, other: Account) {
+  claim @kept == old @kept + other.kept and @original == old @original + other.original
+
+  @kept_files += other.kept_files
+  @trimmed_files += other.trimmed_files
+  @deleted_files += other.deleted_files
+  @original += other.original
+  @kept += other.kept
+  @removed.add_all(other.removed)
+  @changes.extend(other.changes)
+  @flags.extend(other.flags)
+}
+
+fn Account.text(self) -> Text {
+  "Files: {@kept_files} kept, {@trimmed_files} trimmed, {@deleted_files} deleted\n"
+    + "Records: {@original} = {@kept} kept + {@removed.total} removed\n"
+    + section("Removed by day and type", tally_table(@removed))
+    + section("Changes", @changes)
+    + section("Flagged", @flags)
+}
+
+pub data Report {
+  cutoff: Date,
+  is_dry_run: Bool,
+  account: Account = Account(),
+  other_files: Int = 0,       // These aren't billing files.
+  problems: List<Text> = [],  // Expired records may remain in these places.
+}
+
+pub fn Report.add_failure(edit self, failure: io.Error) { @problems.push(failure.unquoted()) }
+
+pub fn Report.text(self) -> Text {
+  title = if @is_dry_run { "Dry run: would remove" } else { "Removed" }
+  var text = "{title} records dated before {@cutoff}\n" + @account.text()
+  text += section("Not finished", @problems)
+  if @other_files > 0 {
+    text += "\nOther files and links, not examined: {@other_files}\n"
+  }
+
+  text
+}
+
+pub fn Report.exit_code(self) -> u8 {
+  if not @problems.is_empty() { 3 } else if not @account.flags.is_empty() { 1 } else { 0 }
+}
+
+fn tally_table(removed: Tally) -> List<Text> {
+  entries = removed.counts.entry_list().sorted_by(entry => (entry.key.0, entry.key.1[..]))
+  var rows = List<List<Text>>()
+  for entry in entries { rows.push(["{entry.key.0}", entry.key.1, "{entry.value}"]) }
+  unicode.format_table(rows, [:left, :left, :right]).lines().map(line => "{line}")
+}
+
+// Names and figures come from the files, so they mustn't be able to start a line of their own.
+fn section(title: Str, lines: [Text]) -> Text {
+  if lines.is_empty() { return "" }
+  "\n{title}:\n" + lines.map(line => "  {printf.replace_control_chars(line)}\n").join("")
+}
