@@ -4,7 +4,8 @@ import io
 import system
 import time { Date }
 import zone
-import ./report { Report }
+import ./journal
+import ./report { Account, Report }
 import ./retention { Limit, Period }
 import ./sweep
 import ./tree
@@ -53,15 +54,56 @@ fn preview(path: Path, cutoff: Date) -> u8 {
   top = io.Folder.open_to_read(path)
   _lock = top.lock(shared: true)
   var report = Report { cutoff, is_dry_run: true }
-  tree.walk(top, edit report, sweep.preview)
+  tree.walk(
+    top,
+    "",
+    edit report,
+    (folder, _, edit findings) => sweep.preview(folder, edit findings),
+  )
   print(report)
   report.exit_code()
+}
+
+fn enforce(path: Path, cutoff: Date) -> u8 {
+  // No removal is forgotten until it has been reported.
+  claim before journal.acknowledge(_, _) { io.write_stdout returned _ }
+
+  top = io.Folder.open_to_edit(path)
+  _lock = top.lock()
+  var report = Report { cutoff, is_dry_run: false }, changed = List<(Text, Account)>()
+  tree.walk(top, "", edit report, (folder, below, edit findings) => {
+    changes = sweep.enforce(folder, edit findings)
+    if folder.exists(journal.work_folder) { changed.push((below, changes)) }
+  })
+
+  print(report)
+  var exit_code = report.exit_code()
+  for (below, changes) in changed {
+    acknowledge(top, below, changes) catch e {
+      exit_code = io.report(3, "expire: the next run may report some of these changes again: {e}")
+    }
+  }
+
+  exit_code
+}
+
+fn acknowledge(top: io.Folder, below: Str, changes: Account) {
+  if below.is_empty() { return journal.acknowledge(top, changes) }
+  folder = top.subfolder(below)
+  _lock = folder.lock()
+  journal.acknowledge(folder, changes)
+}
+
+fn run(path: Path, cutoff: Date, is_dry_run: Bool) -> u8 {
+  claim if is_dry_run { enforce never called }
+
+  if is_dry_run { preview(path, cutoff) } else { enforce(path, cutoff) }
 }
 
 fn main() -> u8 {
   options = cli.read<Options>("expire") catch e { return cli.report(e) }
   cutoff = options.cutoff() catch e { return cli.report(e) }
-  preview(options.top.path(), cutoff) catch e {
+  run(options.top.path(), cutoff, options.dry_run) catch e {
     match e {
       io.Error(cause) => io.report(2, "expire: {cause}")
       ReportLost(lost) => io.report(3, "expire: couldn't print the report: {lost.cause}")

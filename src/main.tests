@@ -24,6 +24,10 @@ fn with_tree(scene: fn()) {
   )
 }
 
+fn files_containing(text: Str) -> Int {
+  scenarios.main_host().edit_disk(disk => disk.files.count((_, bytes) => bytes.contains(text)))
+}
+
 const findings = """
   records dated before 2020-01-01
   Files: 1 kept, 1 trimmed, 1 deleted
@@ -46,6 +50,58 @@ test "a dry run reports what would go, and changes nothing" with scenarios {
     expect run_command("{command} -n")
       == CommandResult { stdout: "Dry run: would remove {findings}" }
     expect read_file("t/north/2026.cdr") == expired and read_file("t/north/mixed.cdr") == mixed
+  })
+}
+
+test "files are kept, deleted or trimmed by the dates inside them" with scenarios {
+  with_tree(() => {
+    expect run_command(command) == CommandResult { stdout: "Removed {findings}" }
+    expect read_file("t/2001.cdr") == recent and read_file("t/notes.txt") == expired
+    expect read_file("t/north/2026.cdr") is none and read_file("t/north/mixed.cdr") == trimmed
+    expect files_containing("|2019-12-31|") == 1  // That's notes.txt, so no spare copy is left.
+
+    again = run_command(command)
+    expect again.exit_code == 0 and again.stdout.contains("Records: 3 = 3 kept + 0 removed")
+    expect not again.stdout.contains("earlier run")
+  })
+}
+
+test "an undated line keeps its file, and is flagged at every run" with scenarios {
+  with_tree(() => {
+    write_file("t/odd.cdr", concat(["SMS|2001-01-01|1\nSMS|", [0xff], "|2\r\n"]))
+    expect run_command("{command} -n").stdout.contains("t/odd.cdr: line 2: unreadable date")
+    for _ in 0..3 {
+      outcome = run_command(command)
+      expect outcome.exit_code == 1
+        and outcome.stdout.contains("t/odd.cdr: line 1: unreadable date")
+      expect scenarios.read_file_bytes("t/odd.cdr") == concat(["SMS|", [0xff], "|2\r\n"])
+      scenarios.wait(1m)
+    }
+  })
+}
+
+test "a report that couldn't be printed comes with the next run's" with scenarios {
+  with_tree(() => {
+    process = scenarios.start_command(command)
+    process.close_output()
+    expect process.wait_for_exit(1m) == 3
+
+    next = run_command(command).stdout
+    (_, earlier) = next.cut_text("Left unreported by an earlier run")
+    expect earlier is some(text) and text.contains("2019-12-31  SMS   2")
+    expect not run_command(command).stdout.contains("earlier run")
+  })
+}
+
+test "a damaged journal stops its own folder, and no other" with scenarios {
+  with_tree(() => {
+    write_file("t/old.cdr", expired)
+    write_file("t/.expire/journal", "rubbish")
+    write_file("t/.expire/1", recent)
+    outcome = run_command(command)
+    expect outcome.exit_code == 3 and outcome.stdout.contains("t/.expire/journal (damaged)")
+    expect read_file("t/old.cdr") == expired and read_file("t/.expire/1") == recent
+    expect read_file("t/north/mixed.cdr") == trimmed
   })
 }
 

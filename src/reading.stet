@@ -1,21 +1,72 @@
 // Passes a file through a sieve, a piece at a time, so that a file of any size can be read.
+import file_details
 import io
 import streams
 import system
 import time { Date }
+import ./checksum { Checksum, Hasher }
+import ./fingerprint { Fingerprint }
 import ./sieve { Sieve }
 
 const piece_bytes = 1 << 16
 
-pub fn examine(file: io.File, cutoff: Date) -> Sieve {
-  trim(file, cutoff, _ => {})
+// Linux tells only a file's owner, or root, whether it's open for writing. Anyone else has to
+// assume that it is until it has gone unchanged for this long.
+const quiet_period = 1h
+
+// What the system says of a file just before it's read.
+pub data FileState { fingerprint: Fingerprint, age: Duration, has_writer: Bool?, links: Int }
+
+pub fn state_of(folder: io.Folder, name: Str, file: io.File) -> FileState {
+  now = Clock.now()
+  metadata = file_details.metadata_of(file)
+  FileState {
+    fingerprint: fingerprint.of(metadata),
+    age: now - metadata.changed.moment(),
+    has_writer: folder.is_open_for_writing(name),
+    links: metadata.links,
+  }
 }
 
-// Passes the trimmed file's bytes to `write`.
-pub fn trim(file: io.File, cutoff: Date, write: fn([u8]) fails io.Error) -> Sieve {
-  var sifted = Sieve(cutoff), output = List<u8>()
+fn FileState.may_have_writer(self) -> Bool { @has_writer else (@age < quiet_period) }
+
+// Returns the reason that the file mustn't be replaced or deleted now, if there is one.
+pub fn FileState.obstacle(self) -> Text? {
+  if @may_have_writer() { return "it may still be being written" }
+  if @links > 1 {
+    return "it has other hard links, which would keep its old contents"
+  }
+
+  none
+}
+
+pub data Examined { file: io.File, state: FileState, sifted: Sieve, checksum: Checksum }
+
+pub fn examine(folder: io.Folder, name: Str, cutoff: Date) -> Examined {
+  file = folder.open(name)
+  state = state_of(folder, name, file)
+  (sifted, checksum) = sift(file, cutoff, _ => {})
+  Examined { file, state, sifted, checksum }
+}
+
+// Passes the trimmed file's bytes to `write`, and returns their checksum.
+pub fn Examined.write_trimmed(self, write: fn([u8]) fails io.Error) -> Checksum {
+  var written = Hasher()
+  (_, reread) = sift(@file, @sifted.cutoff, piece => {
+    written.add(piece)
+    write(piece)
+  })
+
+  if reread != @checksum { fail @file.error(:changed) }
+  written.checksum()
+}
+
+// Also returns the checksum of what was read.
+fn sift(file: io.File, cutoff: Date, write: fn([u8]) fails io.Error) -> (Sieve, Checksum) {
+  var sifted = Sieve(cutoff), input = Hasher(), output = List<u8>()
   var lines = streams.LineReader.new_fail_fast(system.no_limit)
   while file.next_line(edit lines) {
+    input.add(lines.line_with_ending())
     sifted.sift(lines.line_with_ending(), edit output)
     if output.size >= piece_bytes {
       write(output)
@@ -24,5 +75,5 @@ pub fn trim(file: io.File, cutoff: Date, write: fn([u8]) fails io.Error) -> Siev
   }
 
   write(output)
-  sifted
+  (sifted, input.checksum())
 }

@@ -1,4 +1,5 @@
 // What a run has to tell its user.
+import bytes { Bytes }
 import io
 import printf
 import time { Date }
@@ -18,6 +19,8 @@ pub type Account {
   flags: List<Text> = [],
 }
   claim @kept + @removed.total == @original
+
+pub Account is Bytes
 
 pub fn Account.new() -> Account { Account {} }
 
@@ -73,8 +76,9 @@ pub data Report {
   cutoff: Date,
   is_dry_run: Bool,
   account: Account = Account(),
-  other_files: Int = 0,       // These aren't billing files.
-  problems: List<Text> = [],  // Expired records may remain in these places.
+  earlier: Account = Account(),  // Earlier runs made these changes, but didn't report them.
+  other_files: Int = 0,          // These aren't billing files.
+  problems: List<Text> = [],     // Expired records may remain in these places.
 }
 
 pub fn Report.add_failure(edit self, failure: io.Error) { @problems.push(failure.unquoted()) }
@@ -87,11 +91,16 @@ pub fn Report.text(self) -> Text {
     text += "\nOther files and links, not examined: {@other_files}\n"
   }
 
+  if not @earlier.changes.is_empty() {
+    text += "\nLeft unreported by an earlier run, and not counted above:\n{@earlier.text()}"
+  }
+
   text
 }
 
 pub fn Report.exit_code(self) -> u8 {
-  if not @problems.is_empty() { 3 } else if not @account.flags.is_empty() { 1 } else { 0 }
+  if not @problems.is_empty() { return 3 }
+  if @account.flags.is_empty() and @earlier.flags.is_empty() { 0 } else { 1 }
 }
 
 fn tally_table(removed: Tally) -> List<Text> {

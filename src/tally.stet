@@ -1,8 +1,11 @@
 // Numbers of records, by day and record type.
+import bytes { Bytes }
 import time { Date }
 
 pub type Tally { pub readonly counts: Map<(Date, Text), Int> = Map(), pub readonly total: Int = 0 }
   claim @total == @counts.values().sum()
+
+pub Tally is Bytes
 
 pub fn Tally.new() -> Tally { Tally {} }
 

@@ -1,35 +1,36 @@
-// Finds the billing files in a tree, a folder at a time. It never follows a link.
+// Visits the folders of a tree. It never follows a link.
 import io
 import ./billing
+import ./exchange
+import ./journal
 import ./report { Report }
 
-// Calls `visit` with each folder and the names of its billing files. What fails below `folder` is
-// reported, and the walk goes on. The caller locks `folder`. Each one below it is locked here,
-// since another run may have been given just that part of the tree.
+// Calls `visit` with each folder and its path from the top of the tree. A failure is reported, and
+// the walk goes on. The caller locks `folder`. Each one below it is locked here, since another run
+// may have been given just that part of the tree.
 pub fn walk(
   folder: io.Folder,
+  path: Str,
   edit report: Report,
-  visit: fn(io.Folder, [Text], edit Report) fails io.Error,
-) fails io.Error {
-  var files = List<Text>(), subfolders = List<Text>()
-  for entry in folder.list() {
+  visit: fn(io.Folder, Str, edit Report) fails io.Error,
+) {
+  visit(folder, path, edit report) catch e { report.add_failure(e) }
+  entries = folder.list() catch e { return report.add_failure(e) }
+  for entry in entries {
+    name = entry.name
+    if name == journal.work_folder { continue }
     if entry.stat.kind is :folder {
-      subfolders.push(entry.name)
-    } else if billing.is_billing_name(entry.name) {
-      files.push(entry.name)
-    } else {
+      {
+        subfolder = folder.subfolder(name)
+        _lock = subfolder.lock(shared: report.is_dry_run)
+        walk(subfolder, if path.is_empty() { name } else { "{path}/{name}" }, edit report, visit)
+      } catch e {
+        report.add_failure(e)
+      }
+    } else if name.ends_with(exchange.rescued_suffix) {
+      report.problems.push("{folder.name_of(name)}: a delivery was set aside, and needs merging")
+    } else if not billing.is_billing_name(name) {
       report.other_files += 1
-    }
-  }
-
-  visit(folder, files, edit report) catch e { report.add_failure(e) }
-  for name in subfolders {
-    {
-      subfolder = folder.subfolder(name)
-      _lock = subfolder.lock(shared: report.is_dry_run)
-      walk(subfolder, edit report, visit)
-    } catch e {
-      report.add_failure(e)
     }
   }
 }

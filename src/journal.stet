@@ -1,0 +1,133 @@
+// Makes a folder's changes, and writes them down first, so that the next run can finish and report
+// the work of one that crashed. The journal and the drafts are in the folder's own `.expire`, which
+// keeps them on the same disk as the files, wherever the folder is mounted or moved.
+import bytes { Bytes }
+import file_trees
+import io
+import ./exchange { Change }
+import ./fingerprint { Fingerprint }
+import ./report { Account, Report }
+
+pub const work_folder = ".expire"
+const journal_path = ".expire/journal"
+
+// Changes share their syncs, until their drafts take up this much of the disk.
+const batch_bytes = 256 << 20
+
+// `seen` is the file's fingerprint from before it was read, and `account` is what to report.
+pub data Plan { change: Change, seen: Fingerprint, account: Account }
+
+data Saved {
+  pending: List<Plan> = [],  // These may or may not have been carried out.
+  unreported: Account = Account(),
+}
+
+Saved is Bytes { is_saved = true }
+
+pub type Journal { saved: Saved, batch: List<Plan> = [], draft_bytes: Int = 0, spares: Int = 0 }
+
+// Settles whatever an earlier run left pending, and adds what that run didn't report to `report`.
+pub fn recover(folder: io.Folder, edit report: Report) -> Journal {
+  saved = load(folder) else {
+    discard_spares(folder)
+    return Journal { saved: Saved {} }
+  }
+
+  var journal = Journal { saved }, made = List<Plan>()
+  for plan in saved.pending {
+    if plan.change.settle(folder) { made.push(plan) }
+  }
+
+  journal.record(folder, made)
+  discard_spares(folder)
+  report.earlier.add(journal.saved.unreported)
+  journal
+}
+
+// Returns a free name for a change's spare.
+pub fn Journal.new_spare(edit self, folder: io.Folder) -> Text {
+  if @spares == 0 { folder.make_folders(work_folder) }
+  @spares += 1
+  "{work_folder}/{@spares}"
+}
+
+pub fn Journal.plan(edit self, take plan: Plan) {
+  if plan.change.draft is some(draft) { @draft_bytes += draft.size }
+  @batch.push(plan)
+}
+
+pub fn Journal.is_batch_full(self) -> Bool { @draft_bytes >= batch_bytes }
+
+// Carries out the planned changes, and reports each. If this fails, the folder has to be left alone
+// until `recover` has run.
+pub fn Journal.commit(edit self, folder: io.Folder, edit report: Report) {
+  if @batch.is_empty() { return }
+  batch = replace(edit @batch, [])
+  @draft_bytes = 0
+  folder.sync_all(
+    batch.filter(plan => plan.change.draft is not none).map(plan => plan.change.spare)
+  )
+  @save(folder, Saved { ..@saved, pending: batch })
+
+  var made = List<Plan>()
+  for plan in batch {
+    if carry_out(folder, plan, edit report) { made.push(plan) }
+  }
+
+  @record(folder, made)
+  for plan in made { report.account.add(plan.account) }
+  discard_spares(folder)
+}
+
+// The changes that the journal keeps until `acknowledge` says that they've been reported.
+pub fn Journal.unreported(self) -> Account { @saved.unreported }
+
+// Drops the journal, unless it holds anything more than what was reported.
+pub fn acknowledge(folder: io.Folder, reported: Account) {
+  saved = load(folder) else return
+  if saved.unreported != reported { return }
+  rest = Saved { ..saved, unreported: Account() }
+  if rest != Saved {} { return folder.save(journal_path, bytes.encode(rest)) }
+  folder.remove(journal_path)
+  _ = folder.remove_folder_if_empty(work_folder)
+}
+
+fn carry_out(folder: io.Folder, plan: Plan, edit report: Report) -> Bool {
+  change = plan.change
+  var refusal = folder.error(change.name, :changed)
+  if fingerprint.of_name(folder, change.name) == plan.seen {
+    change.start(folder) catch e { refusal = e }
+    if change.settle(folder) { return true }
+  }
+
+  report.add_failure(refusal)
+  false
+}
+
+// Ends the pending changes, of which these were made.
+fn Journal.record(edit self, folder: io.Folder, made: [Plan]) {
+  folder.sync(work_folder)
+  folder.sync()
+
+  var next = Saved { ..@saved, pending: [] }
+  for plan in made { next.unreported.add(plan.account) }
+  @save(folder, next)
+}
+
+fn Journal.save(edit self, folder: io.Folder, take next: Saved) {
+  folder.save(journal_path, bytes.encode(next))
+  @saved = next
+}
+
+fn load(folder: io.Folder) -> Saved? {
+  contents = folder.read(journal_path) catch io.Error { reason: :missing, .. } { return none }
+  bytes.try_decode<Saved>(contents) else fail folder.error("{journal_path} (damaged)", :other)
+}
+
+// This is what destroys the old files, so nothing may be pending.
+fn discard_spares(folder: io.Folder) {
+  names = folder.list_names(work_folder) catch io.Error { reason: :missing, .. } { return }
+  spares = names.filter(name => name.to_u64() is not none or file_trees.is_unfinished(name))
+  for name in spares { folder.remove("{work_folder}/{name}", durable: false) }
+  if not spares.is_empty() { folder.sync(work_folder) }
+}
