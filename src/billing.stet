@@ -15,7 +15,7 @@ pub data Control { before: [u8], figure: [u8], after: [u8] }
 
 pub type Line = record(Record) | count(Control) | total(Control) | header | blank
 
-const byte_order_mark = "\u{feff}"
+pub const byte_order_mark = "\u{feff}"
 
 pub fn is_billing_name(name: Str) -> Bool { name.lower_ascii().ends_with(".cdr") }
 

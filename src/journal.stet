@@ -14,12 +14,14 @@ const journal_path = ".expire/journal"
 // Changes share their syncs, until their drafts take up this much of the disk.
 const batch_bytes = 256 << 20
 
-// `seen` is the file's fingerprint from before it was read, and `account` is what to report.
-pub data Plan { change: Change, seen: Fingerprint, account: Account }
+// `seen` is the file's fingerprint from before it was read. `account` is what to report, and is
+// none for a change to the inventory.
+pub data Plan { change: Change, seen: Fingerprint, account: Account? }
 
 data Saved {
   pending: List<Plan> = [],  // These may or may not have been carried out.
   unreported: Account = Account(),
+  stale_rows: Set<Text> = Set(),  // These files have been changed, but not yet in the inventory.
 }
 
 Saved is Bytes { is_saved = true }
@@ -58,10 +60,10 @@ pub fn Journal.plan(edit self, take plan: Plan) {
 
 pub fn Journal.is_batch_full(self) -> Bool { @draft_bytes >= batch_bytes }
 
-// Carries out the planned changes, and reports each. If this fails, the folder has to be left alone
-// until `recover` has run.
-pub fn Journal.commit(edit self, folder: io.Folder, edit report: Report) {
-  if @batch.is_empty() { return }
+// Carries out the planned changes, reports each, and returns the names of the files that it
+// changed. If this fails, the folder has to be left alone until `recover` has run.
+pub fn Journal.commit(edit self, folder: io.Folder, edit report: Report) -> List<Text> {
+  if @batch.is_empty() { return [] }
   batch = replace(edit @batch, [])
   @draft_bytes = 0
   folder.sync_all(
@@ -75,8 +77,18 @@ pub fn Journal.commit(edit self, folder: io.Folder, edit report: Report) {
   }
 
   @record(folder, made)
-  for plan in made { report.account.add(plan.account) }
+  for plan in made {
+    if plan.account is some(account) { report.account.add(account) }
+  }
+
   discard_spares(folder)
+  made.map(plan => plan.change.name)
+}
+
+pub fn Journal.stale_rows(self) -> List<Text> { @saved.stale_rows.keys() }
+
+pub fn Journal.mark_rows_current(edit self, folder: io.Folder, names: [Text]) {
+  @save(folder, Saved { ..@saved, stale_rows: @saved.stale_rows.difference(Set.of(names)) })
 }
 
 // The changes that the journal keeps until `acknowledge` says that they've been reported.
@@ -110,7 +122,12 @@ fn Journal.record(edit self, folder: io.Folder, made: [Plan]) {
   folder.sync()
 
   var next = Saved { ..@saved, pending: [] }
-  for plan in made { next.unreported.add(plan.account) }
+  for plan in made {
+    account = plan.account else continue
+    next.unreported.add(account)
+    next.stale_rows.add(plan.change.name)
+  }
+
   @save(folder, next)
 }
 

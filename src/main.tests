@@ -10,6 +10,11 @@ const mixed = "HDR|mix\nVOICE|2024-02-02|2.50\nSMS|2019-12-31|0.10\nSMS|2020-01-
 
 const trimmed = "HDR|mix\nVOICE|2024-02-02|2.50\nSMS|2020-01-01|0.25\nCOUNT|2\nTOTAL|2.75\n"
 
+const old_inventory = "2026.cdr|2|3.10|2018-05-05|2019-12-31\nlost.cdr|1|1||\n"
+  + "mixed.cdr|3|2.85|2019-12-31|2024-02-02\n"
+
+const new_inventory = "lost.cdr|1|1||\nmixed.cdr|2|2.75|2020-01-01|2024-02-02\n"
+
 fn with_tree(scene: fn()) {
   scenarios.run(
     main,
@@ -19,6 +24,7 @@ fn with_tree(scene: fn()) {
       ("t/notes.txt", expired),
       ("t/north/2026.cdr", expired),
       ("t/north/mixed.cdr", mixed),
+      ("t/north/INVENTORY", old_inventory),
     ],
     scene,
   )
@@ -58,6 +64,7 @@ test "files are kept, deleted or trimmed by the dates inside them" with scenario
     expect run_command(command) == CommandResult { stdout: "Removed {findings}" }
     expect read_file("t/2001.cdr") == recent and read_file("t/notes.txt") == expired
     expect read_file("t/north/2026.cdr") is none and read_file("t/north/mixed.cdr") == trimmed
+    expect read_file("t/north/INVENTORY") == new_inventory and read_file("t/INVENTORY") is none
     expect files_containing("|2019-12-31|") == 1  // That's notes.txt, so no spare copy is left.
 
     again = run_command(command)
@@ -90,6 +97,20 @@ test "a report that couldn't be printed comes with the next run's" with scenario
     (_, earlier) = next.cut_text("Left unreported by an earlier run")
     expect earlier is some(text) and text.contains("2019-12-31  SMS   2")
     expect not run_command(command).stdout.contains("earlier run")
+  })
+}
+
+test "an inventory that couldn't be updated is caught up by the next run" with scenarios {
+  with_tree(() => {
+    scenarios.main_host().edit_disk(disk => disk.denied = ["t/north/INVENTORY"])
+    outcome = run_command(command)
+    expect outcome.exit_code == 3 and outcome.stdout.contains("t/north/INVENTORY: ")
+    expect outcome.stdout.contains("Records: 6 = 3 kept + 3 removed")
+
+    scenarios.main_host().edit_disk(disk => disk.denied = [])
+    again = run_command(command)
+    expect again.exit_code == 0 and not again.stdout.contains("earlier run")
+    expect read_file("t/north/INVENTORY") == new_inventory
   })
 }
 

@@ -3,15 +3,19 @@ import io
 import ./billing
 import ./checksum { Checksum }
 import ./exchange { Change }
+import ./inventory
 import ./journal { Journal, Plan }
 import ./reading { Examined }
 import ./report { Account, Report }
+import ./sieve { Summary }
+import ./survey { Survey }
 
 pub fn preview(folder: io.Folder, edit report: Report) {
   claim never uses files except [files.read]
 
+  var files = Survey()
   for name in billing_names(folder) {
-    found = find_expired(folder, name, edit report) else continue
+    found = files.find_expired(folder, name, edit report) else continue
     report.account.add(Account.of_file(found.file.name, found.sifted, is_dry_run: true))
   }
 }
@@ -24,34 +28,26 @@ pub fn enforce(folder: io.Folder, edit report: Report) -> Account {
 }
 
 fn expire_files(folder: io.Folder, edit changes: Journal, edit report: Report) {
+  var files = Survey(), trimmed = Map<Text, Summary>(), changed = List<Text>()
   for name in billing_names(folder) {
-    found = find_expired(folder, name, edit report) else continue
+    found = files.find_expired(folder, name, edit report) else continue
+    if found.sifted.verdict() is :trim { trimmed[name] = found.sifted.kept }
     plan_change(folder, name, found, edit changes) catch e { report.add_failure(e) }
-    if changes.is_batch_full() { changes.commit(folder, edit report) }
+    if changes.is_batch_full() { changed.append(changes.commit(folder, edit report)) }
   }
 
-  changes.commit(folder, edit report)
+  changed.append(changes.commit(folder, edit report))
+
+  var summaries = copy files.kept
+  for name in changed {
+    if trimmed.get(name) is some(summary) { summaries[name] = summary }
+  }
+
+  update_inventory(folder, summaries, edit changes, edit report)
 }
 
 fn billing_names(folder: io.Folder) -> List<Text> {
   folder.list_names().filter(name => billing.is_billing_name(name))
-}
-
-// Returns the file if it has expired records and may be changed. Otherwise it reports on it.
-fn find_expired(folder: io.Folder, name: Str, edit report: Report) -> Examined? {
-  found = reading.examine(folder, name, report.cutoff) catch e {
-    if e.reason is not :is_folder { report.add_failure(e) }  // The walk goes into folders.
-    return none
-  }
-
-  if found.sifted.verdict() is :keep {
-    report.account.add(Account.of_file(found.file.name, found.sifted, report.is_dry_run))
-    return none
-  }
-
-  obstacle = found.state.obstacle() else return found
-  report.problems.push("{found.file.name}: {obstacle}")
-  none
 }
 
 fn plan_change(folder: io.Folder, name: Str, found: Examined, edit changes: Journal) {
@@ -66,4 +62,57 @@ fn plan_change(folder: io.Folder, name: Str, found: Examined, edit changes: Jour
     seen: found.state.fingerprint,
     account: Account.of_file(found.file.name, found.sifted, is_dry_run: false),
   })
+}
+
+// A file that has no summary has been reported as unfinished, and its row waits for a later run.
+fn update_inventory(
+  folder: io.Folder,
+  summaries: Map<Text, Summary>,
+  edit changes: Journal,
+  edit report: Report,
+) {
+  var updates = Map<Text, inventory.Update>()
+  for name in changes.stale_rows() {
+    if folder.stat(name)?.kind != :file {
+      updates[name] = :deleted
+    } else if summaries.get(name) is some(summary) {
+      updates[name] = :holds(summary)
+    }
+  }
+
+  if not updates.is_empty() and rewrite_inventory(folder, updates, edit changes, edit report) {
+    changes.mark_rows_current(folder, updates.keys())
+  }
+}
+
+// Returns whether the inventory, if there is one, now has the updates. Deliveries add to it too, so
+// it's replaced as carefully as a billing file.
+fn rewrite_inventory(
+  folder: io.Folder,
+  updates: Map<Text, inventory.Update>,
+  edit changes: Journal,
+  edit report: Report,
+) -> Bool {
+  name = inventory.file_name
+  file = folder.open(name) catch io.Error { reason: :missing, .. } { return true }
+  state = reading.state_of(folder, name, file)
+  before = file.read_all()
+  after = inventory.updated(before, updates)
+  if state.obstacle() is some(obstacle) {
+    report.problems.push("{file.name}: {obstacle}")
+    return false
+  }
+
+  if after == before { return true }
+  spare = changes.new_spare(folder)
+  folder.stage(name, after, at: spare, durable: false)
+  change = Change {
+    name,
+    spare,
+    examined: checksum.of_bytes(before),
+    draft: checksum.of_bytes(after),
+  }
+
+  changes.plan(Plan { change, seen: state.fingerprint, account: none })
+  changes.commit(folder, edit report).has(name)
 }

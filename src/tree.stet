@@ -2,6 +2,7 @@
 import io
 import ./billing
 import ./exchange
+import ./inventory
 import ./journal
 import ./report { Report }
 
@@ -29,7 +30,7 @@ pub fn walk(
       }
     } else if name.ends_with(exchange.rescued_suffix) {
       report.problems.push("{folder.name_of(name)}: a delivery was set aside, and needs merging")
-    } else if not billing.is_billing_name(name) {
+    } else if not billing.is_billing_name(name) and name != inventory.file_name {
       report.other_files += 1
     }
   }
