@@ -96,11 +96,13 @@ pub fn Journal.unreported(self) -> Account { @saved.unreported }
 
 // Drops the journal, unless it holds anything more than what was reported.
 pub fn acknowledge(folder: io.Folder, reported: Account) {
-  saved = load(folder) else return
-  if saved.unreported != reported { return }
-  rest = Saved { ..saved, unreported: Account() }
-  if rest != Saved {} { return folder.save(journal_path, bytes.encode(rest)) }
-  folder.remove(journal_path)
+  if load(folder) is some(saved) {
+    if saved.unreported != reported { return }
+    rest = Saved { ..saved, unreported: Account() }
+    if rest != Saved {} { return folder.save(journal_path, bytes.encode(rest)) }
+    folder.remove(journal_path)
+  }
+
   _ = folder.remove_folder_if_empty(work_folder)
 }
 

@@ -47,7 +47,7 @@ const findings = """
     delete t/north/2026.cdr: 2 removed
     trim t/north/mixed.cdr: 1 removed, 2 kept
 
-  Other files and links, not examined: 1
+  Examined: 3 read, 0 unchanged, 1 not billing files
 
   """
 
@@ -123,6 +123,24 @@ test "a damaged journal stops its own folder, and no other" with scenarios {
     expect outcome.exit_code == 3 and outcome.stdout.contains("t/.expire/journal (damaged)")
     expect read_file("t/old.cdr") == expired and read_file("t/.expire/1") == recent
     expect read_file("t/north/mixed.cdr") == trimmed
+  })
+}
+
+test "a file is read again only if it has changed, or the cutoff has reached it" with scenarios {
+  with_tree(() => {
+    for _ in 0..2 {
+      expect run_command(command).exit_code == 0
+      scenarios.wait(1m)
+    }
+
+    idle = run_command(command).stdout
+    expect idle.contains("0 read, 2 unchanged") and idle.contains("3 = 3 kept + 0 removed")
+
+    write_file("t/2001.cdr", recent.replace("2020", "2002"))
+    expect run_command(command).stdout.contains("1 read, 1 unchanged")
+    expect read_file("t/2001.cdr") is none
+
+    expect run_command("t --before 2020-01-02").stdout.contains("2 = 1 kept + 1 removed")
   })
 }
 

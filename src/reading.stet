@@ -14,6 +14,9 @@ const piece_bytes = 1 << 16
 // assume that it is until it has gone unchanged for this long.
 const quiet_period = 1h
 
+// The coarsest timestamps, which are FAT's, go in steps of two seconds.
+const settling_time = 3s
+
 // What the system says of a file just before it's read.
 pub data FileState { fingerprint: Fingerprint, age: Duration, has_writer: Bool?, links: Int }
 
@@ -29,6 +32,12 @@ pub fn state_of(folder: io.Folder, name: Str, file: io.File) -> FileState {
 }
 
 fn FileState.may_have_writer(self) -> Bool { @has_writer else (@age < quiet_period) }
+
+// Whether any later change is sure to alter the fingerprint. One might not if it came in the same
+// tick of the disk's clock as the last, or through a mapping that's already open.
+pub fn FileState.will_show_changes(self) -> Bool {
+  @age >= settling_time and not @may_have_writer()
+}
 
 // Returns the reason that the file mustn't be replaced or deleted now, if there is one.
 pub fn FileState.obstacle(self) -> Text? {

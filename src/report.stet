@@ -24,6 +24,10 @@ pub Account is Bytes
 
 pub fn Account.new() -> Account { Account {} }
 
+pub fn Account.of_kept_file(records: Int) -> Account {
+  Account { kept_files: 1, original: records, kept: records }
+}
+
 // The account of one file, once its verdict is carried out. In a dry run, flags keep the numbers
 // that their lines have now.
 pub fn Account.of_file(path: Str, file: Sieve, is_dry_run: Bool) -> Account {
@@ -77,8 +81,10 @@ pub data Report {
   is_dry_run: Bool,
   account: Account = Account(),
   earlier: Account = Account(),  // Earlier runs made these changes, but didn't report them.
-  other_files: Int = 0,          // These aren't billing files.
-  problems: List<Text> = [],     // Expired records may remain in these places.
+  files_read: Int = 0,
+  files_skipped: Int = 0,     // The index vouched for these.
+  other_files: Int = 0,       // These aren't billing files.
+  problems: List<Text> = [],  // Expired records may remain in these places.
 }
 
 pub fn Report.add_failure(edit self, failure: io.Error) { @problems.push(failure.unquoted()) }
@@ -87,9 +93,8 @@ pub fn Report.text(self) -> Text {
   title = if @is_dry_run { "Dry run: would remove" } else { "Removed" }
   var text = "{title} records dated before {@cutoff}\n" + @account.text()
   text += section("Not finished", @problems)
-  if @other_files > 0 {
-    text += "\nOther files and links, not examined: {@other_files}\n"
-  }
+  text += "\nExamined: {@files_read} read, {@files_skipped} unchanged, "
+  text += "{@other_files} not billing files\n"
 
   if not @earlier.changes.is_empty() {
     text += "\nLeft unreported by an earlier run, and not counted above:\n{@earlier.text()}"

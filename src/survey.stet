@@ -1,13 +1,19 @@
 // Finds out which of a folder's files have expired records.
 import io
+import ./fingerprint
+import ./index { Entry, Index }
 import ./reading { Examined }
 import ./report { Account, Report }
 import ./sieve { Summary }
 
 // `kept` has the files in which nothing has expired.
-pub type Survey { pub readonly kept: Map<Text, Summary> = Map() }
+pub type Survey {
+  pub readonly kept: Map<Text, Summary> = Map(),
+  old_index: Index,
+  new_index: Index = Index {},
+}
 
-pub fn Survey.new() -> Survey { Survey {} }
+pub fn Survey.new(folder: io.Folder) -> Survey { Survey { old_index: index.load(folder) } }
 
 // Returns the file if it has expired records and may be changed. Otherwise it reports on it.
 pub fn Survey.find_expired(
@@ -16,18 +22,49 @@ pub fn Survey.find_expired(
   name: Str,
   edit report: Report,
 ) -> Examined? {
-  found = reading.examine(folder, name, report.cutoff) catch e {
+  found = {
+    if @keep_unread(folder, name, edit report) { return none }
+    reading.examine(folder, name, report.cutoff)
+  } catch e {
     if e.reason is not :is_folder { report.add_failure(e) }  // The walk goes into folders.
     return none
   }
 
+  report.files_read += 1
   if found.sifted.verdict() is :keep {
-    @kept[name] = found.sifted.kept
-    report.account.add(Account.of_file(found.file.name, found.sifted, report.is_dry_run))
+    @keep(name, found, edit report)
     return none
   }
 
   obstacle = found.state.obstacle() else return found
   report.problems.push("{found.file.name}: {obstacle}")
   none
+}
+
+// The index only saves time, so a folder where it can't be written is still finished.
+pub fn Survey.save_index(self, folder: io.Folder) {
+  if @new_index == @old_index { return }
+  @new_index.save(folder) catch e { Log.line("expire: couldn't save an index: {e}") }
+}
+
+// Returns false if the file has to be read.
+fn Survey.keep_unread(edit self, folder: io.Folder, name: Str, edit report: Report) -> Bool {
+  now = fingerprint.of_name(folder, name) else return false
+  summary = @old_index.vouch_for(name, now, report.cutoff) else return false
+  report.files_skipped += 1
+  report.account.add(Account.of_kept_file(summary.records))
+  @kept[name] = summary
+  @new_index.files[name] = Entry { fingerprint: now, summary }
+  true
+}
+
+fn Survey.keep(edit self, name: Str, found: Examined, edit report: Report) {
+  summary = found.sifted.kept
+  report.account.add(Account.of_file(found.file.name, found.sifted, report.is_dry_run))
+  @kept[name] = summary
+
+  // A flagged file is left out, so that every run flags it until someone mends it.
+  if found.sifted.flags.is_empty() and found.state.will_show_changes() {
+    @new_index.files[name] = Entry { fingerprint: found.state.fingerprint, summary }
+  }
 }

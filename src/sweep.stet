@@ -13,7 +13,7 @@ import ./survey { Survey }
 pub fn preview(folder: io.Folder, edit report: Report) {
   claim never uses files except [files.read]
 
-  var files = Survey()
+  var files = Survey(folder)
   for name in billing_names(folder) {
     found = files.find_expired(folder, name, edit report) else continue
     report.account.add(Account.of_file(found.file.name, found.sifted, is_dry_run: true))
@@ -28,7 +28,7 @@ pub fn enforce(folder: io.Folder, edit report: Report) -> Account {
 }
 
 fn expire_files(folder: io.Folder, edit changes: Journal, edit report: Report) {
-  var files = Survey(), trimmed = Map<Text, Summary>(), changed = List<Text>()
+  var files = Survey(folder), trimmed = Map<Text, Summary>(), changed = List<Text>()
   for name in billing_names(folder) {
     found = files.find_expired(folder, name, edit report) else continue
     if found.sifted.verdict() is :trim { trimmed[name] = found.sifted.kept }
@@ -37,6 +37,8 @@ fn expire_files(folder: io.Folder, edit changes: Journal, edit report: Report) {
   }
 
   changed.append(changes.commit(folder, edit report))
+
+  files.save_index(folder)
 
   var summaries = copy files.kept
   for name in changed {
