@@ -26,7 +26,13 @@ pub fn Change.start(self, folder: io.Folder) {
 pub fn Change.settle(self, folder: io.Folder) -> Bool {
   claim never uses files except [files.read, io.Folder.swap, io.Folder.rename_new]
 
-  if not folder.exists(@spare) { return false }
+  spare = folder.stat(@spare) else return false
+
+  // A power cut can keep half of a move between folders, which leaves one file under both names.
+  if folder.stat(@name) is some(named) and named.is_same_file(spare) {
+    return @draft is some(draft) and holds(folder, @name, draft)
+  }
+
   if holds(folder, @spare, @examined) { return true }
   if not @undo(folder) { @rescue(folder) }
   false

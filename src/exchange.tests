@@ -1,3 +1,4 @@
+import file_details
 import system { FakeDisk }
 
 with Fs, Disk, FileInfo, FileControl = FakeDisk.new()
@@ -48,6 +49,12 @@ test "deliveries just before and just after a change both survive" {
   expect not change.settle(folder)
   expect folder.read_text("a") == "second" and folder.read_text("a.2.rescued") == "first"
   expect folder.read_text("a.1.rescued") == "earlier"
+}
+
+test "a deletion that left the file under both names didn't happen" {
+  (folder, change) = prepare(is_deletion: true)
+  file_details.make_hard_link_in(folder, "a", "spare")
+  expect not change.settle(folder) and folder.read_text("a") == "old"
 }
 
 test "a disk that can't swap two files is refused" {

@@ -1,4 +1,5 @@
 // These tests run the real main on a simulated machine.
+import sim
 import server/scenarios { CommandResult, read_file, run_command, write_file }
 
 const command = "t --before 2020-01-01"
@@ -165,5 +166,79 @@ test "a file's name can't forge a line of the report" with scenarios {
   with_tree(() => {
     write_file("t/x\nRecords: 0.cdr", expired)
     expect not run_command("{command} -n").stdout.contains("\nRecords: 0")
+  })
+}
+
+fn expect_finished() {
+  expect read_file("t/2001.cdr") == recent and read_file("t/north/2026.cdr") is none
+  expect read_file("t/north/mixed.cdr") == trimmed
+  expect read_file("t/north/INVENTORY") == new_inventory
+  expect files_containing("|2019-12-31|") == 1
+}
+
+test "whatever fails, no record is lost, and the next run finishes and reports" with scenarios {
+  set_time_limit(120s)
+  with_tree(() => {
+    first = simulate(() => run_command(command))
+    expect read_file("t/2001.cdr") == recent
+    expect read_file("t/north/mixed.cdr") == mixed or read_file("t/north/mixed.cdr") == trimmed
+    if first.exit_code == 0 { expect_finished() }
+
+    second = run_command(command)
+    expect second.exit_code == 0
+    scenarios.power_loss()
+    expect_finished()
+
+    reports = first.stdout + second.stdout
+    expect reports.contains("delete t/north/2026.cdr: 2 removed")
+    expect reports.contains("trim t/north/mixed.cdr: 1 removed, 2 kept")
+    expect second.stdout.count("2026.cdr") <= 1 and second.stdout.count("mixed.cdr") <= 1
+  })
+}
+
+test "two runs at once act as if one ran after the other" with scenarios {
+  set_time_limit(120s)
+  other = each("t --before 2020-01-02", "t --before 2020-01-02 -n")
+  with_tree(() => scenarios.check_concurrent(command, other))
+}
+
+const max_operations = 400
+
+// Runs the command, and calls `meddle` before one of its file operations, trying each in turn.
+fn run_with_meddling(meddle: concurrent fn()) {
+  operation = each(1..=max_operations)
+  (_, meddled) =
+    sim.pause_at_file_operation(operation, 1m, () => run_command(command), _ => meddle())
+  if operation == max_operations { expect meddled is none }  // So no operation was left out.
+  if meddled is none { meddle() }
+}
+
+test "a run on part of the tree can overlap a run on all of it" with scenarios {
+  set_time_limit(120s)
+  with_tree(() => {
+    run_with_meddling(() => {
+      expect run_command("t/north --before 2020-01-01").exit_code == 0
+    })
+
+    expect_finished()
+  })
+}
+
+test "a delivery survives, at whatever point of a run it arrives" with scenarios {
+  set_time_limit(120s)
+  late = "SMS|2025-05-05|9.00\n"
+  (path, before) = each(
+    ("t/north/mixed.cdr", mixed[..]),
+    ("t/north/2026.cdr", expired[..]),
+    ("t/north/INVENTORY", old_inventory[..]),
+  )
+
+  with_tree(() => {
+    run_with_meddling(() => write_file(path, "{before}{late}"))
+    expect read_file(path) is some(now) and now.ends_with(late)
+
+    expect run_command(command).exit_code == 0
+    expect read_file(path) is some(later) and later.ends_with(late)
+    expect files_containing("SMS|2019-12-31") == 1
   })
 }
