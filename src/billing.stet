@@ -26,15 +26,15 @@ pub fn parse(line: [u8]) -> Line {
   if text.trim().is_empty() { return :blank }
 
   // A stray carriage return may join several records, and the first one's date can't speak for all.
-  if text.has('\r') {
-    return :record(Record { kind: [], date: none, amount: none })
-  }
+  if text.has('\r') { return unreadable() }
 
   (kind, rest) = text.cut('|')
-  fields = rest else return :record(Record { kind, date: none, amount: none })
+  fields = rest else return unreadable()
   (second, others) = fields.cut('|')
   if kind == "HDR".bytes { return :header }
   if kind == "COUNT".bytes or kind == "TOTAL".bytes {
+    // A delivery that's appended after a last line with no ending joins a record to the figure.
+    if second.any(byte => byte.is_letter()) { return unreadable() }
     start = content.size - fields.size
     control = Control { before: line[..start], figure: second, after: line[start + second.size..] }
     return if kind == "COUNT".bytes { :count(control) } else { :total(control) }
@@ -43,6 +43,8 @@ pub fn parse(line: [u8]) -> Line {
   amount = if others is some(tail) { money.parse(tail.cut('|').0) } else { none }
   :record(Record { kind, date: parse_date(second), amount })
 }
+
+fn unreadable() -> Line { :record(Record { kind: [], date: none, amount: none }) }
 
 pub fn without_ending(line: [u8]) -> [u8] {
   content = line.strip_suffix("\n") else line

@@ -19,6 +19,7 @@ test "a date is never guessed" {
   expect date_of("SMS|{date}|1\n") is none
 }
 
+expect date_of("TOTAL|2.85SMS|2026-01-01|1\n") is none
 expect date_of("no fields at all\n") is none
 expect date_of("SMS|2001-01-01|1\rSMS|2026-01-01|1\r") is none
 
