@@ -51,6 +51,8 @@ pub fn Sieve.new(cutoff: Date) -> Sieve { Sieve { cutoff } }
 // Takes the file's next line, with its ending, and appends what the trimmed file has in its place.
 pub fn Sieve.sift(edit self, line: [u8], edit output: List<u8>) {
   claim @cutoff == old @cutoff
+
+  // Only a record that's dated before the cutoff is dropped, and the others are copied exactly.
   claim match billing.parse(line) {
     :record(record) => @original_count == old @original_count + 1
       and if record.date is some(day) and day < @cutoff {

@@ -53,6 +53,11 @@ fn billing_names(folder: io.Folder) -> List<Text> {
 }
 
 fn plan_change(folder: io.Folder, name: Str, found: Examined, edit changes: Journal) {
+  // A change with no draft deletes the file.
+  claim before Journal.plan(_, plan) {
+    if plan.change.draft is none { found.sifted.kept.records == 0 }
+  }
+
   spare = changes.new_spare(folder)
   var draft: Checksum? = none
   if found.sifted.verdict() is not :delete {

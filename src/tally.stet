@@ -11,6 +11,11 @@ pub fn Tally.new() -> Tally { Tally {} }
 
 pub fn Tally.add(edit self, day: Date, kind: Str, count: Int) {
   claim @total == old @total + count
+  claim every other: (Date, Text) {
+    (@counts.get(other) else 0)
+      == ((old @counts).get(other) else 0)
+        + if other.0 == day and other.1 == kind { count } else { 0 }
+  }
 
   key: (Date, Text) = (day, kind)
   @counts.get_or_insert(key, 0) += count
