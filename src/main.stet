@@ -96,6 +96,7 @@ fn acknowledge(top: io.Folder, below: Str, changes: Account) {
 
 fn run(path: Path, cutoff: Date, is_dry_run: Bool) -> u8 {
   claim if is_dry_run { enforce never called }
+  claim never uses files except [preview, enforce]
 
   if is_dry_run { preview(path, cutoff) } else { enforce(path, cutoff) }
 }

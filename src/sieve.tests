@@ -17,7 +17,8 @@ test "the cutoff's own day is kept, and the count and total are corrected" {
   ])
 
   expect output
-    == "HDR|north\r\nSMS|2021-06-01|0.05|b\r\nVOICE|2020-01-05|-2.125|c\r\nCOUNT|2|x\r\nTOTAL|-2.075"
+    == "HDR|north\r\nSMS|2021-06-01|0.05|b\r\nVOICE|2020-01-05|-2.125|c\r\n"
+      + "COUNT|2|x\r\nTOTAL|-2.075"
   expect sieve.kept.dates == DateRange { oldest: day("2020-01-05"), newest: day("2021-06-01") }
   expect sieve.verdict() == :trim and sieve.flags.is_empty()
 }

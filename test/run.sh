@@ -43,7 +43,8 @@ echo "$name|1|2.00|2020-01-01|2020-01-01" | cmp - modes/INVENTORY
 # A period counts back from today in the local time zone. This zone's time is about noon.
 mkdir period
 export TZ="NOON$(($(date -u +%-H) - 12))"
-printf 'A|%s|1\nA|%s|1\n' "$(date -d '31 days ago' +%F)" "$(date -d '30 days ago' +%F)" > period/a.cdr
+printf 'A|%s|1\nA|%s|1\n' "$(date -d '31 days ago' +%F)" "$(date -d '30 days ago' +%F)" \
+  > period/a.cdr
 tail -n 1 period/a.cdr > expected
 expect_exit 0 "$PROGRAM" period --keep-months 2
 expect_text out '2 kept + 0 removed'
