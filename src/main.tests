@@ -31,6 +31,10 @@ fn with_tree(scene: fn()) {
   )
 }
 
+fn with_one_file(contents: Str, scene: fn()) {
+  scenarios.run(main, autostart: false, files: [("t/a.cdr", contents)], scene)
+}
+
 fn files_containing(text: Str) -> Int {
   scenarios.main_host().edit_disk(disk => disk.files.count((_, bytes) => bytes.contains(text)))
 }
@@ -85,6 +89,93 @@ test "an undated line keeps its file, and is flagged at every run" with scenario
       expect scenarios.read_file_bytes("t/odd.cdr") == concat(["SMS|", [0xff], "|2\r\n"])
       scenarios.wait(1m)
     }
+  })
+}
+
+test "a record that's joined to an expired one keeps its file" with scenarios {
+  contents = "HDR|north\nSMS|2019-12-31|0.10VOICE|2024-02-02|2.50\n"
+  stdout = """
+    Removed records dated before 2020-01-01
+    Files: 1 kept, 0 trimmed, 0 deleted
+    Records: 1 = 1 kept + 0 removed
+
+    Flagged:
+      t/a.cdr: line 2: unreadable date
+
+    Examined: 1 read, 0 unchanged, 0 not billing files
+
+    """
+
+  with_one_file(contents, () => {
+    expect run_command(command) == CommandResult { exit_code: 1, stdout }
+    expect read_file("t/a.cdr") == contents
+  })
+}
+
+test "joined records count as one, with no amount or date, at every run" with scenarios {
+  kept = "SMS|2019-12-31|0.10VOICE|2019-12-30T08:00:00|2.50|4477\nSMS|2020-01-01|0.25\n"
+  first = """
+    Removed records dated before 2020-01-01
+    Files: 0 kept, 1 trimmed, 0 deleted
+    Records: 3 = 2 kept + 1 removed
+
+    Removed by day and type:
+      2019-06-01  DATA  1
+
+    Changes:
+      trim t/a.cdr: 1 removed, 2 kept
+
+    Flagged:
+      t/a.cdr: line 1: unreadable date
+
+    Examined: 1 read, 0 unchanged, 0 not billing files
+
+    """
+
+  later = """
+    Removed records dated before 2020-01-01
+    Files: 1 kept, 0 trimmed, 0 deleted
+    Records: 2 = 2 kept + 0 removed
+
+    Flagged:
+      t/a.cdr: line 1: unreadable date
+
+    Examined: 1 read, 0 unchanged, 0 not billing files
+
+    """
+
+  with_one_file("DATA|2019-06-01|3\n{kept}COUNT|3\nTOTAL|3.25\n", () => {
+    write_file("t/INVENTORY", "a.cdr|3|3.25|2019-06-01|2020-01-01\n")
+    for stdout in [first, later, later] {
+      expect run_command(command) == CommandResult { exit_code: 1, stdout }
+      expect read_file("t/a.cdr") == "{kept}COUNT|2\nTOTAL|0.25\n"
+      expect read_file("t/INVENTORY") == "a.cdr|2|0.25|2020-01-01|2020-01-01\n"
+      scenarios.wait(1m)
+    }
+  })
+}
+
+test "a date in a record's free text doesn't keep it" with scenarios {
+  contents = "SMS|2019-12-31|0.10|2020-01-15\nSMS|2019-12-31||2020-01-15\n"
+    + "SMS|2019-12-31|free|4477|2020-01-15\nSMS|2019-12-31|free|2020-02-30\n"
+  stdout = """
+    Removed records dated before 2020-01-01
+    Files: 0 kept, 0 trimmed, 1 deleted
+    Records: 4 = 0 kept + 4 removed
+
+    Removed by day and type:
+      2019-12-31  SMS  4
+
+    Changes:
+      delete t/a.cdr: 4 removed
+
+    Examined: 1 read, 0 unchanged, 0 not billing files
+
+    """
+
+  with_one_file(contents, () => {
+    expect run_command(command) == CommandResult { stdout }
+    expect read_file("t/a.cdr") is none
   })
 }
 
