@@ -23,6 +23,31 @@ expect date_of("TOTAL|2.85SMS|2026-01-01|1\n") is none
 expect date_of("no fields at all\n") is none
 expect date_of("SMS|2001-01-01|1\rSMS|2026-01-01|1\r") is none
 
+test "a record loses its date only to an unreadable amount with a date right after it" {
+  (third, is_unreadable) = each(
+    ("", false),
+    ("0.10", false),
+    ("-3", false),
+    ("0.10VOICE", true),
+    ("free", true),
+    ("1,50", true),
+    (" ", true),
+  )
+
+  (fourth, is_date) = each(
+    ("2001-01-01", true),
+    ("9999-12-31T08:00:00", true),
+    ("2024-02-29 08:00", true),
+    ("", false),
+    ("2023-02-29", false),
+    ("2024-02-022", false),
+    ("4477", false),
+  )
+
+  line = "SMS|2019-12-31|{third}|{fourth}" + each("", "|2024-02-02") + each("", "\n", "\r\n")
+  expect date_of(line) == if is_unreadable and is_date { none } else { Date.of(2019, 12, 31) }
+}
+
 test "headers and blank lines aren't records" {
   expect parse(each("HDR|2001-01-01|1\n", "\u{feff}HDR|2001-01-01\n")) is :header
   expect parse(each("\n", " \t\r\n")) is :blank

@@ -74,3 +74,44 @@ test "matches a plain model" (samples: List<Sample>) {
     }
   }
 }
+
+// A record that stops at its amount, which may be empty or unreadable, with no line ending.
+table LastField | text: Str {
+  price         | "0.10"
+  refund        | "-3"
+  empty         | ""
+  word          | "free"
+}
+
+data Unended { day: DayOfMonth, amount: LastField }
+
+// A record, and the one that it was appended to, if any.
+data Delivered { after: Unended?, record: Sample }
+
+fn Delivered.line(self) -> Text {
+  first = @after else return @record.line()
+  "DATA|2020-01-0{first.day}|{first.amount.text}{@record.line()}"
+}
+
+// Only the second record's date shows a join.
+fn Delivered.day(self) -> DayOfMonth {
+  first = @after else return @record.day
+  if @record.day == 0 { first.day } else { 0 }
+}
+
+test "no retained record is lost by being appended to another's amount" (lines: List<Delivered>) {
+  (sieve, output) = sifted(lines.map(line => line.line()))
+  for line in lines {
+    if line.record.day >= 5 { expect output.contains(line.record.line()) }
+  }
+
+  kept = lines.filter(line => line.day() is 0 | 5..=9)
+  days = kept.filter(line => line.day() != 0).map(line => day("2020-01-0{line.day()}"))
+  expect output == kept.map(line => line.line()).join("")
+  expect sieve.original_count == lines.size and sieve.kept.records == kept.size
+  expect sieve.kept.total
+    == kept.filter(line => line.after is none).sum(line => Int(line.record.amount) * 1_000_000)
+  expect sieve.kept.dates?.oldest == days.min() and sieve.kept.dates?.newest == days.max()
+  expect sieve.flags.filter(flag => flag.reason is :unreadable_date).sum(flag => flag.lines)
+    == lines.count(line => line.day() == 0)
+}
