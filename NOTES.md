@@ -9,10 +9,10 @@ SPEC.md is a brief, so each of these was decided here. The owner should confirm 
 - **Should a file with several hard links be changed?** For now it's left alone and reported, since its other names would keep the records that the report called removed.
 
 ## Rules that must always hold
-1. A record that's still within its retention period survives, byte for byte and in order, even if the run crashes or a delivery arrives during it.
+1. A record that's still within its retention period survives, byte for byte and in order, even if the run crashes or a delivery arrives during it. The one exception is a record that's joined to another line in a way that README.md says isn't recognized.
 2. After a run, no record is older than the cutoff, except in the files and folders that the report says it couldn't finish.
 3. The kept and removed counts add up to the original count, and every removed record is reported under its day and type.
-4. A line whose date can't be read is kept and flagged.
+4. A line whose date can't be read, or that's taken for joined records, survives byte for byte and is flagged at every run.
 5. A rewritten file's count and total lines, and its inventory row, match what's left in it.
 6. A file that has changed is always examined again.
 7. A dry run changes nothing.
@@ -21,7 +21,7 @@ SPEC.md is a brief, so each of these was decided here. The owner should confirm 
 - A record's day is the one that's written in it. Its time and time zone are ignored.
 - Counting back by months to a day that doesn't exist gives that month's last day. A cutoff later than today is refused.
 - A line with a carriage return inside it, or a count or total with letters in its figure, is treated as having an unreadable date, since it may be several lines run together.
-- A record with an unreadable amount still expires by its date. While it's kept, it's flagged and adds nothing to a total.
+- A record with an unreadable amount still expires by its date, unless it's taken for joined records. While it's kept, it's flagged and adds nothing to a total.
 - A file with no records is kept. No count line, total line, inventory or inventory row is ever added, and no folder of the user's is removed.
 - A wrong count or total in a file with nothing to remove is flagged, and not corrected.
 - A rewritten total has two decimal places, or more if it needs them. A rewritten count has no leading zeros.

@@ -43,6 +43,8 @@ A billing file's name ends in `.cdr`. Its lines end in LF or CR LF, in any encod
 
 A date is `YYYY-MM-DD`, which a `T` or a space and a time may follow. An amount has up to six decimal places. Any other line that isn't blank is a record with an unreadable date, and is kept and flagged.
 
+A delivery that's appended to a file with no final line ending joins two records, as in `SMS|2019-12-31|0.10VOICE|2024-02-02|2.50`. So a record whose third field is neither empty nor a readable amount, and whose fourth field is a readable date, is treated as having an unreadable date, whatever its two dates are. It's kept and flagged, counts as one record, adds nothing to a total, and gives no date to an inventory row. A record that's joined anywhere else, such as after another record's free text or to a header, isn't recognized, and shares the fate of the line that it's on.
+
 A folder's inventory is the file `INVENTORY`, with a row for each billing file:
 
     NAME|RECORDS|TOTAL|OLDEST DATE|NEWEST DATE|anything
@@ -66,7 +68,7 @@ Proved, taking each line as the parser reads it:
 - A dry run only reads and locks files, and a real run prints its report before it clears the journals.
 
 Only tested:
-- Parsing lines, counting back to the cutoff, taking fingerprints, finding the files and streaming them through the sieve.
+- Parsing lines, recognizing joined records, counting back to the cutoff, taking fingerprints, finding the files and streaming them through the sieve.
 - The figures in count lines, total lines and inventories, and the report's text.
 - Surviving kills, power cuts, failing disks, overlapping runs and racing deliveries, on a simulated machine.
 - Modes, links, pipes, open writers and large files, on a real file system.

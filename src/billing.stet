@@ -40,7 +40,14 @@ pub fn parse(line: [u8]) -> Line {
     return if kind == "COUNT".bytes { :count(control) } else { :total(control) }
   }
 
-  amount = if others is some(tail) { money.parse(tail.cut('|').0) } else { none }
+  (third, free_text) = (others else []).cut('|')
+  amount = money.parse(third)
+
+  // A record that's joined to this one runs its type into the amount, and its date comes next.
+  if amount is none and not third.is_empty() and free_text is some(tail) {
+    if parse_date(tail.cut('|').0) is not none { return unreadable() }
+  }
+
   :record(Record { kind, date: parse_date(second), amount })
 }
 
