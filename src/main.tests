@@ -179,6 +179,63 @@ test "a date in a record's free text doesn't keep it" with scenarios {
   })
 }
 
+test "a deleted file's flags name its lines as they were" with scenarios {
+  stdout = """
+    Removed records dated before 2020-01-01
+    Files: 0 kept, 0 trimmed, 1 deleted
+    Records: 2 = 0 kept + 2 removed
+
+    Removed by day and type:
+      2019-12-30  SMS  1
+      2019-12-31  SMS  1
+
+    Changes:
+      delete t/a.cdr: 2 removed
+
+    Flagged:
+      t/a.cdr: line 4: the count was 5, but should have been 2
+      t/a.cdr: line 5: the total was 0.90, but should have been 0.20
+
+    Examined: 1 read, 0 unchanged, 0 not billing files
+
+    """
+
+  with_one_file(
+    "HDR|north\nSMS|2019-12-30|0.10\nSMS|2019-12-31|0.10\nCOUNT|5\nTOTAL|0.90\n",
+    () => {
+      expect run_command(command) == CommandResult { exit_code: 1, stdout }
+      expect read_file("t/a.cdr") is none
+    },
+  )
+}
+
+test "a deleted and a trimmed file in one run each have their own line numbers" with scenarios {
+  stdout = """
+    Removed records dated before 2020-01-01
+    Files: 0 kept, 1 trimmed, 1 deleted
+    Records: 4 = 1 kept + 3 removed
+
+    Removed by day and type:
+      2019-12-31  SMS  3
+
+    Changes:
+      delete t/a.cdr: 2 removed
+      trim t/b.cdr: 1 removed, 1 kept
+
+    Flagged:
+      t/a.cdr: line 5: the count was 7, but should have been 1
+      t/b.cdr: line 2: the count was 7, but should have been 2
+
+    Examined: 2 read, 0 unchanged, 0 not billing files
+
+    """
+
+  with_one_file("SMS|2019-12-31|1\n\nCOUNT|1\nSMS|2019-12-31|1\nCOUNT|7\n", () => {
+    write_file("t/b.cdr", "SMS|2019-12-31|1\nSMS|2020-01-01|1\nCOUNT|7\n")
+    expect run_command(command) == CommandResult { exit_code: 1, stdout }
+  })
+}
+
 test "a report that couldn't be printed comes with the next run's" with scenarios {
   with_tree(() => {
     process = scenarios.start_command(command)
