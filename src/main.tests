@@ -236,6 +236,60 @@ test "a deleted and a trimmed file in one run each have their own line numbers" 
   })
 }
 
+// A line that should be flagged ends in a ! and the start of its flag, wherever a trim moves it.
+table Sample | is_kept_record: Bool | text: Str {
+  header     | false                | "HDR|north"
+  blank      | false                | ""
+  outdated   | false                | "SMS|2019-12-31|1"
+  count      | false                | "COUNT|-1|!the count was -1"
+  total      | false                | "TOTAL|-1|!the total was -1"
+  retained   | true                 | "SMS|2020-01-01|1"
+  unpriced   | true                 | "SMS|2020-01-01|free|!unreadable amount"
+  undated    | true                 | "SMS|soon|1|!unreadable date"
+  joined     | true                 | "SMS|2019-12-31|1SMS|2024-02-02|1|!unreadable date"
+}
+
+fn file_of(samples: [Sample]) -> Text { samples.map(sample => "{sample.text}\n").join("") }
+
+fn marked_lines(contents: Str) -> List<Text> {
+  var marked = List<Text>()
+  for at, line in contents.lines() {
+    if line.cut('!').1 is some(reason) { marked.push("{at + 1}: {reason}") }
+  }
+
+  marked
+}
+
+// What the report says of a file, in the same form as `marked_lines`.
+fn flagged_lines(stdout: Str, path: Str) -> List<Text> {
+  var flagged = List<Text>()
+  for line in stdout.lines() {
+    if not line.starts_with("  {path}: line") { continue }
+    parts = line.split(':').list()
+    numbers = parts[1].words().list()[1].split('-').filter_map(digits => digits.to_int())
+    reason = parts[2].trim().cut(',').0
+    for number in numbers[0]..=numbers[numbers.size - 1] { flagged.push("{number}: {reason}") }
+  }
+
+  flagged
+}
+
+test "every flag names its line, as the run left it or found it" (samples: List<Sample>)
+    with scenarios {
+  set_time_limit(120s)
+  contents = file_of(samples)
+  nothing_to_keep = file_of(samples.filter(sample => not sample.is_kept_record))
+  with_one_file(contents, () => {
+    write_file("t/b.cdr", nothing_to_keep)
+    for arguments in ["{command} -n", "{command}"] {
+      stdout = run_command(arguments).stdout
+      for (path, before) in [("t/a.cdr", contents), ("t/b.cdr", nothing_to_keep)] {
+        expect flagged_lines(stdout, path) == marked_lines(read_file(path) else before)
+      }
+    }
+  })
+}
+
 test "a report that couldn't be printed comes with the next run's" with scenarios {
   with_tree(() => {
     process = scenarios.start_command(command)
