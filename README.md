@@ -69,7 +69,7 @@ Proved, taking each line as the parser reads it:
 
 Only tested:
 - Parsing lines, recognizing joined records, counting back to the cutoff, taking fingerprints, finding the files and streaming them through the sieve.
-- The figures in count lines, total lines and inventories, and the report's text.
+- The figures in count lines, total lines and inventories, and the report's text, including the line numbers in its flags.
 - Surviving kills, power cuts, failing disks, overlapping runs and racing deliveries, on a simulated machine.
 - Modes, links, pipes, open writers and large files, on a real file system.
 

@@ -28,16 +28,17 @@ pub fn Account.of_kept_file(records: Int) -> Account {
   Account { kept_files: 1, original: records, kept: records }
 }
 
-// The account of one file, once its verdict is carried out. In a dry run, flags keep the numbers
-// that their lines have now.
+// The account of one file, once its verdict is carried out. Flags keep the numbers that their lines
+// had when they were read, unless the file is really trimmed.
 pub fn Account.of_file(path: Str, file: Sieve, is_dry_run: Bool) -> Account {
   claim result.original == file.original_count and result.removed.total == file.removed.total
 
+  was_trimmed = not is_dry_run and file.verdict() is :trim
   var account = Account {
     original: file.original_count,
     kept: file.kept.records,
     removed: file.removed,
-    flags: file.flags.map(flag => "{path}: {flag.describe(was_trimmed: not is_dry_run)}"),
+    flags: file.flags.map(flag => "{path}: {flag.describe(was_trimmed)}"),
   }
 
   match file.verdict() {
