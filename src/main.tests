@@ -236,6 +236,16 @@ test "a deleted and a trimmed file in one run each have their own line numbers" 
   })
 }
 
+test "joined records are flagged even if their file can't be trimmed" with scenarios {
+  contents = "SMS|2019-12-31|1\nSMS|2019-12-31|0.10VOICE|2024-02-02|2.50\n"
+  with_one_file(contents, () => {
+    scenarios.main_host().edit_disk(disk => disk.supports_swaps = false)
+    outcome = run_command(command)
+    expect outcome.exit_code == 3 and read_file("t/a.cdr") == contents
+    expect outcome.stdout.contains("t/a.cdr: line 2: unreadable date")
+  })
+}
+
 // A line that should be flagged ends in a ! and the start of its flag, wherever a trim moves it.
 table Sample | is_kept_record: Bool | text: Str {
   header     | false                | "HDR|north"
