@@ -1,4 +1,5 @@
 // These tests run the real main on a simulated machine.
+import file_details
 import sim
 import server/scenarios { CommandResult, read_file, run_command, write_file }
 
@@ -284,13 +285,29 @@ fn flagged_lines(stdout: Str, path: Str) -> List<Text> {
   flagged
 }
 
-test "every flag names its line, as the run left it or found it" (samples: List<Sample>)
-    with scenarios {
+type Hindrance = nothing | hard_link | no_swaps | full_disk
+
+fn Hindrance.set_up(self) {
+  scenarios.main_host().edit_disk(disk => match self {
+    :nothing => {}
+    :hard_link => with Fs, Disk, FileInfo, FileControl = edit disk {
+      file_details.make_hard_link("t/a.cdr", "backup")
+    }
+    :no_swaps => disk.supports_swaps = false
+    :full_disk => disk.free_bytes = 0
+  })
+}
+
+test "every flag names its line, as the run left it or found it" (
+  samples: List<Sample>,
+  hindrance: Hindrance,
+) with scenarios {
   set_time_limit(120s)
   contents = file_of(samples)
   nothing_to_keep = file_of(samples.filter(sample => not sample.is_kept_record))
   with_one_file(contents, () => {
     write_file("t/b.cdr", nothing_to_keep)
+    hindrance.set_up()
     for arguments in ["{command} -n", "{command}"] {
       stdout = run_command(arguments).stdout
       for (path, before) in [("t/a.cdr", contents), ("t/b.cdr", nothing_to_keep)] {
