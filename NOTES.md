@@ -16,6 +16,7 @@ SPEC.md is a brief, so each of these was decided here. The owner should confirm 
 5. A rewritten file's count and total lines, and its inventory row, match what's left in it.
 6. A file that has changed is always examined again.
 7. A dry run changes nothing.
+8. Every flag names the line that it's about: in the file as the run left it, or as it was if the run deleted it.
 
 ## Other rules
 - A record's day is the one that's written in it. Its time and time zone are ignored.
@@ -25,12 +26,12 @@ SPEC.md is a brief, so each of these was decided here. The owner should confirm 
 - A file with no records is kept. No count line, total line, inventory or inventory row is ever added, and no folder of the user's is removed.
 - A wrong count or total in a file with nothing to remove is flagged, and not corrected.
 - A rewritten total has two decimal places, or more if it needs them. A rewritten count has no leading zeros.
-- A flag's line number refers to the file as the run left it, or as it was if the run deleted it. A flagged file is read and flagged again at every run.
+- A flagged file is read and flagged again at every run.
 - A trimmed file keeps its mode, group and ACL, and its owner if root runs the program. It gets a new modification time.
 - `.cdr` may be in either case. Other files, including compressed ones, are only counted. Symbolic links below the top are never followed, and a link or a pipe that's named like a billing file is reported as not finished.
 - A file that's open for writing is left for a later run. Linux tells that only to root and the file's owner, so anyone else's run waits until the file has been unchanged for an hour, and would miss a writer that had been idle for longer.
 - Trimming a file or updating an inventory needs a file system that can swap two files in one step. Elsewhere, as on NFS, it's reported as not finished.
-- The counts in a report leave out the files that weren't finished.
+- The counts in a report leave out the files that weren't finished. Those that were read still have their lines flagged.
 - If deliveries reach a file both just before and just after it's changed, one version is set aside as `NAME.N.rescued`. Every run reports it until someone merges and removes it.
 - Runs on the same folder wait for each other.
 - Changes that an earlier run may not have reported are listed apart, at the end of the next real run's report. They appear in both reports if that run was stopped just after printing, or overlapped this one from another level of the tree.

@@ -26,7 +26,13 @@ data Saved {
 
 Saved is Bytes { is_saved = true }
 
-pub type Journal { saved: Saved, batch: List<Plan> = [], draft_bytes: Int = 0, spares: Int = 0 }
+pub type Journal {
+  pub readonly changed: Set<Text> = Set(),  // This run has changed and reported these files.
+  saved: Saved,
+  batch: List<Plan> = [],
+  draft_bytes: Int = 0,
+  spares: Int = 0,
+}
 
 // Settles whatever an earlier run left pending, and adds what that run didn't report to `report`.
 pub fn recover(folder: io.Folder, edit report: Report) -> Journal {
@@ -60,10 +66,10 @@ pub fn Journal.plan(edit self, take plan: Plan) {
 
 pub fn Journal.is_batch_full(self) -> Bool { @draft_bytes >= batch_bytes }
 
-// Carries out the planned changes, reports each, and returns the names of the files that it
-// changed. If this fails, the folder has to be left alone until `recover` has run.
-pub fn Journal.commit(edit self, folder: io.Folder, edit report: Report) -> List<Text> {
-  if @batch.is_empty() { return [] }
+// Carries out the planned changes, and reports each. If this fails, the folder mustn't be changed
+// until `recover` has run.
+pub fn Journal.commit(edit self, folder: io.Folder, edit report: Report) {
+  if @batch.is_empty() { return }
   batch = replace(edit @batch, [])
   @draft_bytes = 0
   folder.sync_all(
@@ -78,11 +84,11 @@ pub fn Journal.commit(edit self, folder: io.Folder, edit report: Report) -> List
 
   @record(folder, made)
   for plan in made {
+    @changed.add(plan.change.name)
     if plan.account is some(account) { report.account.add(account) }
   }
 
   discard_spares(folder)
-  made.map(plan => plan.change.name)
 }
 
 pub fn Journal.stale_rows(self) -> List<Text> { @saved.stale_rows.keys() }

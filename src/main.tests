@@ -434,18 +434,19 @@ test "two runs at once act as if one ran after the other" with scenarios {
 const max_operations = 400
 
 // Runs the command, and calls `meddle` before one of its file operations, trying each in turn.
-fn run_with_meddling(meddle: concurrent fn()) {
+fn run_with_meddling(meddle: concurrent fn()) -> CommandResult {
   operation = each(1..=max_operations)
-  (_, meddled) =
+  (outcome, meddled) =
     sim.pause_at_file_operation(operation, 1m, () => run_command(command), _ => meddle())
   if operation == max_operations { expect meddled is none }  // So no operation was left out.
   if meddled is none { meddle() }
+  outcome
 }
 
 test "a run on part of the tree can overlap a run on all of it" with scenarios {
   set_time_limit(120s)
   with_tree(() => {
-    run_with_meddling(() => {
+    _ = run_with_meddling(() => {
       expect run_command("t/north --before 2020-01-01").exit_code == 0
     })
 
@@ -463,11 +464,22 @@ test "a delivery survives, at whatever point of a run it arrives" with scenarios
   )
 
   with_tree(() => {
-    run_with_meddling(() => write_file(path, "{before}{late}"))
+    _ = run_with_meddling(() => write_file(path, "{before}{late}"))
     expect read_file(path) is some(now) and now.ends_with(late)
 
     expect run_command(command).exit_code == 0
     expect read_file(path) is some(later) and later.ends_with(late)
     expect files_containing("SMS|2019-12-31") == 1
+  })
+}
+
+test "a file that's left because of a delivery is flagged as it now stands" with scenarios {
+  set_time_limit(120s)
+  delivered = file_of([:header, :outdated, :joined])
+  with_one_file(file_of([:outdated, :joined]), () => {
+    outcome = run_with_meddling(() => write_file("t/a.cdr", delivered))
+    if outcome.exit_code == 3 {
+      expect flagged_lines(outcome.stdout, "t/a.cdr") == marked_lines(delivered)
+    }
   })
 }

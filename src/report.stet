@@ -38,7 +38,7 @@ pub fn Account.of_file(path: Str, file: Sieve, is_dry_run: Bool) -> Account {
     original: file.original_count,
     kept: file.kept.records,
     removed: file.removed,
-    flags: file.flags.map(flag => "{path}: {flag.describe(was_trimmed)}"),
+    flags: flag_lines(path, file, was_trimmed),
   }
 
   match file.verdict() {
@@ -54,6 +54,15 @@ pub fn Account.of_file(path: Str, file: Sieve, is_dry_run: Bool) -> Account {
   }
 
   account
+}
+
+// A file whose verdict couldn't be carried out isn't counted, but its lines are still flagged.
+pub fn Account.of_unfinished_file(path: Str, file: Sieve) -> Account {
+  Account { flags: flag_lines(path, file, was_trimmed: false) }
+}
+
+fn flag_lines(path: Str, file: Sieve, was_trimmed: Bool) -> List<Text> {
+  file.flags.map(flag => "{path}: {flag.describe(was_trimmed)}")
 }
 
 pub fn Account.add(edit self, other: Account) {

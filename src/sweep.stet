@@ -22,26 +22,43 @@ pub fn preview(folder: io.Folder, edit report: Report) {
 
 // Returns the changes to acknowledge once the report has been printed.
 pub fn enforce(folder: io.Folder, edit report: Report) -> Account {
-  var changes = journal.recover(folder, edit report)
-  expire_files(folder, edit changes, edit report) catch e { report.add_failure(e) }
+  var changes = journal.recover(folder, edit report), flagged = List<Text>()
+  expire_files(folder, edit changes, edit flagged, edit report) catch e { report.add_failure(e) }
+  for name in flagged {
+    if not changes.changed.has(name) { flag_unfinished(folder, name, edit report) }
+  }
+
   changes.unreported()
 }
 
-fn expire_files(folder: io.Folder, edit changes: Journal, edit report: Report) {
-  var files = Survey(folder), trimmed = Map<Text, Summary>(), changed = List<Text>()
+// The file is read again, since a delivery or a half-finished change may have moved its lines.
+fn flag_unfinished(folder: io.Folder, name: Str, edit report: Report) {
+  found = reading.examine(folder, name, report.cutoff) catch e { return report.add_failure(e) }
+  report.account.add(Account.of_unfinished_file(found.file.name, found.sifted))
+}
+
+// Adds to `flagged` each file with flags that it sets out to change.
+fn expire_files(
+  folder: io.Folder,
+  edit changes: Journal,
+  edit flagged: List<Text>,
+  edit report: Report,
+) {
+  var files = Survey(folder), trimmed = Map<Text, Summary>()
   for name in billing_names(folder) {
     found = files.find_expired(folder, name, edit report) else continue
     if found.sifted.verdict() is :trim { trimmed[name] = found.sifted.kept }
+    if not found.sifted.flags.is_empty() { flagged.push(name) }
     plan_change(folder, name, found, edit changes) catch e { report.add_failure(e) }
-    if changes.is_batch_full() { changed.append(changes.commit(folder, edit report)) }
+    if changes.is_batch_full() { changes.commit(folder, edit report) }
   }
 
-  changed.append(changes.commit(folder, edit report))
+  changes.commit(folder, edit report)
 
   files.save_index(folder)
 
   var summaries = copy files.kept
-  for name in changed {
+  for name in changes.changed {
     if trimmed.get(name) is some(summary) { summaries[name] = summary }
   }
 
@@ -121,5 +138,6 @@ fn rewrite_inventory(
   }
 
   changes.plan(Plan { change, seen: state.fingerprint, account: none })
-  changes.commit(folder, edit report).has(name)
+  changes.commit(folder, edit report)
+  changes.changed.has(name)
 }
