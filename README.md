@@ -43,7 +43,7 @@ A billing file's name ends in `.cdr`. Its lines end in LF or CR LF, in any encod
 
 A date is `YYYY-MM-DD`, which a `T` or a space and a time may follow. An amount has up to six decimal places. Any other line that isn't blank is a record with an unreadable date, and is kept and flagged.
 
-A delivery that's appended to a file with no final line ending joins two records, as in `SMS|2019-12-31|0.10VOICE|2024-02-02|2.50`. So a record whose third field is neither empty nor a readable amount, and whose fourth field is a readable date, is treated as having an unreadable date, whatever its two dates are. It's kept and flagged, counts as one record, adds nothing to a total, and gives no date to an inventory row. A record that's joined anywhere else, such as after another record's free text or to a header, isn't recognized, and shares the fate of the line that it's on.
+A delivery that's appended to a file with no final line ending joins two records, as in `SMS|2019-12-31|0.10VOICE|2024-02-02|2.50`. So a record whose third field is neither empty nor a readable amount, and whose fourth field is a readable date, is treated as having an unreadable date, whatever its two dates are. It's kept and flagged, counts as one record, adds nothing to a total, and gives no date to an inventory row. A record that's joined anywhere else, such as after another record's free text or to a header, isn't recognized, and shares the fate of the line that it's on. So does one whose own date is unreadable, or whose type reads as more of the amount, as `7` or `E1` would.
 
 A folder's inventory is the file `INVENTORY`, with a row for each billing file:
 
