@@ -19,8 +19,67 @@ pub const byte_order_mark = "\u{feff}"
 
 pub fn is_billing_name(name: Str) -> Bool { name.lower_ascii().ends_with(".cdr") }
 
+// These spec functions give the format as README.md does, by a line's fields.
+pub spec fn content_of(line: [u8]) -> [u8] {
+  if line.ends_with("\r\n") { return line[..line.size - 2] }
+  if line.ends_with("\n") or line.ends_with("\r") { line[..line.size - 1] } else { line }
+}
+
+spec fn text_of(line: [u8]) -> [u8] {
+  content = content_of(line)
+  if content.starts_with(byte_order_mark) { content[3..] } else { content }
+}
+
+// Columns count from 0, and a field that's missing is as good as an empty one.
+spec fn field_at(line: [u8], column: Int) -> [u8] { text_of(line).parts('|').get(column) else [] }
+
+spec fn day_in(field: [u8]) -> Date? {
+  if field.size == 10 or (field.size > 10 and field[10] is 'T' | ' ') {
+    time.parsed_date(field[..10])
+  } else {
+    none
+  }
+}
+
+spec fn has_fields(line: [u8]) -> Bool { text_of(line).has('|') and not text_of(line).has('\r') }
+
+spec fn is_tagged(line: [u8], tag: [u8]) -> Bool { has_fields(line) and field_at(line, 0) == tag }
+
+spec fn is_control(line: [u8], tag: [u8]) -> Bool {
+  is_tagged(line, tag) and every byte in field_at(line, 1) { not byte.is_letter() }
+}
+
+spec fn is_split_at_figure(line: [u8], control: Control) -> Bool {
+  control.before + control.figure + control.after == line
+    and control.figure == field_at(line, 1)
+    and control.before.size
+      == content_of(line).size - text_of(line).size + field_at(line, 0).size + 1
+}
+
 // Takes a line with its ending. Whatever isn't recognized as something else is a record.
 pub fn parse(line: [u8]) -> Line {
+  // No record is taken for a line that's rewritten, or that can't keep its file from deletion.
+  claim (result is :blank) == text_of(line).trim().is_empty()
+  claim (result is :header) == is_tagged(line, "HDR")
+  claim (result is :count(_)) == is_control(line, "COUNT")
+  claim (result is :total(_)) == is_control(line, "TOTAL")
+  claim if result is :count(control) | :total(control) { is_split_at_figure(line, control) }
+
+  // A record is its first three fields, unless the line may be several that have run together.
+  claim if result is :record(record) {
+    amount = money.parse(field_at(line, 2))
+    is_joined = is_tagged(line, "COUNT")
+      or is_tagged(line, "TOTAL")
+      or (field_at(line, 2).size > 0 and amount is none and day_in(field_at(line, 3)) is not none)
+    if has_fields(line) and not is_joined {
+      record.kind == field_at(line, 0)
+        and record.date == day_in(field_at(line, 1))
+        and record.amount == amount
+    } else {
+      record.date is none and record.amount is none
+    }
+  }
+
   content = without_ending(line)
   text = content.strip_prefix(byte_order_mark) else content
   if text.trim().is_empty() { return :blank }
@@ -42,6 +101,9 @@ pub fn parse(line: [u8]) -> Line {
 
   (third, free_text) = (others else []).cut('|')
   amount = money.parse(third)
+  prove field_at(line, 2) == third and field_at(line, 3) == (free_text else []).cut('|').0 by {
+    parts_three(text, '|')
+  }
 
   // A record that's joined to this one runs its type into the amount, and its date comes next.
   if amount is none and not third.is_empty() and free_text is some(tail) {
@@ -54,12 +116,16 @@ pub fn parse(line: [u8]) -> Line {
 fn unreadable() -> Line { :record(Record { kind: [], date: none, amount: none }) }
 
 pub fn without_ending(line: [u8]) -> [u8] {
+  claim result == content_of(line)
+
   content = line.strip_suffix("\n") else line
   content.strip_suffix("\r") else content
 }
 
 // Reads YYYY-MM-DD. A time may follow a T or a space, and doesn't affect the day.
 fn parse_date(field: [u8]) -> Date? {
+  claim result == day_in(field)
+
   if field.size > 10 and field[10] is not 'T' | ' ' { return none }
   Date.parse(try field.slice(0, 10))
 }
