@@ -32,6 +32,7 @@ pub fn Account.of_kept_file(records: Int) -> Account {
 // had when they were read, unless the file is really trimmed.
 pub fn Account.of_file(path: Str, file: Sieve, is_dry_run: Bool) -> Account {
   claim result.original == file.original_count and result.removed.total == file.removed.total
+  claim identical(result.removed, file.removed)
 
   was_trimmed = not is_dry_run and file.verdict() is :trim
   var account = Account {
@@ -67,6 +68,9 @@ fn flag_lines(path: Str, file: Sieve, was_trimmed: Bool) -> List<Text> {
 
 pub fn Account.add(edit self, other: Account) {
   claim @kept == old @kept + other.kept and @original == old @original + other.original
+  claim every key: (Date, Text) {
+    @removed.count_of(key) == (old @removed).count_of(key) + other.removed.count_of(key)
+  }
 
   @kept_files += other.kept_files
   @trimmed_files += other.trimmed_files

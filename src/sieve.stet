@@ -65,6 +65,15 @@ pub fn Sieve.sift(edit self, line: [u8], edit output: List<u8>) {
       output.starts_with(old output) and @original_count == old @original_count
   }
 
+  // A removal is counted under its own day and type, and under no other.
+  claim every key: (Date, Text) {
+    is_removed = billing.parse(line) is :record(record)
+      and record.date == key.0
+      and key.0 < @cutoff
+      and record.kind.utf8_lossy() == key.1
+    @removed.count_of(key) == (old @removed).count_of(key) + if is_removed { 1 } else { 0 }
+  }
+
   // No kept record is forgotten, or lies outside the range of dates.
   claim @kept.records >= old @kept.records
   claim every day: Date {

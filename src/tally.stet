@@ -9,6 +9,8 @@ pub Tally is Bytes
 
 pub fn Tally.new() -> Tally { Tally {} }
 
+pub spec fn Tally.count_of(self, key: (Date, Text)) -> Int { @counts.get(key) else 0 }
+
 pub fn Tally.add(edit self, day: Date, kind: Str, count: Int) {
   claim @total == old @total + count
   claim every other: (Date, Text) {
@@ -24,9 +26,17 @@ pub fn Tally.add(edit self, day: Date, kind: Str, count: Int) {
 
 pub fn Tally.add_all(edit self, other: Tally) {
   claim @total == old @total + other.total
+  claim every key: (Date, Text) {
+    @count_of(key) == (old self).count_of(key) + other.count_of(key)
+  }
 
   for at, entry in other.counts.entry_list() {
     invariant @total == old @total + other.counts.values()[..at].sum()
+    invariant every key: (Date, Text) {
+      @count_of(key)
+        == (old self).count_of(key)
+          + if other.counts.keys()[..at].has(key) { other.count_of(key) } else { 0 }
+    }
 
     @add(entry.key.0, entry.key.1, entry.value)
   }
