@@ -31,6 +31,16 @@ fn Summary.add(edit self, record: Record) {
 // What the next count or total line should say, in the original file and in the trimmed one.
 data Balance { original: i128 = 0, kept: i128 = 0 }
 
+spec fn Balance.is_zero(self) -> Bool { @original == 0 and @kept == 0 }
+
+spec fn Balance.has_grown(self, before: Balance, share: Int, is_kept: Bool) -> Bool {
+  @original == before.original + share and @kept == before.kept + if is_kept { share } else { 0 }
+}
+
+spec fn is_retained(record: Record, cutoff: Date) -> Bool {
+  if record.date is some(day) { day >= cutoff } else { true }
+}
+
 pub type Verdict = keep | delete | trim
 
 // One pass over one file.
@@ -46,7 +56,12 @@ pub type Sieve {
 }
   claim @kept.records + @removed.total == @original_count
 
-pub fn Sieve.new(cutoff: Date) -> Sieve { Sieve { cutoff } }
+pub fn Sieve.new(cutoff: Date) -> Sieve {
+  claim result.cutoff == cutoff and result.original_count == 0 and result.kept == Summary {}
+  claim result.removed.counts.is_empty() and result.count.is_zero() and result.total.is_zero()
+
+  Sieve { cutoff }
+}
 
 // Takes the file's next line, with its ending, and appends what the trimmed file has in its place.
 pub fn Sieve.sift(edit self, line: [u8], edit output: List<u8>) {
@@ -63,6 +78,19 @@ pub fn Sieve.sift(edit self, line: [u8], edit output: List<u8>) {
     :header | :blank => output == old output + line and @original_count == old @original_count
     :count(_) | :total(_) =>
       output.starts_with(old output) and @original_count == old @original_count
+  }
+
+  // A count or total line gets the figure for the records kept since the last line of its kind.
+  claim match billing.parse(line) {
+    :record(record) => @count.has_grown(old @count, 1, is_retained(record, @cutoff))
+      and @total.has_grown(old @total, record.amount else 0, is_retained(record, @cutoff))
+    :header | :blank => @count == old @count and @total == old @total
+    :count(control) => @count.is_zero()
+      and @total == old @total
+      and output == old output + control.before + signed_decimal(old @count.kept) + control.after
+    :total(control) => @total.is_zero()
+      and @count == old @count
+      and output == old output + control.before + money.written(old @total.kept) + control.after
   }
 
   // A removal is counted under its own day and type, and under no other.
