@@ -19,6 +19,21 @@ spec fn covers(summary: Summary, day: Date) -> Bool {
   summary.dates is some(dates) and dates.oldest <= day and day <= dates.newest
 }
 
+// Whether this describes just the records that `before` does, and one more.
+spec fn Summary.has_grown(self, before: Summary, record: Record) -> Bool {
+  @records == before.records + 1
+    and @total == before.total + (record.amount else 0)
+    and if record.date is some(day) {
+      @dates is some(dates)
+        and dates.oldest
+          == (if before.dates is some(had) and had.oldest < day { had.oldest } else { day })
+        and dates.newest
+          == (if before.dates is some(had) and had.newest > day { had.newest } else { day })
+    } else {
+      @dates == before.dates
+    }
+}
+
 fn Summary.add(edit self, record: Record) {
   @records += 1
   if record.amount is some(amount) { @total += amount }
@@ -100,6 +115,13 @@ pub fn Sieve.sift(edit self, line: [u8], edit output: List<u8>) {
       and key.0 < @cutoff
       and record.kind.utf8_lossy() == key.1
     @removed.count_of(key) == (old @removed).count_of(key) + if is_removed { 1 } else { 0 }
+  }
+
+  // The figures for the inventory take in each kept record, and nothing else.
+  claim if billing.parse(line) is :record(record) and is_retained(record, @cutoff) {
+    @kept.has_grown(old @kept, record)
+  } else {
+    @kept == old @kept
   }
 
   // No kept record is forgotten, or lies outside the range of dates.
