@@ -7,13 +7,33 @@ pub type Reason =
   | wrong_total(stated: Text, actual: Text)
 
 // A run of adjacent lines. It starts at `line`, or at `trimmed_line` once the file is trimmed.
-pub data Flag { reason: Reason, line: Int, trimmed_line: Int, lines: Int = 1 }
+pub data Flag { reason: Reason, line: Int, trimmed_line: Int, lines: Size = 1 }
+
+// What a flag says of one of its lines.
+pub spec data Mark { reason: Reason, line: Int, trimmed_line: Int }
+
+pub spec fn Flag.marks(self) -> [Mark] {
+  range_list(0, @lines)
+    .map(at => Mark { reason: @reason, line: @line + at, trimmed_line: @trimmed_line + at })
+}
+
+pub spec fn marks(flags: [Flag]) -> [Mark] {
+  opaque
+  flags.flat_map(flag => flag.marks())
+}
 
 // Adjacent flags are joined, so that a file full of rubbish doesn't flood the report.
 pub fn add(edit flags: List<Flag>, take flag: Flag) {
+  claim marks(flags) == marks(old flags) + flag.marks()
+  claim flags.last() is some(last)
+    and last.reason == flag.reason
+    and last.line + last.lines == flag.line + flag.lines
+
   if not flags.is_empty() {
     edit last = flags[flags.size - 1]
-    if last.reason == flag.reason and last.line + last.lines == flag.line {
+    if last.reason == flag.reason
+        and last.line + last.lines == flag.line
+        and last.trimmed_line + last.lines == flag.trimmed_line {
       last.lines += flag.lines
       return
     }

@@ -49,7 +49,13 @@ pub fn format(total: Total) -> Text {
 }
 
 // Whether the field gives this total, which may be larger than any one amount.
+pub spec fn is_stated(field: [u8], total: Int) -> Bool {
+  if parse(field) is some(amount) { amount == total } else { field == written(total) }
+}
+
 pub fn states(field: [u8], total: Total) -> Bool {
+  claim result == is_stated(field, total)
+
   if parse(field) is some(amount) { amount == total } else { field == format(total).bytes }
 }
 

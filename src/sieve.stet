@@ -1,7 +1,7 @@
 // Decides what becomes of each line of a billing file, and so of the file. It uses no ports.
 import time { Date }
 import ./billing { Control, Record }
-import ./flags { Flag }
+import ./flags { Flag, Mark }
 import ./money
 import ./retention
 import ./tally { Tally }
@@ -71,9 +71,34 @@ pub type Sieve {
 }
   claim @kept.records + @removed.total == @original_count
 
+// Whether this line has to be flagged, if it comes next.
+spec fn Sieve.needs_flag(self, line: billing.Line) -> Bool {
+  match line {
+    :record(record) =>
+      record.date is none or (record.amount is none and is_retained(record, @cutoff))
+    :header | :blank => false
+    :count(control) =>
+      not (control.figure.parse_digits(10) is some(stated) and stated == @count.original)
+    :total(control) => not money.is_stated(control.figure, @total.original)
+  }
+}
+
+spec fn Sieve.is_reason_for(self, line: billing.Line, reason: flags.Reason) -> Bool {
+  match (line, reason) {
+    (:record(record), :unreadable_date) => record.date is none
+    (:record(record), :unreadable_amount) => record.date is not none
+    (:count(control), :wrong_count(stated, actual)) =>
+      stated == control.figure.utf8_lossy() and actual == signed_decimal(@count.original)
+    (:total(control), :wrong_total(stated, actual)) =>
+      stated == control.figure.utf8_lossy() and actual == money.written(@total.original)
+    else => false
+  }
+}
+
 pub fn Sieve.new(cutoff: Date) -> Sieve {
   claim result.cutoff == cutoff and result.original_count == 0 and result.kept == Summary {}
   claim result.removed.counts.is_empty() and result.count.is_zero() and result.total.is_zero()
+  claim result.flags.is_empty() and result.line_number == 0
 
   Sieve { cutoff }
 }
@@ -138,6 +163,23 @@ pub fn Sieve.sift(edit self, line: [u8], edit output: List<u8>) {
     @flags.last() is some(flag)
       and flag.reason is :unreadable_date
       and flag.line + flag.lines - 1 == @line_number
+  }
+
+  // Earlier flags stay as they are, and a new one gives its line's place in both versions.
+  claim @line_number == old @line_number + 1
+  claim if (old self).needs_flag(billing.parse(line)) {
+    @flags.last() is some(flag)
+      and (old self).is_reason_for(billing.parse(line), flag.reason)
+      and flags.marks(@flags)
+        == flags.marks(old @flags) + [
+          Mark {
+            reason: flag.reason,
+            line: @line_number,
+            trimmed_line: @line_number - @removed.total,
+          },
+        ]
+  } else {
+    @flags == old @flags
   }
 
   @line_number += 1
