@@ -43,6 +43,15 @@ pub fn add(edit flags: List<Flag>, take flag: Flag) {
 }
 
 pub fn Flag.describe(self, was_trimmed: Bool) -> Text {
+  spec start = if was_trimmed { @trimmed_line } else { @line }
+  claim result.bytes.starts_with(
+    if @lines == 1 {
+      "line ".bytes + signed_decimal(start) + ":"
+    } else {
+      "lines ".bytes + signed_decimal(start) + "-" + signed_decimal(start + @lines - 1) + ":"
+    }
+  )
+
   first = if was_trimmed { @trimmed_line } else { @line }
   place = if @lines == 1 { "line {first}" } else { "lines {first}-{first + @lines - 1}" }
   match @reason {

@@ -33,6 +33,8 @@ pub fn Account.of_kept_file(records: Int) -> Account {
 pub fn Account.of_file(path: Str, file: Sieve, is_dry_run: Bool) -> Account {
   claim result.original == file.original_count and result.removed.total == file.removed.total
   claim identical(result.removed, file.removed)
+  claim result.flags
+    == flag_lines(path, file, not is_dry_run and file.removed.total != 0 and file.kept.records != 0)
 
   was_trimmed = not is_dry_run and file.verdict() is :trim
   var account = Account {
@@ -59,15 +61,21 @@ pub fn Account.of_file(path: Str, file: Sieve, is_dry_run: Bool) -> Account {
 
 // A file whose verdict couldn't be carried out isn't counted, but its lines are still flagged.
 pub fn Account.of_unfinished_file(path: Str, file: Sieve) -> Account {
+  claim result.flags == flag_lines(path, file, was_trimmed: false)
+
   Account { flags: flag_lines(path, file, was_trimmed: false) }
 }
 
 fn flag_lines(path: Str, file: Sieve, was_trimmed: Bool) -> List<Text> {
+  claim result.size == file.flags.size
+  claim every at, flag in file.flags { result[at] == "{path}: {flag.describe(was_trimmed)}" }
+
   file.flags.map(flag => "{path}: {flag.describe(was_trimmed)}")
 }
 
 pub fn Account.add(edit self, other: Account) {
   claim @kept == old @kept + other.kept and @original == old @original + other.original
+  claim @flags == old @flags + other.flags
   claim every key: (Date, Text) {
     @removed.count_of(key) == (old @removed).count_of(key) + other.removed.count_of(key)
   }
@@ -83,6 +91,8 @@ pub fn Account.add(edit self, other: Account) {
 }
 
 fn Account.text(self) -> Text {
+  claim lists(result, @flags)
+
   "Files: {@kept_files} kept, {@trimmed_files} trimmed, {@deleted_files} deleted\n"
     + "Records: {@original} = {@kept} kept + {@removed.total} removed\n"
     + section("Removed by day and type", tally_table(@removed))
@@ -104,6 +114,9 @@ pub data Report {
 pub fn Report.add_failure(edit self, failure: io.Error) { @problems.push(failure.unquoted()) }
 
 pub fn Report.text(self) -> Text {
+  claim lists(result, @account.flags) and lists(result, @problems)
+  claim if not @earlier.changes.is_empty() { lists(result, @earlier.flags) }
+
   title = if @is_dry_run { "Dry run: would remove" } else { "Removed" }
   var text = "{title} records dated before {@cutoff}\n" + @account.text()
   text += section("Not finished", @problems)
@@ -118,6 +131,9 @@ pub fn Report.text(self) -> Text {
 }
 
 pub fn Report.exit_code(self) -> u8 {
+  claim (result == 3) == not @problems.is_empty()
+  claim (result == 0) == (@problems + @account.flags + @earlier.flags).is_empty()
+
   if not @problems.is_empty() { return 3 }
   if @account.flags.is_empty() and @earlier.flags.is_empty() { 0 } else { 1 }
 }
@@ -131,6 +147,46 @@ fn tally_table(removed: Tally) -> List<Text> {
 
 // Names and figures come from the files, so they mustn't be able to start a line of their own.
 fn section(title: Str, lines: [Text]) -> Text {
+  claim lists(result, lines)
+
   if lines.is_empty() { return "" }
-  "\n{title}:\n" + lines.map(line => "  {printf.replace_control_chars(line)}\n").join("")
+  shown = lines.map(line => "  {printf.replace_control_chars(line)}\n")
+  prove lists(shown.join(""), lines) by { join_has_each(shown) }
+  "\n{title}:\n" + shown.join("")
+}
+
+// Whether the text has each of these lines, as far as it's safe to print.
+spec fn lists(text: [u8], lines: [Text]) -> Bool {
+  opaque
+  every line in lines {
+    if printf.replace_control_chars(line) returns shown { text.contains("  ".bytes + shown + "\n") }
+  }
+}
+
+proof fn stays_listed(first: [u8], second: [u8], lines: [Text]) {
+  about lists(first + second, lines)
+  claim if lists(first, lines) or lists(second, lines) { lists(first + second, lines) }
+
+  prove every line in lines {
+    if printf.replace_control_chars(line) returns shown {
+      part = "  ".bytes + shown + "\n"
+      if first.contains(part) or second.contains(part) { (first + second).contains(part) }
+    }
+  } by {
+    if printf.replace_control_chars(line) returns shown {
+      stays_inside(first, second, "  ".bytes + shown + "\n")
+    }
+  }
+}
+
+proof fn stays_inside(first: [u8], second: [u8], part: [u8]) {
+  claim if first.contains(part) or second.contains(part) { (first + second).contains(part) }
+
+  prove every at in 0..second.size + 1 {
+    if appears_at(second, part, at) { appears_at(first + second, part, first.size + at) }
+  }
+}
+
+proof fn join_has_each(parts: [Text]) {
+  claim every part in parts { parts.join("").contains(part) }
 }
