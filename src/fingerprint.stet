@@ -21,3 +21,9 @@ pub fn of(file: Metadata) -> Fingerprint {
 pub fn of_name(folder: io.Folder, name: Str) -> Fingerprint? {
   of(try file_details.metadata_in(folder, name))
 }
+
+pub proof fn shows_every_change(before: Metadata, after: Metadata) {
+  require of(before) == of(after)
+  claim before.device == after.device and before.inode == after.inode and before.size == after.size
+  claim before.modified == after.modified and before.changed == after.changed
+}

@@ -69,6 +69,13 @@ pub fn Journal.is_batch_full(self) -> Bool { @draft_bytes >= batch_bytes }
 // Carries out the planned changes, and reports each. If this fails, the folder mustn't be changed
 // until `recover` has run.
 pub fn Journal.commit(edit self, folder: io.Folder, edit report: Report) {
+  // No file is touched until the drafts are synced, and the journal on the disk lists its change.
+  claim before Change.start(change, _) {
+    io.Folder.sync_all returned _
+      and last Journal.save(_, _, saved) returned _
+      and saved.pending.any(plan => plan.change == change)
+  }
+
   if @batch.is_empty() { return }
   batch = replace(edit @batch, [])
   @draft_bytes = 0

@@ -24,6 +24,8 @@ pub Account is Bytes
 
 pub fn Account.new() -> Account { Account {} }
 
+pub spec fn Account.flag_count(self) -> Int { @flags.size }
+
 pub fn Account.of_kept_file(records: Int) -> Account {
   Account { kept_files: 1, original: records, kept: records }
 }

@@ -22,6 +22,17 @@ pub fn Survey.find_expired(
   name: Str,
   edit report: Report,
 ) -> Examined? {
+  claim if result is some(found) {
+    found.sifted.removed.total != 0 and found.state.has_writer != true and found.state.links <= 1
+  }
+
+  // A file that's read and then left alone still has its flags reported.
+  claim every reading.examine returned found {
+    if result is none {
+      report.account.flag_count() == (old report).account.flag_count() + found.sifted.flags.size
+    }
+  }
+
   found = {
     if @keep_unread(folder, name, edit report) { return none }
     reading.examine(folder, name, report.cutoff)
@@ -60,6 +71,13 @@ fn Survey.keep_unread(edit self, folder: io.Folder, name: Str, edit report: Repo
 }
 
 fn Survey.keep(edit self, name: Str, found: Examined, edit report: Report) {
+  // No later run skips a file that's flagged, or that could change and keep its fingerprint.
+  claim if not found.sifted.flags.is_empty()
+      or found.state.age <= 2s
+      or found.state.has_writer == true {
+    identical(@new_index, old @new_index)
+  }
+
   summary = found.sifted.kept
   report.account.add(Account.of_file(found.file.name, found.sifted, report.is_dry_run))
   @kept[name] = summary
