@@ -31,7 +31,8 @@ SPEC.md is a brief, so each of these was decided here. The owner should confirm 
 - `.cdr` may be in either case. Other files, including compressed ones, are only counted. Symbolic links below the top are never followed, and a link or a pipe that's named like a billing file is reported as not finished.
 - A file that's open for writing is left for a later run. Linux tells that only to root and the file's owner, so anyone else's run waits until the file has been unchanged for an hour, and would miss a writer that had been idle for longer.
 - Trimming a file or updating an inventory needs a file system that can swap two files in one step. Elsewhere, as on NFS, it's reported as not finished.
-- The counts in a report leave out the files that weren't finished. Those that were read still have their lines flagged.
+- If a delivery changes a file before the run has updated its inventory row, the row is left for the next run, and the file is reported as not finished. What was removed from it is still counted.
+- The counts in a report leave out the files that couldn't be read or changed. Those that were read still have their lines flagged.
 - If deliveries reach a file both just before and just after it's changed, one version is set aside as `NAME.N.rescued`. Every run reports it until someone merges and removes it.
 - Runs on the same folder wait for each other.
 - Changes that an earlier run may not have reported are listed apart, at the end of the next real run's report. They appear in both reports if that run was stopped just after printing, or overlapped this one from another level of the tree.

@@ -1,8 +1,9 @@
 // These tests take the real main and the model through the same deliveries and runs.
 import io
+import sim
 import server/scenarios { read_file, run_command, write_file }
 import ./main
-import ./model { Day, Delivery, Tree }
+import ./model { Day, Call, Delivery, Findings, Method, Place, Tree }
 
 fn command(cutoff: Day) -> Text { "t --before 2020-01-0{cutoff}" }
 
@@ -24,12 +25,17 @@ fn sender() -> u8 {
   0
 }
 
+fn sync() -> u8 {
+  io.sync_tree("t")
+  0
+}
+
 fn with_empty_tree(scene: fn()) {
   scenarios.run(
     main.main,
     autostart: false,
     files: [("t/notes.txt", "")],
-    other_programs: _ => sender(),
+    other_programs: name => if name == "sync" { sync() } else { sender() },
     scene,
   )
 }
@@ -111,5 +117,157 @@ test "runs with a moving cutoff, and deliveries between them, match the model" (
       run_both(edit tree, round.cutoff, is_dry_run: true)
       run_both(edit tree, round.cutoff)
     }
+  })
+}
+
+fn planted(deliveries: [Delivery]) -> Tree {
+  var tree = Tree {}
+  for delivery in deliveries { tree.deliver(delivery) }
+  for path, text in tree.contents() { write_file(path, text) }
+  tree
+}
+
+// Makes the changes that a run has got through so far. Each has to be whole.
+fn catch_up(edit tree: Tree, cutoff: Day) -> Findings {
+  var made = Findings {}
+  for place in Place.all {
+    path = place.path()
+    if read_file(path) != tree.contents().get(path) { tree.expire(place, cutoff, edit made) }
+    expect read_file(path) == tree.contents().get(path)
+  }
+
+  made
+}
+
+// Each change that was made is in the crashed run's report, or the next one has it in full.
+fn expect_reported(take tree: Tree, cutoff: Day, made: Findings, crashed: Str, earlier: Str?) {
+  expect (made.changes + made.flags).all(
+    line => crashed.contains(line) or (earlier else "").contains(line)
+  )
+
+  text = earlier else return
+  var listed = Findings {}
+  for place in Place.all {
+    if text.contains(place.path()) { tree.expire(place, cutoff, edit listed) }
+  }
+
+  expect text == listed.text() and listed.changes.all(change => made.changes.has(change))
+}
+
+fn check_crash(first: [Delivery], cutoff: Day, late: [Delivery], next_cutoff: Day) {
+  with_empty_tree(() => {
+    original = planted(first)
+    var tree = copy original
+    crashed = simulate(() => run_command(command(cutoff)))
+
+    // Otherwise a later power cut could undo a change that the model has already made.
+    expect run_command("", program: "sync").exit_code == 0
+    made = catch_up(edit tree, cutoff)
+    for delivery in late { deliver(edit tree, delivery) }
+
+    next = run_command(command(next_cutoff))
+    findings = tree.run(next_cutoff)
+    report = simplified(next.stdout)
+    (own, earlier) =
+      report.cut_text("\nLeft unreported by an earlier run, and not counted above:\n")
+    expect own == "Removed records dated before 2020-01-0{next_cutoff}\n{findings.text()}\n"
+    expect_reported(original, cutoff, made, simplified(crashed.stdout), earlier)
+    expect next.exit_code == if report.contains("Flagged:") { 1 } else { 0 }
+    scenarios.power_loss()
+    expect_on_disk(tree)
+  })
+}
+
+// With a cutoff of 3, the first of these is trimmed and the second is deleted.
+fn two_files() -> List<Delivery> {
+  [
+    Delivery { place: :north_a, calls: [Call { day: 2 }, Call { day: 3 }], odd_line: :joined },
+    Delivery { place: :north_b, calls: [Call { kind: :fax, day: 1 }] },
+  ]
+}
+
+test "a delivery between a crash and the next run survives, and hides no removal" with scenarios {
+  set_time_limit(300s)
+  late = two_files().map(first => Delivery { place: first.place, calls: [Call { day: 5 }] })
+  check_crash(two_files(), 3, late, 3)
+}
+
+test "a drawn tree recovers from a crash" (
+  first: Deliveries,
+  cutoff: Day,
+  late: Deliveries,
+  next_cutoff: Day,
+) with scenarios {
+  set_time_limit(300s)
+
+  // The row of a sender who doesn't update it would depend on how far the first run got.
+  check_crash(
+    first,
+    cutoff,
+    late.map(delivery => Delivery { ..delivery, updates_row: true }),
+    next_cutoff,
+  )
+}
+
+test "a power cut that undoes a killed run's change doesn't lose what was appended since"
+    with scenarios {
+  set_time_limit(300s)
+  with_empty_tree(() => {
+    _ = planted(two_files())
+    _ = simulate(() => run_command(command(3)))
+    late = "sms|2020-01-05|1\n"
+    paths = two_files().map(first => first.place.path())
+    for path in paths {
+      expect run_command("append {path}", late, program: "sender").exit_code == 0
+    }
+
+    next = run_command(command(3))
+    for path in paths {
+      if read_file("{path}.1.rescued") is some(rescued) {
+        expect rescued.ends_with(late)
+        expect next.exit_code == 3
+          and next.stdout.contains("{path}.1.rescued: a delivery was set aside")
+      } else {
+        expect read_file(path) is some(text) and text.ends_with(late)
+      }
+    }
+  })
+}
+
+const max_operations = 300
+
+test "a delivery and its row survive, at whatever point of a run they arrive" with scenarios {
+  set_time_limit(300s)
+  run_as_written()
+  late = Delivery {
+    place: each(Place.north_a, :north_b),
+    method: each(Method.append, :rename),
+    calls: [Call { day: 5 }],
+  }
+
+  operation = each(1..=max_operations)
+  with_empty_tree(() => {
+    before = planted(two_files())
+    (outcome, meddled) = sim.pause_at_file_operation(
+      operation,
+      1m,
+      () => run_command(command(3)),
+      _ => {
+        var tree = before
+        made = catch_up(edit tree, 3)
+        deliver(edit tree, late)
+        (tree, made)
+      },
+    )
+
+    if operation == max_operations { expect meddled is none }  // So no operation was left out.
+    (delivered, made_before) = meddled else return
+    var tree = copy delivered
+    changes = made_before.changes + catch_up(edit tree, 3).changes
+    expect outcome.stdout.lines()
+        .filter(line => line.starts_with("  trim") or line.starts_with("  delete"))
+        .map(line => "{line.trim()}")
+      == changes
+    run_both(edit tree, 3)
   })
 }

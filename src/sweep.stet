@@ -3,6 +3,7 @@ import io
 import ./billing
 import ./checksum { Checksum }
 import ./exchange { Change }
+import ./fingerprint { Fingerprint }
 import ./inventory
 import ./journal { Journal, Plan }
 import ./reading { Examined }
@@ -45,11 +46,21 @@ fn expire_files(
   edit report: Report,
 ) {
   var files = Survey(folder), trimmed = Map<Text, Summary>()
+
+  // For each row to update, the version of the file that its figures will describe.
+  var versions = Map<Text, io.Stat?>()
+  for name in changes.stale_rows() { versions[name] = folder.stat(name) }
+
   for name in billing_names(folder) {
     found = files.find_expired(folder, name, edit report) else continue
     if found.sifted.verdict() is :trim { trimmed[name] = found.sifted.kept }
     if not found.sifted.flags.is_empty() { flagged.push(name) }
-    plan_change(folder, name, found, edit changes) catch e { report.add_failure(e) }
+    {
+      if plan_change(folder, name, found, edit changes) is some(draft) { versions[name] = draft }
+    } catch e {
+      report.add_failure(e)
+    }
+
     if changes.is_batch_full() { changes.commit(folder, edit report) }
   }
 
@@ -62,23 +73,25 @@ fn expire_files(
     if trimmed.get(name) is some(summary) { summaries[name] = summary }
   }
 
-  update_inventory(folder, summaries, edit changes, edit report)
+  update_inventory(folder, summaries, versions, edit changes, edit report)
 }
 
 fn billing_names(folder: io.Folder) -> List<Text> {
   folder.list_names().filter(name => billing.is_billing_name(name))
 }
 
-fn plan_change(folder: io.Folder, name: Str, found: Examined, edit changes: Journal) {
+// Returns the draft's size, time and identity, which it keeps when it takes the file's place.
+fn plan_change(folder: io.Folder, name: Str, found: Examined, edit changes: Journal) -> io.Stat? {
   // A change with no draft deletes the file.
   claim before Journal.plan(_, plan) {
     if plan.change.draft is none { found.sifted.kept.records == 0 }
   }
 
   spare = changes.new_spare(folder)
-  var draft: Checksum? = none
+  var draft: Checksum? = none, version: io.Stat? = none
   if found.sifted.verdict() is not :delete {
     folder.stage_with(name, at: spare, durable: false, add => draft = found.write_trimmed(add))
+    version = folder.stat(spare)
   }
 
   changes.plan(Plan {
@@ -86,25 +99,42 @@ fn plan_change(folder: io.Folder, name: Str, found: Examined, edit changes: Jour
     seen: found.state.fingerprint,
     account: Account.of_file(found.file.name, found.sifted, is_dry_run: false),
   })
+
+  version
 }
 
 // A file that has no summary has been reported as unfinished, and its row waits for a later run.
 fn update_inventory(
   folder: io.Folder,
   summaries: Map<Text, Summary>,
+  versions: Map<Text, io.Stat?>,
   edit changes: Journal,
   edit report: Report,
 ) {
+  stale_rows = changes.stale_rows()
+  if stale_rows.is_empty() { return }
+
+  // This comes before the look at the files, so a delivery that writes its own row shows in one or
+  // the other, and that row isn't replaced with older figures.
+  seen = fingerprint.of_name(folder, inventory.file_name)
   var updates = Map<Text, inventory.Update>()
-  for name in changes.stale_rows() {
-    if folder.stat(name)?.kind != :file {
+  for name in stale_rows {
+    now = folder.stat(name)
+    if now?.kind != :file {
       updates[name] = :deleted
     } else if summaries.get(name) is some(summary) {
-      updates[name] = :holds(summary)
+      if seen is none or versions.get(name) == some(now) {
+        updates[name] = :holds(summary)
+      } else {
+        report.problems.push(
+          "{folder.name_of(name)}: it changed before its inventory row was updated"
+        )
+      }
     }
   }
 
-  if not updates.is_empty() and rewrite_inventory(folder, updates, edit changes, edit report) {
+  if not updates.is_empty()
+      and rewrite_inventory(folder, seen, updates, edit changes, edit report) {
     changes.mark_rows_current(folder, updates.keys())
   }
 }
@@ -113,6 +143,7 @@ fn update_inventory(
 // it's replaced as carefully as a billing file.
 fn rewrite_inventory(
   folder: io.Folder,
+  seen: Fingerprint?,
   updates: Map<Text, inventory.Update>,
   edit changes: Journal,
   edit report: Report,
@@ -120,6 +151,7 @@ fn rewrite_inventory(
   name = inventory.file_name
   file = folder.open(name) catch io.Error { reason: :missing, .. } { return true }
   state = reading.state_of(folder, name, file)
+  if seen != state.fingerprint { fail file.error(:changed) }
   before = file.read_all()
   after = inventory.updated(before, updates)
   if state.obstacle() is some(obstacle) {
