@@ -1,5 +1,6 @@
 // Recognizes a file by its bytes. Unlike its times, they don't change when it's moved.
 import io
+import system
 import xxh
 
 pub data Checksum { size: Int, digest: u64 }
@@ -19,8 +20,8 @@ pub fn of_bytes(contents: [u8]) -> Checksum {
   Checksum { size: contents.size, digest: xxh.xxh64(contents) }
 }
 
-pub fn of_file(file: io.File) -> Checksum {
+pub fn of_file(file: io.File, max_bytes: Size = system.no_limit) -> Checksum {
   var hasher = Hasher()
-  file.read_with(piece => hasher.add(piece))
+  file.read_with(max_bytes: max_bytes, piece => hasher.add(piece))
   hasher.checksum()
 }

@@ -30,7 +30,10 @@ pub fn Change.settle(self, folder: io.Folder) -> Bool {
 
   // A power cut can keep half of a move between folders, which leaves one file under both names.
   if folder.stat(@name) is some(named) and named.is_same_file(spare) {
-    return @draft is some(draft) and holds(folder, @name, draft)
+    // A delivery may have added to it since, and the old file may start as its draft does.
+    return @draft is some(draft)
+      and starts_as(folder, @name, draft)
+      and not starts_as(folder, @name, @examined)
   }
 
   if holds(folder, @spare, @examined) { return true }
@@ -62,4 +65,10 @@ fn holds(folder: io.Folder, name: Str, expected: Checksum) -> Bool {
   folder.stat(name)?.kind == :file
     and folder.is_open_for_writing(name) != true
     and checksum.of_file(folder.open(name)) == expected
+}
+
+fn starts_as(folder: io.Folder, name: Str, expected: Checksum) -> Bool {
+  folder.stat(name)?.kind == :file
+    and Size.of(expected.size) is some(size)
+    and checksum.of_file(folder.open(name), max_bytes: size) == expected
 }

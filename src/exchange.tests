@@ -57,6 +57,23 @@ test "a deletion that left the file under both names didn't happen" {
   expect not change.settle(folder) and folder.read_text("a") == "old"
 }
 
+test "a replacement that left one file under both names stands if that's the draft" {
+  folder = io.Folder.open_or_create("t")
+  draft = each("one", "two")  // The old file may start with its own draft.
+  change = Change {
+    name: "a",
+    spare: "spare",
+    examined: checksum.of_bytes("one two"),
+    draft: checksum.of_bytes(draft),
+  }
+
+  is_draft = each(false, true)
+  contents = (if is_draft { draft } else { "one two" }) + each("", " and late")
+  folder.save("a", contents)
+  file_details.make_hard_link_in(folder, "a", "spare")
+  expect change.settle(folder) == is_draft and folder.read_text("a") == contents
+}
+
 test "a disk that can't swap two files is refused" {
   (folder, change) = prepare(is_deletion: false)
   Fs.supports_swaps = false
