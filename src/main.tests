@@ -93,6 +93,14 @@ test "an undated line keeps its file, and is flagged at every run" with scenario
   })
 }
 
+test "types that aren't in UTF-8 are counted apart" with scenarios {
+  with_one_file("é|2019-12-31|1\n", () => {
+    write_file("t/b.cdr", concat([[0xd1], "MS|2019-12-31|1\n", [0xcc], "MS|2019-12-31|1\n"]))
+    rows = [`2019-12-31  \xccMS  1`, `2019-12-31  \xd1MS  1`, "2019-12-31  é       1"]
+    expect run_command(command).stdout.contains("type:\n  {rows.join("\n  ")}\n\n")
+  })
+}
+
 test "a record that's joined to an expired one keeps its file" with scenarios {
   contents = "HDR|north\nSMS|2019-12-31|0.10VOICE|2024-02-02|2.50\n"
   stdout = """

@@ -138,7 +138,7 @@ pub fn Sieve.sift(edit self, line: [u8], edit output: List<u8>) {
     is_removed = billing.parse(line) is :record(record)
       and record.date == key.0
       and key.0 < @cutoff
-      and record.kind.utf8_lossy() == key.1
+      and billing.kind_name(record.kind) == key.1
     @removed.count_of(key) == (old @removed).count_of(key) + if is_removed { 1 } else { 0 }
   }
 
@@ -206,7 +206,7 @@ fn Sieve.admit(edit self, record: Record) -> Bool {
   @count.original += 1
   @total.original += amount
   if record.date is some(day) and retention.is_expired(day, @cutoff) {
-    @removed.add(day, record.kind.utf8_lossy(), 1)
+    @removed.add(day, billing.kind_name(record.kind), 1)
     return false
   }
 
