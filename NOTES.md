@@ -28,7 +28,7 @@ SPEC.md is a brief, so each of these was decided here. The owner should confirm 
 - A rewritten total has two decimal places, or more if it needs them. A rewritten count has no leading zeros.
 - In the report, a record type that isn't UTF-8 has each byte outside ASCII written as `\xNN`.
 - A flagged file is read and flagged again at every run.
-- A trimmed file keeps its mode, group and ACL, and its owner if root runs the program. It gets a new modification time.
+- A trimmed file or an updated inventory keeps its mode, group and ACL, and its owner if root runs the program. Any other user who isn't in its group can't keep that, so it gets their group, and a mode that gives nobody more access. It gets a new modification time.
 - `.cdr` may be in either case. Other files, including compressed ones, are only counted. Symbolic links below the top are never followed, and a link or a pipe that's named like a billing file is reported as not finished.
 - A file that's open for writing is left for a later run. Linux tells that only to root and the file's owner, so anyone else's run waits until the file has been unchanged for an hour, and would miss a writer that had been idle for longer.
 - Trimming a file or updating an inventory needs a file system that can swap two files in one step. Elsewhere, as on NFS, it's reported as not finished.

@@ -325,6 +325,49 @@ test "every flag names its line, as the run left it or found it" (
   })
 }
 
+data Access { user: Int, group: Int, mode: Int }
+
+// Has this user rewrite a billing file or an inventory that starts with the given access.
+fn access_after_run(before: Access, user: Int, group: Int) -> Access {
+  (path, contents): (Path, Text) =
+    each(("t/north/mixed.cdr", trimmed), ("t/north/INVENTORY", new_inventory))
+  var after = before
+  with_tree(() => {
+    scenarios.main_host().edit_disk(disk => with Fs, Disk, FileInfo, FileControl = edit disk {
+      file_details.chmod(path, before.mode)
+      file_details.chown(path, before.user, before.group)
+      Fs.user = user
+      Fs.group = group
+    })
+
+    scenarios.wait(2h)
+    expect run_command(command).exit_code == 0 and read_file(path.display()) == contents
+    after = scenarios.main_host()
+      .edit_disk(disk => with Fs, Disk, FileInfo, FileControl = edit disk {
+        file = file_details.metadata(path, follow: false) else panic("it was just read")
+        Access { user: file.user, group: file.group, mode: file.mode }
+      })
+  })
+
+  after
+}
+
+test "root's run keeps a rewritten file's owner, group and mode" with scenarios {
+  before = Access { user: 1234, group: 5678, mode: each(0o440, 0o666) }
+  expect access_after_run(before, user: 0, group: 0) == before
+}
+
+test "a member of a file's group keeps its group and mode, and becomes its owner" with scenarios {
+  before = Access { user: 1234, group: 5678, mode: 0o660 }
+  expect access_after_run(before, user: 1000, group: 5678) == Access { ..before, user: 1000 }
+}
+
+test "anyone else becomes its owner, and gives their own group no more access" with scenarios {
+  before = Access { user: 1234, group: 5678, mode: 0o664 }
+  expect access_after_run(before, user: 1000, group: 1000)
+    == Access { user: 1000, group: 1000, mode: 0o644 }
+}
+
 test "a report that couldn't be printed comes with the next run's" with scenarios {
   with_tree(() => {
     process = scenarios.start_command(command)

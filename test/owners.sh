@@ -1,0 +1,21 @@
+#!/bin/sh
+# Checks that a trimmed file and its inventory keep their owner and group on a real file system.
+set -eu
+
+mkdir t
+printf 'SMS|2019-12-31|1\nSMS|2020-01-01|2\n' > t/a.cdr
+echo 'a.cdr|2|3||' > t/INVENTORY
+chmod 640 t/a.cdr t/INVENTORY
+if ! chown 1234:5678 t/a.cdr t/INVENTORY; then
+  echo 'this user may not give a file away' > "$SKIP_FILE"
+  exit 0
+fi
+
+# A new file in this folder would get another group.
+chgrp 4321 t
+chmod g+s t
+
+"$PROGRAM" t --before 2020-01-01 > out
+echo 'SMS|2020-01-01|2' | cmp - t/a.cdr
+echo 'a.cdr|1|2.00|2020-01-01|2020-01-01' | cmp - t/INVENTORY
+for file in t/a.cdr t/INVENTORY; do [ "$(stat -c '%u %g %a' "$file")" = '1234 5678 640' ]; done
