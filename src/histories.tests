@@ -271,3 +271,35 @@ test "a delivery and its row survive, at whatever point of a run they arrive" wi
     run_both(edit tree, 3)
   })
 }
+
+test "an old record that's appended while its file is being indexed is found next time"
+    with scenarios {
+  set_time_limit(300s)
+  run_as_written()
+  is_indexed = each(false, true)
+  operation = each(1..=60)
+  with_empty_tree(() => {
+    before = planted([Delivery { place: :top, calls: [Call { day: 5 }] }])
+    scenarios.wait(5s)
+    if is_indexed { _ = run_command(command(3)) }
+    (_, meddled) = sim.pause_at_file_operation(
+      operation,
+      1m,
+      () => run_command(command(3)),
+      _ => {
+        var tree = before
+        deliver(edit tree, Delivery { place: :top, calls: [Call { day: 1 }] })
+        scenarios.wait(5s)  // The file has come to rest again by the time that the run goes on.
+        tree
+      },
+    )
+
+    if operation == 60 {
+      expect meddled is none and run_command(command(3)).stdout.contains("0 read, 1 unchanged")
+    }
+
+    var tree = meddled else return
+    _ = catch_up(edit tree, 3)
+    run_both(edit tree, 3)
+  })
+}
