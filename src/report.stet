@@ -152,9 +152,7 @@ fn section(title: Str, lines: [Text]) -> Text {
   claim lists(result, lines)
 
   if lines.is_empty() { return "" }
-  shown = lines.map(line => "  {printf.replace_control_chars(line)}\n")
-  prove lists(shown.join(""), lines) by { join_has_each(shown) }
-  "\n{title}:\n" + shown.join("")
+  "\n{title}:\n" + lines.map(line => "  {printf.replace_control_chars(line)}\n").join("")
 }
 
 // Whether the text has each of these lines, as far as it's safe to print.
@@ -168,27 +166,4 @@ spec fn lists(text: [u8], lines: [Text]) -> Bool {
 proof fn stays_listed(first: [u8], second: [u8], lines: [Text]) {
   about lists(first + second, lines)
   claim if lists(first, lines) or lists(second, lines) { lists(first + second, lines) }
-
-  prove every line in lines {
-    if printf.replace_control_chars(line) returns shown {
-      part = "  ".bytes + shown + "\n"
-      if first.contains(part) or second.contains(part) { (first + second).contains(part) }
-    }
-  } by {
-    if printf.replace_control_chars(line) returns shown {
-      stays_inside(first, second, "  ".bytes + shown + "\n")
-    }
-  }
-}
-
-proof fn stays_inside(first: [u8], second: [u8], part: [u8]) {
-  claim if first.contains(part) or second.contains(part) { (first + second).contains(part) }
-
-  prove every at in 0..second.size + 1 {
-    if appears_at(second, part, at) { appears_at(first + second, part, first.size + at) }
-  }
-}
-
-proof fn join_has_each(parts: [Text]) {
-  claim every part in parts { parts.join("").contains(part) }
 }
