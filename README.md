@@ -59,18 +59,23 @@ It keeps its own files in a `.expire` folder beside the billing files.
 On one core, trimming a 5 GB file of 80 million records took 18 s and 13 MB of memory. A folder of 100,000 small files took 7 s and 112 MB, and 0.2 s once they were in the index.
 
 ## What's proved, and what isn't
-Proved, taking each line as the parser reads it:
-- Sifting a line drops a record exactly when it's dated before the cutoff. Any other record is added to the end of the output byte for byte, and one with no readable date is flagged.
-- The kept and removed counts add up to the original count, for each file and for the run, and the counts by day and type add up to the number removed.
-- A deletion is planned only for a file in which no record was kept.
-- A file's range of dates covers its kept records. An index entry is used only if the fingerprint matches and the range starts at the cutoff or later.
-- The cutoff is never later than the date that's taken as today.
-- A dry run only reads and locks files, and a real run prints its report before it clears the journals.
+Each proof is about one part of the program. Carrying results from one part to the next, and to the disk, is only tested.
+
+Proved:
+- **Reading a line.** Headers, blank lines, counts and totals are told from records as described above. A record's type, date and amount come from its first three fields, and records that are recognized as joined have no date or amount. Turning an amount's digits into a number is only tested.
+- **Keeping records.** Sifting a line drops a record exactly when it's dated before the cutoff. Any other record is added to the end of the output byte for byte.
+- **Counts and totals.** Such a line gets the exact figure for the records kept since the last line of its kind, and keeps its other bytes.
+- **Inventories.** A file's count, total and range of dates are those of its kept records. An updated row has the figures that it's given, a deleted file's row is dropped, and every other byte stays. Choosing the rows to update, and giving each its own file's figures, is only tested.
+- **The numbers removed.** Each removal is counted under its own day and type, and stays there when files are added up. The kept and removed counts add up to the original count, for each file and for the run. Printing these numbers, and naming a type that isn't UTF-8, is only tested.
+- **Flags.** A line is flagged exactly when it has no readable date, is kept with no readable amount, or states a wrong count or total. The flag has the line's number before and after a trim, and no later line disturbs it. A file's part of the report has all of its flags, and once that part is added to the report, they're in its text and its exit code isn't 0. That each changed or unfinished file's part is added is only tested.
+- **Which files change.** A deletion is planned only for a file in which no record was kept. A billing file isn't picked for a change if it has no expired record, has other hard links, or is known to be open for writing. No change starts until saving a journal that lists it has succeeded.
+- **The index.** An entry is used only if the fingerprint matches and the range starts at the cutoff or later. Fingerprints match only if the device, inode, size, mtime and ctime all do. A file that's read gets no entry if it's flagged, is known to be open for writing, or changed in the last two seconds.
+- **The run.** The cutoff is never later than the date that's taken as today. A dry run only reads and locks files, and a real run prints its report before it clears the journals.
 
 Only tested:
-- Parsing lines, recognizing joined records, counting back to the cutoff, taking fingerprints, finding the files and streaming them through the sieve.
-- The figures in count lines, total lines and inventories, and the report's text, including the line numbers in its flags.
-- Surviving kills, power cuts, failing disks, overlapping runs and racing deliveries, on a simulated machine.
-- Modes, links, pipes, open writers and large files, on a real file system.
+- Counting back to the cutoff, finding the files, asking the system about them and streaming them through the sieve.
+- Whole runs. Drawn trees with inventories go through several runs, with a moving cutoff and deliveries between them, and the files, the report and the exit code are compared with a model's.
+- Surviving kills, power cuts, failing disks and overlapping runs, on a simulated machine. Deliveries append, overwrite or rename, at each point of a run, and between a crash and the next run.
+- Owners, groups, modes, ACLs, links, pipes, open writers and large files, on a real file system. A run by a user other than root is only simulated.
 
 Checked at run time, for every change: the file that's discarded has the size and checksum of the one that was examined.
