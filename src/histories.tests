@@ -209,8 +209,7 @@ test "a drawn tree recovers from a crash" (
   )
 }
 
-test "a power cut that undoes a killed run's change doesn't lose what was appended since"
-    with scenarios {
+test "what's appended after a kill survives a later power cut" with scenarios {
   set_time_limit(300s)
   with_empty_tree(() => {
     _ = planted(two_files())
@@ -221,15 +220,9 @@ test "a power cut that undoes a killed run's change doesn't lose what was append
       expect run_command("append {path}", late, program: "sender").exit_code == 0
     }
 
-    next = run_command(command(3))
+    expect run_command(command(3)).exit_code == 1
     for path in paths {
-      if read_file("{path}.1.rescued") is some(rescued) {
-        expect rescued.ends_with(late)
-        expect next.exit_code == 3
-          and next.stdout.contains("{path}.1.rescued: a delivery was set aside")
-      } else {
-        expect read_file(path) is some(text) and text.ends_with(late)
-      }
+      expect read_file(path) is some(text) and text.ends_with(late)
     }
   })
 }

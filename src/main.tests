@@ -395,6 +395,17 @@ test "an inventory that couldn't be updated is caught up by the next run" with s
   })
 }
 
+test "a delivery that was set aside is kept, and reported at every run" with scenarios {
+  with_tree(() => {
+    write_file("t/north/mixed.cdr.1.rescued", mixed)
+    for _ in 0..2 {
+      outcome = run_command(command)
+      expect outcome.exit_code == 3 and read_file("t/north/mixed.cdr.1.rescued") == mixed
+      expect outcome.stdout.contains("t/north/mixed.cdr.1.rescued: a delivery was set aside")
+    }
+  })
+}
+
 test "a damaged journal stops its own folder, and no other" with scenarios {
   with_tree(() => {
     write_file("t/old.cdr", expired)
