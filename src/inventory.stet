@@ -28,6 +28,7 @@ spec fn further_columns(fields: [List<u8>]) -> [u8] {
   fields[min(5, fields.size)..].flat_map(field => "|".bytes + field)
 }
 
+// This stands for `updates.get`, which can't be given bytes that a proof has built.
 spec fn update_for(name: [u8], updates: Map<Text, Update>) -> Update? {
   opaque
   updates.entry_list().first_where(entry => entry.key.bytes == name)?.value

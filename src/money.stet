@@ -59,6 +59,7 @@ pub fn states(field: [u8], total: Total) -> Bool {
   if parse(field) is some(amount) { amount == total } else { field == format(total).bytes }
 }
 
+// A number's last six digits are its remainder by a million, and the rest are its quotient.
 proof fn splits_at_point(n: Int) {
   require n >= 0
   claim zero_padded(n, 7) == decimal(n / 1_000_000) + zero_padded(n % 1_000_000, 6)
