@@ -121,6 +121,15 @@ test "a record that's joined to an expired one keeps its file" with scenarios {
   })
 }
 
+test "a record that's joined to a total keeps its file, whatever its alphabet" with scenarios {
+  joined = "TOTAL|1.00СМС|2024-02-02|2.50\n"
+  with_one_file("SMS|2019-12-31|1\n{joined}", () => {
+    outcome = run_command(command)
+    expect read_file("t/a.cdr") == joined
+    expect outcome.exit_code == 1 and outcome.stdout.contains("t/a.cdr: line 1: unreadable date")
+  })
+}
+
 test "joined records count as one, with no amount or date, at every run" with scenarios {
   kept = "SMS|2019-12-31|0.10VOICE|2019-12-30T08:00:00|2.50|4477\nSMS|2020-01-01|0.25\n"
   first = """
