@@ -115,3 +115,14 @@ test "no retained record is lost by being appended to another's amount" (lines: 
   expect sieve.flags.filter(flag => flag.reason is :unreadable_date).sum(flag => flag.lines)
     == lines.count(line => line.day() == 0)
 }
+
+test "a record of any type survives being appended to a count or a total" (drawn: List<u8>) {
+  kind = drawn.filter(byte => byte is not '|' | '\n')
+
+  // README.md says that a type which reads as more of the figure can't be recognized.
+  if kind.all(byte => "0123456789+-., ".has(byte)) { return }
+  line = concat([each("COUNT|12", "TOTAL|-0.10", "TOTAL|"), kind, "|2020-01-05|2.50\n"])
+  var sieve = Sieve(day("2020-01-05")), output = List<u8>()
+  sieve.sift(line, edit output)
+  expect output == line and sieve.kept.records == 1
+}
