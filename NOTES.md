@@ -21,7 +21,7 @@ SPEC.md is a brief, so each of these was decided here. The owner should confirm 
 ## Other rules
 - A record's day is the one that's written in it. Its time and time zone are ignored.
 - Counting back by months to a day that doesn't exist gives that month's last day. A cutoff later than today is refused.
-- A line with a carriage return inside it, or a count or total with letters in its figure, is treated as having an unreadable date, since it may be several lines run together.
+- A line with a carriage return inside it, or a count or total with ASCII letters in its figure, is treated as having an unreadable date, since it may be several lines run together. So is a count or total whose next field is a date, if its figure has anything but digits, signs, points, commas and spaces.
 - A record with an unreadable amount still expires by its date, unless it's taken for joined records. While it's kept, it's flagged and adds nothing to a total.
 - A file with no records is kept. No count line, total line, inventory or inventory row is ever added, and no folder of the user's is removed.
 - A wrong count or total in a file with nothing to remove is flagged, and not corrected.

@@ -17,6 +17,9 @@ pub type Line = record(Record) | count(Control) | total(Control) | header | blan
 
 pub const byte_order_mark = "\u{feff}"
 
+// A figure may have these, even if it can't be read.
+const number_bytes = ascii_set("0123456789+-., ")
+
 pub fn is_billing_name(name: Str) -> Bool { name.lower_ascii().ends_with(".cdr") }
 
 // How a report names a record's type. If it isn't UTF-8, each byte outside ASCII is written as
@@ -60,7 +63,11 @@ spec fn has_fields(line: [u8]) -> Bool { text_of(line).has('|') and not text_of(
 spec fn is_tagged(line: [u8], tag: [u8]) -> Bool { has_fields(line) and field_at(line, 0) == tag }
 
 spec fn is_control(line: [u8], tag: [u8]) -> Bool {
-  is_tagged(line, tag) and every byte in field_at(line, 1) { not byte.is_letter() }
+  is_tagged(line, tag)
+    and (every byte in field_at(line, 1) { not byte.is_letter() })
+    and if day_in(field_at(line, 2)) is not none {
+      every byte in field_at(line, 1) { byte is '0'..='9' | '+' | '-' | '.' | ',' | ' ' }
+    }
 }
 
 spec fn is_split_at_figure(line: [u8], control: Control) -> Bool {
@@ -104,20 +111,27 @@ pub fn parse(line: [u8]) -> Line {
   (kind, rest) = text.cut('|')
   fields = rest else return unreadable()
   (second, others) = fields.cut('|')
+  (third, free_text) = (others else []).cut('|')
+  prove field_at(line, 2) == third and field_at(line, 3) == (free_text else []).cut('|').0 by {
+    parts_three(text, '|')
+  }
+
   if kind == "HDR".bytes { return :header }
   if kind == "COUNT".bytes or kind == "TOTAL".bytes {
     // A delivery that's appended after a last line with no ending joins a record to the figure.
     if second.any(byte => byte.is_letter()) { return unreadable() }
+
+    // Where that record's type has no ASCII letter, its date tells it from a figure such as 2€.
+    if second.any(byte => not number_bytes.has(byte)) and parse_date(third) is not none {
+      return unreadable()
+    }
+
     start = content.size - fields.size
     control = Control { before: line[..start], figure: second, after: line[start + second.size..] }
     return if kind == "COUNT".bytes { :count(control) } else { :total(control) }
   }
 
-  (third, free_text) = (others else []).cut('|')
   amount = money.parse(third)
-  prove field_at(line, 2) == third and field_at(line, 3) == (free_text else []).cut('|').0 by {
-    parts_three(text, '|')
-  }
 
   // A record that's joined to this one runs its type into the amount, and its date comes next.
   if amount is none and not third.is_empty() and free_text is some(tail) {

@@ -58,6 +58,9 @@ expect parse("COUNT|12|x\r\n")
 
 expect parse("TOTAL|") == :total(Control { before: "TOTAL|", figure: "", after: "" })
 
+expect parse("TOTAL|2€|x") is :total(_)
+expect parse("TOTAL|1 000,50|2020-01-01") is :total(_)
+
 test "a control line's parts make up the line" (rest: List<u8>) {
   line = concat([each("COUNT|", "\u{feff}TOTAL|"), rest])
   if parse(line) is :count(control) | :total(control) {
