@@ -93,6 +93,15 @@ test "an undated line keeps its file, and is flagged at every run" with scenario
   })
 }
 
+test "a date that's followed by something other than a time is unreadable" with scenarios {
+  contents = "RENT|2019-12-31 to 2024-01-01|1\nSMS|2019-12-31TEL|2024-02-02|2.50\n"
+  with_one_file(contents, () => {
+    outcome = run_command(command)
+    expect read_file("t/a.cdr") == contents
+    expect outcome.exit_code == 1 and outcome.stdout.contains("lines 1-2: unreadable date")
+  })
+}
+
 test "types that aren't in UTF-8 are counted apart" with scenarios {
   with_one_file("é|2019-12-31|1\n", () => {
     write_file("t/b.cdr", concat([[0xd1], "MS|2019-12-31|1\n", [0xcc], "MS|2019-12-31|1\n"]))
