@@ -19,6 +19,15 @@ test "a date is never guessed" {
   expect date_of("SMS|{date}|1\n") is none
 }
 
+test "words after a date are never taken for its time" (drawn: Text) {
+  words = drawn.cut('|').0.trim()
+  if words.is_empty() or words.bytes.any(byte => byte.is_digit()) { return }
+  expect date_of("SMS|2019-12-31{each("T", " ")}{words}{each("", " 2024-01-01")}|1") is none
+
+  // Such a record is still recognized when it's joined to another, and so is kept.
+  expect date_of("SMS|2019-12-31|1SMS|2024-01-01 {words}|1") is none
+}
+
 expect date_of("TOTAL|2.85SMS|2026-01-01|1\n") is none
 expect date_of("no fields at all\n") is none
 expect date_of("SMS|2001-01-01|1\rSMS|2026-01-01|1\r") is none
