@@ -19,7 +19,7 @@ SPEC.md is a brief, so each of these was decided here. The owner should confirm 
 8. Every flag names the line that it's about: in the file as the run left it, or as it was if the run deleted it.
 
 ## Other rules
-- A record's day is the one that's written in it. Its time and time zone are ignored.
+- A record's day is the one that's written in it. Its time and time zone are ignored, but the date is unreadable if what follows it doesn't start with a digit, as in `2019-12-31 to 2024-01-01`. Such a date still shows that its record was joined to another.
 - Counting back by months to a day that doesn't exist gives that month's last day. A cutoff later than today is refused.
 - A line with a carriage return inside it, or a count or total with ASCII letters in its figure, is treated as having an unreadable date, since it may be several lines run together. So is a count or total whose next field is a date, if its figure has anything but digits, signs, points, commas and spaces.
 - A record with an unreadable amount still expires by its date, unless it's taken for joined records. While it's kept, it's flagged and adds nothing to a total.

@@ -50,12 +50,17 @@ spec fn text_of(line: [u8]) -> [u8] {
 // Columns count from 0, and a field that's missing is as good as an empty one.
 spec fn field_at(line: [u8], column: Int) -> [u8] { text_of(line).parts('|').get(column) else [] }
 
-spec fn day_in(field: [u8]) -> Date? {
+spec fn leading_day(field: [u8]) -> Date? {
   if field.size == 10 or (field.size > 10 and field[10] is 'T' | ' ') {
     time.parsed_date(field[..10])
   } else {
     none
   }
+}
+
+spec fn day_in(field: [u8]) -> Date? {
+  rest = field[min(11, field.size)..].trim_start()
+  if rest.is_empty() or rest[0] is '0'..='9' { leading_day(field) } else { none }
 }
 
 spec fn has_fields(line: [u8]) -> Bool { text_of(line).has('|') and not text_of(line).has('\r') }
@@ -65,7 +70,7 @@ spec fn is_tagged(line: [u8], tag: [u8]) -> Bool { has_fields(line) and field_at
 spec fn is_control(line: [u8], tag: [u8]) -> Bool {
   is_tagged(line, tag)
     and (every byte in field_at(line, 1) { not byte.is_letter() })
-    and if day_in(field_at(line, 2)) is not none {
+    and if leading_day(field_at(line, 2)) is not none {
       every byte in field_at(line, 1) { byte is '0'..='9' | '+' | '-' | '.' | ',' | ' ' }
     }
 }
@@ -91,7 +96,9 @@ pub fn parse(line: [u8]) -> Line {
     amount = money.parse(field_at(line, 2))
     is_joined = is_tagged(line, "COUNT")
       or is_tagged(line, "TOTAL")
-      or (field_at(line, 2).size > 0 and amount is none and day_in(field_at(line, 3)) is not none)
+      or (field_at(line, 2).size > 0
+        and amount is none
+        and leading_day(field_at(line, 3)) is not none)
     if has_fields(line) and not is_joined {
       record.kind == field_at(line, 0)
         and record.date == day_in(field_at(line, 1))
@@ -122,7 +129,7 @@ pub fn parse(line: [u8]) -> Line {
     if second.any(byte => byte.is_letter()) { return unreadable() }
 
     // Where that record's type has no ASCII letter, its date tells it from a figure such as 2€.
-    if second.any(byte => not number_bytes.has(byte)) and parse_date(third) is not none {
+    if second.any(byte => not number_bytes.has(byte)) and leading_date(third) is not none {
       return unreadable()
     }
 
@@ -135,7 +142,7 @@ pub fn parse(line: [u8]) -> Line {
 
   // A record that's joined to this one runs its type into the amount, and its date comes next.
   if amount is none and not third.is_empty() and free_text is some(tail) {
-    if parse_date(tail.cut('|').0) is not none { return unreadable() }
+    if leading_date(tail.cut('|').0) is not none { return unreadable() }
   }
 
   :record(Record { kind, date: parse_date(second), amount })
@@ -153,6 +160,17 @@ pub fn without_ending(line: [u8]) -> [u8] {
 // Reads YYYY-MM-DD. A time may follow a T or a space, and doesn't affect the day.
 fn parse_date(field: [u8]) -> Date? {
   claim result == day_in(field)
+
+  if field.size > 11 and field[11..].trim_start().first() is some(first) and not first.is_digit() {
+    return none
+  }
+
+  leading_date(field)
+}
+
+// Anything may follow the T or the space. That's enough to keep a line, but not to remove one.
+fn leading_date(field: [u8]) -> Date? {
+  claim result == leading_day(field)
 
   if field.size > 10 and field[10] is not 'T' | ' ' { return none }
   Date.parse(try field.slice(0, 10))

@@ -9,7 +9,7 @@ test "a record has a type, a date and an amount" {
 }
 
 test "a record's day is the one that's written, whatever its time" {
-  time_of_day = each("T23:59:59-08:00", " 00:00:00")
+  time_of_day = each("T23:59:59-08:00", " 00:00:00", "T235959Z", "  8:00 PM CET", "   ")
   expect date_of("VOICE|2020-03-01{time_of_day}|1") == Date.of(2020, 3, 1)
 }
 

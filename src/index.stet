@@ -10,6 +10,10 @@ import ./sieve { Summary }
 
 const index_path = ".expire/index"
 
+// This seeds the checksum. Raise it when a line that wasn't flagged is now read differently, so
+// that older indexes are ignored.
+const reading_version: u64 = 1
+
 pub data Entry { fingerprint: Fingerprint, summary: Summary }
 pub data Index { files: Map<Text, Entry> = Map() }
 
@@ -45,11 +49,11 @@ pub fn Index.save(self, folder: io.Folder) {
 
 fn Index.encode(self) -> List<u8> {
   body = bytes.encode(self)
-  concat([xxh.xxh64(body).le_bytes(), body])
+  concat([xxh.xxh64(body, reading_version).le_bytes(), body])
 }
 
 fn decode(contents: [u8]) -> Index? {
   digest = try contents.le64(0)
-  if digest != xxh.xxh64(contents[8..]) { return none }
+  if digest != xxh.xxh64(contents[8..], reading_version) { return none }
   bytes.try_decode<Index>(contents[8..])
 }

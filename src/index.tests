@@ -33,3 +33,8 @@ test "an index reads back, unless any byte is damaged or missing" {
     expect decode(damaged) is none and decode(saved[..at]) is none
   }
 }
+
+test "an index that was made under the first rules for reading a line is ignored" {
+  body = bytes.encode(sample())
+  expect decode(concat([xxh.xxh64(body).le_bytes(), body])) is none
+}
