@@ -413,6 +413,21 @@ test "an inventory that couldn't be updated is caught up by the next run" with s
   })
 }
 
+test "an inventory whose rows have run together waits until it's mended" with scenarios {
+  with_tree(() => {
+    joined = old_inventory.replace("\n", each("", "\r"))
+    write_file("t/north/INVENTORY", joined)
+    outcome = run_command(command)
+    expect read_file("t/north/INVENTORY") == joined
+    expect outcome.exit_code == 3
+      and outcome.stdout.contains("t/north/INVENTORY: line 1 may be several rows run together")
+
+    write_file("t/north/INVENTORY", old_inventory)
+    expect run_command(command).exit_code == 0
+    expect_finished()
+  })
+}
+
 test "a delivery that was set aside is kept, and reported at every run" with scenarios {
   with_tree(() => {
     write_file("t/north/mixed.cdr.1.rescued", mixed)
