@@ -428,6 +428,40 @@ test "an inventory whose rows have run together waits until it's mended" with sc
   })
 }
 
+table Row | before: Str                              | after: Str {
+  deleted | "2026.cdr|2|3.10|2018-05-05|2019-12-31"  | ""
+  shrunk  | "mixed.cdr|3|2.85|2019-12-31|2024-02-02" | "mixed.cdr|2|2.75|2020-01-01|2024-02-02"
+  other   | "lost.cdr|1|1||"                         | "lost.cdr|1|1||"
+  noted   | "7.CDR|1|1|||box 7"                      | "7.CDR|1|1|||box 7"
+}
+
+table Ending | text: Str {
+  lf         | "\n"
+  cr_lf      | "\r\n"
+  cr         | "\r"
+  missing    | ""
+}
+
+test "however its rows end, an inventory is corrected, or else left and reported" (
+  rows: Map<Row, Ending>,
+) with scenarios {
+  set_time_limit(120s)
+  before = rows.map((row, ending) => "{row.before}{ending.text}").join("")
+  after = rows
+    .map((row, ending) => "{row.after}{if row is :deleted { "" } else { ending.text }}")
+    .join("")
+  is_row_joined = before.lines().any(
+    line => [Row.deleted, :shrunk].any(
+      row => line.contains(row.before) and line.trim() != row.before
+    )
+  )
+  with_tree(() => {
+    write_file("t/north/INVENTORY", before)
+    expect run_command(command).exit_code == if is_row_joined { 3 } else { 0 }
+    expect read_file("t/north/INVENTORY") == if is_row_joined { before } else { after }
+  })
+}
+
 test "a delivery that was set aside is kept, and reported at every run" with scenarios {
   with_tree(() => {
     write_file("t/north/mixed.cdr.1.rescued", mixed)
