@@ -33,6 +33,7 @@ SPEC.md is a brief, so each of these was decided here. The owner should confirm 
 - A file that's open for writing is left for a later run. Linux tells that only to root and the file's owner, so anyone else's run waits until the file has been unchanged for an hour, and would miss a writer that had been idle for longer.
 - Trimming a file or updating an inventory needs a file system that can swap two files in one step. Elsewhere, as on NFS, it's reported as not finished.
 - If a delivery changes a file before the run has updated its inventory row, the row is left for the next run, and the file is reported as not finished. What was removed from it is still counted.
+- If a changed file's inventory row may have run together with another, the inventory is left alone and reported as not finished, and the first run after it's mended updates it. The signs are a carriage return inside the line, or a further name ending in `.cdr` with a count and three more fields after it.
 - The counts in a report leave out the files that couldn't be read or changed. Those that were read still have their lines flagged.
 - If deliveries reach a file both just before and just after it's changed, one version is set aside as `NAME.N.rescued`. Every run reports it until someone merges and removes it.
 - Runs on the same folder wait for each other.

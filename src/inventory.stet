@@ -8,6 +8,7 @@ import ./money
 import ./sieve { Summary }
 
 pub const file_name = "INVENTORY"
+const max_name_bytes = 255  // This is Linux's limit.
 
 pub type Update = deleted | holds(Summary)
 
@@ -93,4 +94,37 @@ fn updated_row(line: [u8], summary: Summary) -> List<u8> {
 
   output.extend(line[row.size..])
   output
+}
+
+// Returns the number of a line that may be several rows, one of which is for a named file.
+// `updated` would miss that row, or destroy the ones after it.
+pub fn find_joined_rows(contents: [u8], updates: Map<Text, Update>) -> Int? {
+  at = try contents.split('\n')
+    .list()
+    .find_where(
+      line => is_joined(line) and line.split('|').any(field => ends_with_name(field, updates))
+    )
+  at + 1
+}
+
+// A further column may mention a file, so a second row has to have a count and three more fields.
+fn is_joined(line: [u8]) -> Bool {
+  fields = line.split('|').list()
+  for column in 1..fields.size - 4 {
+    if billing.is_billing_name(fields[column].utf8_lossy())
+        and fields[column + 1].parse_digits(10) is not none {
+      return true
+    }
+  }
+
+  line.trim_end().has('\r')
+}
+
+// A joined row's name is run into the last field of the row before it.
+fn ends_with_name(field: [u8], updates: Map<Text, Update>) -> Bool {
+  for size in 1..=min(field.size, max_name_bytes) {
+    if updates.has(system.decode_file_name(field.last_items(size))) { return true }
+  }
+
+  false
 }

@@ -28,3 +28,9 @@ test "only a whole name matches" {
 test "with no updates, any bytes are kept" (contents: List<u8>) {
   expect updated(contents, Map()) == contents
 }
+
+test "a row that only mentions another file isn't taken for two" {
+  updates = Map<Text, Update>.of_pairs([("a.cdr", :deleted)])
+  rest = each("", "|copy of b.cdr", "|b.cdr|7", "|b.cdr|box|7|shelf|2") + each("", "\r\n", "\r\r\n")
+  expect find_joined_rows("a.cdr|1|1||{rest}", updates) is none
+}

@@ -159,6 +159,11 @@ fn rewrite_inventory(
     return false
   }
 
+  if inventory.find_joined_rows(before, updates) is some(line) {
+    report.problems.push("{file.name}: line {line} may be several rows run together")
+    return false
+  }
+
   if after == before { return true }
   spare = changes.new_spare(folder)
   folder.stage(name, after, at: spare, durable: false)
