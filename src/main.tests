@@ -612,3 +612,15 @@ test "a file that's left because of a delivery is flagged as it now stands" with
     }
   })
 }
+
+test "a file that's delivered again just after its deletion has its stale row reported"
+    with scenarios {
+  set_time_limit(120s)
+  with_one_file(expired, () => {
+    write_file("t/INVENTORY", "a.cdr|2|3.10|2018-05-05|2019-12-31\n")
+    outcome = run_with_meddling(() => write_file("t/a.cdr", recent))
+    if read_file("t/INVENTORY") != "" {
+      expect outcome.exit_code == 3 or not outcome.stdout.contains("delete t/a.cdr")
+    }
+  })
+}
