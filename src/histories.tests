@@ -265,6 +265,29 @@ test "a delivery and its row survive, at whatever point of a run they arrive" wi
   })
 }
 
+test "a run that exits with 0 leaves no work in its journal, whenever a delivery arrives"
+    with scenarios {
+  set_time_limit(300s)
+  run_as_written()
+  newest: Day = each(2, 3)  // The file is deleted, or else trimmed.
+  late = "sms|2020-01-0{each(1, 5)}|1\n"
+  operation = each(1..=max_operations)
+  with_empty_tree(() => {
+    _ = planted([Delivery { place: :top, calls: [Call { day: 1 }, Call { day: newest }] }])
+    (outcome, meddled) = sim.pause_at_file_operation(
+      operation,
+      1m,
+      () => run_command(command(3)),
+      _ => run_command("append t/a.cdr", late, program: "sender"),
+    )
+
+    if operation == max_operations { expect meddled is none and outcome.exit_code == 0 }
+    if read_file("t/.expire/journal") is not none {
+      expect outcome.exit_code == 3 and outcome.stdout.contains("Not finished:\n  t/a.cdr: ")
+    }
+  })
+}
+
 test "an old record that's appended while its file is being indexed is found next time"
     with scenarios {
   set_time_limit(300s)
