@@ -103,7 +103,7 @@ fn plan_change(folder: io.Folder, name: Str, found: Examined, edit changes: Jour
   version
 }
 
-// A file that has no summary has been reported as unfinished, and its row waits for a later run.
+// A row waits for a later run if its file is unfinished, or has changed since it was read.
 fn update_inventory(
   folder: io.Folder,
   summaries: Map<Text, Summary>,
@@ -122,14 +122,11 @@ fn update_inventory(
     now = folder.stat(name)
     if now?.kind != :file {
       updates[name] = :deleted
-    } else if summaries.get(name) is some(summary) {
-      if seen is none or versions.get(name) == some(now) {
-        updates[name] = :holds(summary)
-      } else {
-        report.problems.push(
-          "{folder.name_of(name)}: it changed before its inventory row was updated"
-        )
-      }
+    } else if summaries.get(name) is some(summary)
+        and (seen is none or versions.get(name) == some(now)) {
+      updates[name] = :holds(summary)
+    } else if seen is not none {
+      report.problems.push("{folder.name_of(name)}: its inventory row is left for a later run")
     }
   }
 
