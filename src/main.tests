@@ -343,6 +343,22 @@ test "every flag names its line, as the run left it or found it" (
   })
 }
 
+fn set_free_bytes(free: Int) {
+  scenarios.main_host().edit_disk(disk => disk.free_bytes = free)
+}
+
+test "a folder is trimmed even if the disk can't hold all of its drafts at once" with scenarios {
+  with_one_file(recent, () => {
+    for number in 0..30 {
+      write_file("t/{number}.cdr", file_of([:outdated, :retained]).repeat(100))
+    }
+
+    set_free_bytes(40_000)
+    outcome = run_command(command)
+    expect outcome.exit_code == 0 and outcome.stdout.contains("Files: 1 kept, 30 trimmed")
+  })
+}
+
 data Access { user: Int, group: Int, mode: Int }
 
 // Has this user rewrite a billing file or an inventory that starts with the given access.
