@@ -359,6 +359,34 @@ test "a folder is trimmed even if the disk can't hold all of its drafts at once"
   })
 }
 
+type Sizes = List<u8> where it.size <= 12
+
+test "room for one draft is enough, and a run that changes nothing takes none" (
+  sizes: Sizes,
+  free_blocks: u8,
+) with scenarios {
+  set_time_limit(120s)
+  drafts = sizes.map(size => "SMS|2020-01-01|1|{"x".repeat(Int(size) * 64)}\n")
+  outdated = file_of([:outdated])
+  enough = (drafts.map(draft => draft.size).max() else 0) + 4096
+  free = each(enough, Int(free_blocks) * 64)
+  with_one_file("", () => {
+    for at, draft in drafts { write_file("t/{at}.cdr", outdated + draft) }
+    set_free_bytes(free)
+    exit_code = run_command(command).exit_code
+    left = files_containing(outdated)
+    expect exit_code == if left == 0 and read_file("t/.expire/journal") is none { 0 } else { 3 }
+    if free >= enough { expect exit_code == 0 }
+    if left == drafts.size and read_file("t/.expire/journal") is none {
+      expect files_containing("2020-01-01") == drafts.size
+    }
+
+    for at, draft in drafts {
+      expect read_file("t/{at}.cdr") is some(now) and now.trim_prefix(outdated) == draft
+    }
+  })
+}
+
 data Access { user: Int, group: Int, mode: Int }
 
 // Has this user rewrite a billing file or an inventory that starts with the given access.
