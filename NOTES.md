@@ -32,6 +32,7 @@ SPEC.md is a brief, so each of these was decided here. The owner should confirm 
 - `.cdr` may be in either case. Other files, including compressed ones, are only counted. Symbolic links below the top are never followed, and a link or a pipe that's named like a billing file is reported as not finished.
 - A file that's open for writing is left for a later run. Linux tells that only to root and the file's owner, so anyone else's run waits until the file has been unchanged for an hour, and would miss a writer that had been idle for longer.
 - Trimming a file or updating an inventory needs a file system that can swap two files in one step. Elsewhere, as on NFS, it's reported as not finished.
+- Trimming a file needs room for its trimmed copy, and every change, even a deletion, needs a little for the journal. What there's no room for is reported as not finished.
 - If a delivery changes a file before the run has updated its inventory row, the row is left for the next run, and the file is reported as not finished. What was removed from it is still counted.
 - If a changed file's inventory row may have run together with another, the inventory is left alone and reported as not finished, and the first run after it's mended updates it. The signs are a carriage return inside the line, or a further name ending in `.cdr` with a count and three more fields after it.
 - The counts in a report leave out the files that couldn't be read or changed. Those that were read still have their lines flagged.

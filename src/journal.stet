@@ -4,6 +4,7 @@
 import bytes { Bytes }
 import file_trees
 import io
+import system { Disk }
 import ./exchange { Change }
 import ./fingerprint { Fingerprint }
 import ./report { Account, Report }
@@ -13,6 +14,9 @@ const journal_path = ".expire/journal"
 
 // Changes share their syncs, until their drafts take up this much of the disk.
 const batch_bytes = 256 << 20
+
+// This is roughly what a change needs in the journal.
+const entry_bytes = 4096
 
 // `seen` is the file's fingerprint from before it was read. `account` is what to report, and is
 // none for a change to the inventory.
@@ -66,6 +70,13 @@ pub fn Journal.plan(edit self, take plan: Plan) {
 
 pub fn Journal.is_batch_full(self) -> Bool { @draft_bytes >= batch_bytes }
 
+// Whether a draft of this size would leave room to write the batch down. A disk that doesn't say
+// is taken to have room.
+pub fn Journal.has_room_for(self, folder: io.Folder, size: Int) -> Bool {
+  :ok(free) = Disk.free_space(folder.handle) else return true
+  free - size >= (@batch.size + 1) * entry_bytes
+}
+
 // Carries out the planned changes, and reports each. If this fails, the folder mustn't be changed
 // until `recover` has run.
 pub fn Journal.commit(edit self, folder: io.Folder, edit report: Report) {
@@ -76,13 +87,20 @@ pub fn Journal.commit(edit self, folder: io.Folder, edit report: Report) {
       and saved.pending.any(plan => plan.change == change)
   }
 
+  // No old file is destroyed until the journal has its removals.
+  claim before discard_spares(_) { Change.start never called or Journal.record returned _ }
+
   if @batch.is_empty() { return }
   batch = replace(edit @batch, [])
   @draft_bytes = 0
-  folder.sync_all(
-    batch.filter(plan => plan.change.draft is not none).map(plan => plan.change.spare)
-  )
-  @save(folder, Saved { ..@saved, pending: batch })
+  drafts = batch.filter(plan => plan.change.draft is not none).map(plan => plan.change.spare)
+  {
+    folder.sync_all(drafts)
+    @save(folder, Saved { ..@saved, pending: batch })
+  } catch e {
+    discard_spares(folder)  // They're all still drafts, and may be what has filled the disk.
+    fail e
+  }
 
   var made = List<Plan>()
   for plan in batch {
@@ -156,7 +174,7 @@ fn load(folder: io.Folder) -> Saved? {
   bytes.try_decode<Saved>(contents) else fail folder.error("{journal_path} (damaged)", :other)
 }
 
-// This is what destroys the old files, so nothing may be pending.
+// This is what destroys the old files, so no change that has started may be pending.
 fn discard_spares(folder: io.Folder) {
   names = folder.list_names(work_folder) catch io.Error { reason: :missing, .. } { return }
   spares = names.filter(name => name.to_u64() is not none or file_trees.is_unfinished(name))

@@ -55,6 +55,7 @@ fn expire_files(
     found = files.find_expired(folder, name, edit report) else continue
     if found.sifted.verdict() is :trim { trimmed[name] = found.sifted.kept }
     if not found.sifted.flags.is_empty() { flagged.push(name) }
+    if not changes.has_room_for(folder, found.checksum.size) { changes.commit(folder, edit report) }
     {
       if plan_change(folder, name, found, edit changes) is some(draft) { versions[name] = draft }
     } catch e {
