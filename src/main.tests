@@ -110,6 +110,12 @@ test "types that aren't in UTF-8 are counted apart" with scenarios {
   })
 }
 
+test "one very long type doesn't widen the report's other rows" with scenarios {
+  with_one_file("SMS|2019-12-30|1\n{"\u{0}".repeat(4096)}SMS|2019-12-31|1\n", () => {
+    expect run_command(command).stdout.contains("\n  2019-12-30  SMS  1\n")
+  })
+}
+
 test "a record that's joined to an expired one keeps its file" with scenarios {
   contents = "HDR|north\nSMS|2019-12-31|0.10VOICE|2024-02-02|2.50\n"
   stdout = """
