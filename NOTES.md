@@ -26,7 +26,7 @@ SPEC.md is a brief, so each of these was decided here. The owner should confirm 
 - A file with no records is kept. No count line, total line, inventory or inventory row is ever added, and no folder of the user's is removed.
 - A wrong count or total in a file with nothing to remove is flagged, and not corrected.
 - A rewritten total has two decimal places, or more if it needs them. A rewritten count has no leading zeros.
-- In the report, a record type that isn't UTF-8 has each byte outside ASCII written as `\xNN`.
+- In the report, a record type that isn't UTF-8 has each byte outside ASCII written as `\xNN`, and shares a row with one that's really spelled that way. Control characters are shown as U+FFFD. The columns aren't lined up if any type is over 80 bytes long.
 - A flagged file is read and flagged again at every run.
 - A trimmed file or an updated inventory keeps its mode, group and ACL, and its owner if root runs the program. Any other user who isn't in its group can't keep that, so it gets their group, and a mode that gives nobody more access. It gets a new modification time.
 - `.cdr` may be in either case. Other files, including compressed ones, are only counted. Symbolic links below the top are never followed, and a link or a pipe that's named like a billing file is reported as not finished.

@@ -7,6 +7,8 @@ import unicode
 import ./sieve { Sieve }
 import ./tally { Tally }
 
+const max_aligned_kind_bytes = 80
+
 // What became of some files and their records.
 pub type Account {
   kept_files: Int = 0,
@@ -144,6 +146,12 @@ fn tally_table(removed: Tally) -> List<Text> {
   entries = removed.counts.entry_list().sorted_by(entry => (entry.key.0, entry.key.1[..]))
   var rows = List<List<Text>>()
   for entry in entries { rows.push(["{entry.key.0}", entry.key.1, "{entry.value}"]) }
+
+  // A damaged line can have a type of any length, and every row would be padded to match it.
+  if entries.any(entry => entry.key.1.size > max_aligned_kind_bytes) {
+    return rows.map(row => row.join("  "))
+  }
+
   unicode.format_table(rows, [:left, :left, :right]).lines().map(line => "{line}")
 }
 
