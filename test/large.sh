@@ -30,3 +30,13 @@ records 2020 | cmp - t/a.cdr
 cmp t/a.cdr t/b.cdr
 [ "$(cut -d '|' -f 1,2 t/INVENTORY | tr '\n' ' ')" = 'a.cdr|1028571 b.cdr|1028571 ' ]
 [ "$(ls -A t | wc -l)" = 3 ]
+
+# A line that's too long to hold stops its own file, and no other. This file takes up no space.
+mkdir endless
+truncate -s 1G endless/a.cdr
+echo 'SMS|2001-01-01|1' > endless/b.cdr
+code=0
+"$PROGRAM" endless --before 2020-01-01 > out || code=$?
+[ "$code" = 3 ]
+grep -A 1 -x 'Not finished:' out | grep -q 'endless/a.cdr'
+[ "$(ls -A endless)" = a.cdr ]
