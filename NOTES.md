@@ -23,6 +23,7 @@ SPEC.md is a brief, so each of these was decided here. The owner should confirm 
 - Counting back by months to a day that doesn't exist gives that month's last day. A cutoff later than today is refused.
 - A line with a carriage return inside it, or a count or total with ASCII letters in its figure, is treated as having an unreadable date, since it may be several lines run together. So is a count or total whose next field is a date, if its figure has anything but digits, signs, points, commas and spaces.
 - A record with an unreadable amount still expires by its date, unless it's taken for joined records. While it's kept, it's flagged and adds nothing to a total.
+- A billing file with a line of more than 256 MiB is left alone and reported as not finished.
 - A file with no records is kept. No count line, total line, inventory or inventory row is ever added, and no folder of the user's is removed.
 - A wrong count or total in a file with nothing to remove is flagged, and not corrected.
 - A rewritten total has two decimal places, or more if it needs them. A rewritten count has no leading zeros.

@@ -2,13 +2,15 @@
 import file_details
 import io
 import streams
-import system
 import time { Date }
 import ./checksum { Checksum, Hasher }
 import ./fingerprint { Fingerprint }
 import ./sieve { Sieve }
 
 const piece_bytes = 1 << 16
+
+// A line is held whole, so without a limit one damaged file could use up the memory at every run.
+const max_line_bytes = 256 << 20
 
 // Linux tells only a file's owner, or root, whether it's open for writing. Anyone else has to
 // assume that it is until it has gone unchanged for this long.
@@ -73,7 +75,7 @@ pub fn Examined.write_trimmed(self, write: fn([u8]) fails io.Error) -> Checksum 
 // Also returns the checksum of what was read.
 fn sift(file: io.File, cutoff: Date, write: fn([u8]) fails io.Error) -> (Sieve, Checksum) {
   var sifted = Sieve(cutoff), input = Hasher(), output = List<u8>()
-  var lines = streams.LineReader.new_fail_fast(system.no_limit)
+  var lines = streams.LineReader.new_fail_fast(max_line_bytes)
   while file.next_line(edit lines) {
     input.add(lines.line_with_ending())
     sifted.sift(lines.line_with_ending(), edit output)
