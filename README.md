@@ -68,12 +68,12 @@ Proved:
 - **Inventories.** A file's count, total and range of dates are those of its kept records. An updated row has the figures that it's given, a deleted file's row is dropped, and every other byte stays. Choosing the rows to update, and giving each its own file's figures, is only tested.
 - **The numbers removed.** Each removal is counted under its own day and type, and stays there when files are added up. The kept and removed counts add up to the original count, for each file and for the run. Printing these numbers, and naming a type that isn't UTF-8, is only tested.
 - **Flags.** A line is flagged exactly when it has no readable date, is kept with no readable amount, or states a wrong count or total. The flag has the line's number before and after a trim, and no later line disturbs it. A file's part of the report has all of its flags, and once that part is added to the report, they're in its text and its exit code isn't 0. That each changed or unfinished file's part is added is only tested.
-- **Which files change.** A deletion is planned only for a file in which no record was kept. A billing file isn't picked for a change if it has no expired record, has other hard links, or is known to be open for writing. No change starts until saving a journal that lists it has succeeded.
+- **Which files change.** A deletion is planned only for a file in which no record was kept. A billing file isn't picked for a change if it has no expired record, has other hard links, or is known to be open for writing. No change starts until its trimmed copy, if any, has been synced and a journal that lists it has been saved.
 - **The index.** An entry is used only if the fingerprint matches and the range starts at the cutoff or later. Fingerprints match only if the device, inode, size, mtime and ctime all do. A file that's read gets no entry if it's flagged, is known to be open for writing, or changed in the last two seconds.
-- **The run.** The cutoff is never later than the date that's taken as today. A dry run only reads and locks files, and a real run prints its report before it clears the journals.
+- **The run.** The cutoff is the given date, or exactly the given number of days or months before the date that's taken as today, and is never later than that day. A dry run only reads and locks files, and a real run prints its report before it clears the journals.
 
 Only tested:
-- Counting back to the cutoff, finding the files, asking the system about them and streaming them through the sieve.
+- Reading the options and today's date, finding the files, asking the system about them and streaming them through the sieve.
 - Whole runs. Drawn trees with inventories go through several runs, with a moving cutoff and deliveries between them, and the files, the report and the exit code are compared with a model's.
 - Surviving kills, power cuts, failing disks and overlapping runs, on a simulated machine. Deliveries append, overwrite or rename, at each point of a run, and between a crash and the next run.
 - Owners, groups, modes, ACLs, links, pipes, open writers and large files, on a real file system. A run by a user other than root is only simulated.

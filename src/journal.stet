@@ -82,7 +82,8 @@ pub fn Journal.has_room_for(self, folder: io.Folder, size: Int) -> Bool {
 pub fn Journal.commit(edit self, folder: io.Folder, edit report: Report) {
   // No file is touched until the drafts are synced, and the journal on the disk lists its change.
   claim before Change.start(change, _) {
-    io.Folder.sync_all returned _
+    last io.Folder.sync_all(_, synced) returned _
+      and (change.draft is none or synced.has(change.spare))
       and last Journal.save(_, _, saved) returned _
       and saved.pending.any(plan => plan.change == change)
   }
@@ -165,6 +166,13 @@ fn Journal.record(edit self, folder: io.Folder, made: [Plan]) {
 }
 
 fn Journal.save(edit self, folder: io.Folder, take next: Saved) {
+  claim if succeeds {
+    last io.Folder.save(_, path, contents, _, durable) returned _
+      and path == journal_path
+      and contents == bytes.encode(next)
+      and durable
+  }
+
   folder.save(journal_path, bytes.encode(next))
   @saved = next
 }

@@ -17,6 +17,16 @@ pub fn cutoff(limit: Limit, today: Date) -> Date {
     }
   }
 
+  // The whole period is kept, and no more.
+  claim if succeeds {
+    match limit {
+      :days(days) => result == time.date_of_epoch_day(time.epoch_day(today) - days)
+      :months(months) => result.year * 12 + result.month == today.year * 12 + today.month - months
+        and result.day == min(today.day, time.month_length(result.year, result.month))
+      :before(given) => result == given
+    }
+  }
+
   first_kept: Date? = match limit {
     :days(days) => today.plus_days(-days)
     :months(months) => today.plus_months(-months)
