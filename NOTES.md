@@ -4,17 +4,21 @@
 SPEC.md is a brief, so each of these was decided here. The owner should confirm them before the first real run.
 
 - **What do the billing files and the inventories look like?** No format is given. README.md describes the ones that were chosen.
+- **Should a file be changed when Linux won't say whether it's open for writing?** That's so unless root or its owner runs the program, on a local disk. For now it is, once it has been unchanged for an hour, and a sender that has opened it but not yet written loses its delivery without a word. Refusing would be safe, but such runs could then remove nothing.
+- **Can a sender append to a file that has no final line ending?** If so, the agreed rule for joined records still loses a retained one without a flag when it follows free text or a header, or has a numeric type such as `01`. The alternative is to keep and flag any line with a retained date in a later field, which would also keep old records that only mention one.
+- **Should a changed file with no inventory row be reported?** For now it isn't. So a row stays wrong unnoticed if it spells the name another way, as with `./`, other capitals or a byte-order mark after the first line, or if the name has a `|`.
+- **Should a file keep its byte-order mark when its first line is removed?** For now the mark goes with that line, since keeping it would put bytes in front of a retained record.
 - **Should a file be trimmed if its count or total was wrong to begin with?** For now it is, since the age limit still applies, and the report gives the stated and the actual figure.
 - **Should an inventory be corrected for files that the program didn't change?** For now it isn't, since a row that disagrees may be the only sign of a lost delivery.
 - **Should a file with several hard links be changed?** For now it's left alone and reported, since its other names would keep the records that the report called removed.
 
 ## Rules that must always hold
-1. A record that's still within its retention period survives, byte for byte and in order, even if the run crashes or a delivery arrives during it. The one exception is a record that's joined to another line in a way that README.md says isn't recognized.
+1. A record that's still within its retention period survives, byte for byte and in order, even if the run crashes or a delivery arrives during it. The two exceptions are in the questions above: a join that isn't recognized, and a writer that Linux won't reveal.
 2. After a run, no record is older than the cutoff, except in the files and folders that the report says it couldn't finish.
 3. The kept and removed counts add up to the original count, and every removed record is reported under its day and type.
 4. A line whose date can't be read, or that's taken for joined records, survives byte for byte and is flagged at every run.
 5. A rewritten file's count and total lines, and its inventory row, match what's left in it.
-6. A file that has changed is always examined again.
+6. A file that has changed is always examined again. This relies on Linux updating its ctime, which tmpfs may not do for a write through a memory mapping.
 7. A dry run changes nothing.
 8. Every flag names the line that it's about: in the file as the run left it, or as it was if the run deleted it.
 
@@ -31,12 +35,14 @@ SPEC.md is a brief, so each of these was decided here. The owner should confirm 
 - A flagged file is read and flagged again at every run.
 - A trimmed file or an updated inventory keeps its mode, group and ACL, and its owner if root runs the program. Any other user who isn't in its group can't keep that, so it gets their group, and a mode that gives nobody more access. It gets a new modification time.
 - `.cdr` may be in either case. Other files, including compressed ones, are only counted. Symbolic links below the top are never followed, and a link or a pipe that's named like a billing file is reported as not finished.
-- A file that's open for writing is left for a later run. Linux tells that only to root and the file's owner, so anyone else's run waits until the file has been unchanged for an hour, and would miss a writer that had been idle for longer.
+- A file that's open for writing is left for a later run. Linux tells that only to root and the file's owner, so anyone else's run waits until the file has been unchanged for an hour.
 - Trimming a file or updating an inventory needs a file system that can swap two files in one step. Elsewhere, as on NFS, it's reported as not finished.
 - Trimming a file needs room for its trimmed copy, and every change, even a deletion, needs a little for the journal. What there's no room for is reported as not finished.
-- If a delivery changes a file before the run has updated its inventory row, the row is left for the next run, and the file is reported as not finished. What was removed from it is still counted.
+- If a delivery changes or brings back a file before the run has updated its inventory row, the row is left for the next run, and the file is reported as not finished. What was removed from it is still counted.
 - If a changed file's inventory row may have run together with another, the inventory is left alone and reported as not finished, and the first run after it's mended updates it. The signs are a carriage return inside the line, or a further name ending in `.cdr` with a count and three more fields after it.
 - The counts in a report leave out the files that couldn't be read or changed. Those that were read still have their lines flagged.
 - If deliveries reach a file both just before and just after it's changed, one version is set aside as `NAME.N.rescued`. Every run reports it until someone merges and removes it.
+- A dry run looks at no journal or inventory, so the real run may still find one that it can't finish.
+- Any folder named `.expire` is taken to be the program's. Billing files in it are ignored, and files in it with numbers for names are removed.
 - Runs on the same folder wait for each other.
 - Changes that an earlier run may not have reported are listed apart, at the end of the next real run's report. They appear in both reports if that run was stopped just after printing, or overlapped this one from another level of the tree.
