@@ -42,6 +42,7 @@ SPEC.md is a brief, so each of these was decided here. The owner should confirm 
 - If a changed file's inventory row may have run together with another, the inventory is left alone and reported as not finished, and the first run after it's mended updates it. The signs are a carriage return inside the line, or a further name ending in `.cdr` with a count and three more fields after it.
 - The counts in a report leave out the files that couldn't be read or changed. Those that were read still have their lines flagged.
 - If deliveries reach a file both just before and just after it's changed, one version is set aside as `NAME.N.rescued`. Every run reports it until someone merges and removes it.
+- If a power cut interrupts a file's change, and a delivery replaces that file before the next run, the old file's removals are reported only if that run finds it whole in `.expire`.
 - A dry run looks at no journal or inventory, so the real run may still find one that it can't finish.
 - Any folder named `.expire` is taken to be the program's. Billing files in it are ignored, and files in it with numbers for names are removed.
 - Runs on the same folder wait for each other.

@@ -1,4 +1,5 @@
 // These tests take the real main and the model through the same deliveries and runs.
+import file_details
 import io
 import sim
 import server/scenarios { read_file, run_command, write_file }
@@ -30,12 +31,24 @@ fn sync() -> u8 {
   0
 }
 
+// Puts one version of a changed file under both names. `read_file` only finds its first name.
+fn link() -> u8 {
+  [version] = Env.args() else return 2
+  if version == "old" { io.rename("t/.expire/1", "t/a.cdr") } else { io.remove("t/.expire/1") }
+  file_details.make_hard_link("t/a.cdr", "t/.expire/1")
+  0
+}
+
 fn with_empty_tree(scene: fn()) {
   scenarios.run(
     main.main,
     autostart: false,
     files: [("t/notes.txt", "")],
-    other_programs: name => if name == "sync" { sync() } else { sender() },
+    other_programs: name => match name {
+      "sync" => sync()
+      "link" => link()
+      else => sender()
+    },
     scene,
   )
 }
@@ -59,7 +72,7 @@ fn deliver(edit tree: Tree, delivery: Delivery) {
 fn all_files() -> Map<Text, List<u8>> { scenarios.main_host().edit_disk(disk => copy disk.files) }
 
 // A journal or a spare copy that was left behind would show here.
-fn expect_on_disk(tree: Tree) {
+fn expect_on_disk(tree: Tree, rescued: Map<Text, Text> = Map()) {
   var contents = Map<Text, Text>()
   for path, bytes in all_files() {
     if path.starts_with("t/") and path != "t/notes.txt" and not path.ends_with("/.expire/index") {
@@ -67,6 +80,7 @@ fn expect_on_disk(tree: Tree) {
     }
   }
 
+  for path, text in rescued { expect contents.swap_remove(path) == text }
   expect contents == tree.contents()
 }
 
@@ -139,43 +153,83 @@ fn catch_up(edit tree: Tree, cutoff: Day) -> Findings {
   made
 }
 
+fn findings_for(take tree: Tree, cutoff: Day, places: [Place]) -> Findings {
+  var findings = Findings {}
+  for place in places { tree.expire(place, cutoff, edit findings) }
+  findings
+}
+
 // Each change that was made is in the crashed run's report, or the next one has it in full.
-fn expect_reported(take tree: Tree, cutoff: Day, made: Findings, crashed: Str, earlier: Str?) {
+fn expect_reported(tree: Tree, cutoff: Day, made: Findings, crashed: Str, earlier: Str?) {
   expect (made.changes + made.flags).all(
     line => crashed.contains(line) or (earlier else "").contains(line)
   )
 
   text = earlier else return
-  var listed = Findings {}
-  for place in Place.all {
-    if text.contains(place.path()) { tree.expire(place, cutoff, edit listed) }
-  }
-
+  listed = findings_for(tree, cutoff, Place.all.filter(place => text.contains(place.path())))
   expect text == listed.text() and listed.changes.all(change => made.changes.has(change))
 }
 
 fn check_crash(first: [Delivery], cutoff: Day, late: [Delivery], next_cutoff: Day) {
   with_empty_tree(() => {
     original = planted(first)
-    var tree = copy original
     crashed = simulate(() => run_command(command(cutoff)))
-
-    // Otherwise a later power cut could undo a change that the model has already made.
-    expect run_command("", program: "sync").exit_code == 0
-    made = catch_up(edit tree, cutoff)
-    for delivery in late { deliver(edit tree, delivery) }
-
-    next = run_command(command(next_cutoff))
-    findings = tree.run(next_cutoff)
-    report = simplified(next.stdout)
-    (own, earlier) =
-      report.cut_text("\nLeft unreported by an earlier run, and not counted above:\n")
-    expect own == "Removed records dated before 2020-01-0{next_cutoff}\n{findings.text()}\n"
-    expect_reported(original, cutoff, made, simplified(crashed.stdout), earlier)
-    expect next.exit_code == if report.contains("Flagged:") { 1 } else { 0 }
-    scenarios.power_loss()
-    expect_on_disk(tree)
+    check_recovery(original, cutoff, crashed.stdout, late, next_cutoff)
   })
+}
+
+fn has_two_names(place: Place) -> Bool {
+  scenarios.main_host().edit_disk(disk => with Fs, Disk, FileInfo, FileControl = edit disk {
+    file_details.metadata_in(io.Folder.open_to_read("."), place.path())?.links == 2
+  })
+}
+
+fn check_recovery(original: Tree, cutoff: Day, crashed: Str, late: [Delivery], next_cutoff: Day) {
+  // Otherwise a later power cut could undo a change that the model has already made.
+  expect run_command("", program: "sync").exit_code == 0
+  var tree = copy original
+  _ = catch_up(edit tree, cutoff)
+  var changed =
+    Set.of(Place.all.filter(place => tree.files.get(place) != original.files.get(place)))
+  var finished = copy original, rescued = Map<Text, Text>()
+  _ = finished.run(cutoff)
+  for delivery in late {
+    // A power cut can leave a file under its spare name too. Renaming a delivery over it leaves the
+    // disk just as if it had only had the spare name, so that's how the next run has to take it.
+    place = delivery.place
+    if delivery.method is :rename
+        and tree.files.get(place) is some(spare)
+        and has_two_names(place) {
+      _ = changed.swap_remove(place)
+      if spare == original.files[place] {
+        changed.add(place)
+      } else if spare != finished.files.get(place) {
+        rescued["{place.path()}.1.rescued"] = model.text_of(spare)
+      }
+    }
+
+    // Overwriting it leaves no sign of which version it was.
+    if delivery.method is :overwrite and has_two_names(place) { _ = changed.swap_remove(place) }
+    deliver(edit tree, delivery)
+  }
+
+  next = run_command(command(next_cutoff))
+  var expected =
+    "Removed records dated before 2020-01-0{next_cutoff}\n" + tree.run(next_cutoff).text()
+  if not rescued.is_empty() { expected += "\nNot finished:\n" }
+  for path in rescued.keys().sorted() {
+    expected += "  {path}: a delivery was set aside, and needs merging\n"
+  }
+
+  report = simplified(next.stdout)
+  (own, earlier) = report.cut_text("\nLeft unreported by an earlier run, and not counted above:\n")
+  expect own == "{expected}\n"
+  made = findings_for(original, cutoff, changed.keys())
+  expect_reported(original, cutoff, made, simplified(crashed), earlier)
+  expect next.exit_code
+    == if not rescued.is_empty() { 3 } else if report.contains("Flagged:") { 1 } else { 0 }
+  scenarios.power_loss()
+  expect_on_disk(tree, rescued)
 }
 
 // With a cutoff of 3, the first of these is trimmed and the second is deleted.
@@ -228,6 +282,29 @@ test "what's appended after a kill survives a later power cut" with scenarios {
 }
 
 const max_operations = 300
+
+// A simulated power cut seldom leaves a file under both names, so this does it by hand.
+test "a delivery may replace a file that a power cut left under both names" with scenarios {
+  set_time_limit(300s)
+  run_as_written()
+  (newest, version): (Day, Str) = each((2, "old"), (3, "old"), (3, "trimmed"))
+  methods: List<Method> = [each(Method.all), each(Method.all)]
+  late = methods.map(method => Delivery { place: :top, method, calls: [Call { day: 5 }] })
+  with_empty_tree(() => {
+    original = planted([Delivery { place: :top, calls: [Call { day: 1 }, Call { day: newest }] }])
+
+    // Each try gets one sync further, until the first to fail is the one after the change.
+    for syncs in 0..max_operations {
+      if read_file("t/a.cdr") != original.contents().get("t/a.cdr") { break }
+      scenarios.main_host().edit_disk(disk => disk.syncs_before_failure = syncs)
+      expect run_command(command(3)).exit_code == 3
+    }
+
+    scenarios.main_host().edit_disk(disk => disk.syncs_before_failure = none)
+    expect run_command(version, program: "link").exit_code == 0
+    check_recovery(original, 3, "", late, 3)
+  })
+}
 
 test "a delivery and its row survive, at whatever point of a run they arrive" with scenarios {
   set_time_limit(300s)
