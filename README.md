@@ -64,7 +64,7 @@ On one core, trimming a 5 GB file of 80 million records took 18 s and 13 MB of m
 Each proof is about one part of the program. Carrying results from one part to the next, and to the disk, is only tested.
 
 Proved:
-- **Reading a line.** Headers, blank lines, counts and totals are told from records as described above. A record's type, date and amount come from its first three fields, and records that are recognized as joined have no date or amount. Turning an amount's digits into a number is only tested.
+- **Reading a line.** Headers, blank lines, counts and totals are told from records as described above and in NOTES.md. A record's type, date and amount come from its first three fields, and records that are recognized as joined have no date or amount. Turning an amount's digits into a number is only tested.
 - **Keeping records.** Sifting a line drops a record exactly when it's dated before the cutoff. Any other record is added to the end of the output byte for byte.
 - **Counts and totals.** Such a line gets the exact figure for the records kept since the last line of its kind, and keeps its other bytes.
 - **Inventories.** A file's count, total and range of dates are those of its kept records. An updated row has the figures that it's given, a deleted file's row is dropped, and every other line stays byte for byte. Choosing the rows to update, giving each its own file's figures, and noticing that a line is several rows run together, are only tested.
