@@ -26,6 +26,11 @@ pub fn Change.start(self, folder: io.Folder) {
 pub fn Change.settle(self, folder: io.Folder) -> Bool {
   claim never uses files except [files.read, io.Folder.swap, io.Folder.rename_new]
 
+  // The old file is given up only if Linux says that nobody is writing it, or it keeps its name.
+  claim if succeeds and result {
+    io.Folder.is_open_for_writing(path: @spare) returned false or starts_as called
+  }
+
   spare = folder.stat(@spare) else return false
 
   // A power cut can keep half of a move between folders, which leaves one file under both names.

@@ -23,7 +23,7 @@ pub fn Survey.find_expired(
   edit report: Report,
 ) -> Examined? {
   claim if result is some(found) {
-    found.sifted.removed.total != 0 and found.state.has_writer != true and found.state.links <= 1
+    found.sifted.removed.total != 0 and found.state.has_writer == false and found.state.links <= 1
   }
 
   // A file that's read and then left alone still has its flags reported.

@@ -146,6 +146,10 @@ fn rewrite_inventory(
   edit changes: Journal,
   edit report: Report,
 ) -> Bool {
+  claim before Journal.plan(_, _) {
+    last reading.state_of returned state and state.has_writer == false and state.links <= 1
+  }
+
   name = inventory.file_name
   file = folder.open(name) catch io.Error { reason: :missing, .. } { return true }
   state = reading.state_of(folder, name, file)

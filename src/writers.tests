@@ -29,8 +29,8 @@ fn sender() -> u8 {
   0
 }
 
-fn Target.start_delivery(self) -> HostProcess {
-  process = scenarios.start_command(@path, program: "sender")
+fn start_delivery(path: Str) -> HostProcess {
+  process = scenarios.start_command(path, program: "sender")
   scenarios.wait(1s)
   process
 }
@@ -63,7 +63,7 @@ fn with_owned_tree(scene: fn()) {
 test "a stranger's run leaves an old file that a sender has just opened" with scenarios {
   with_owned_tree(() => {
     scenarios.wait(2h)
-    delivery = Target.trimmed.start_delivery()
+    delivery = start_delivery("t/a.cdr")
     User.stranger.log_in()
     outcomes = [run_command("{command} -n"), run_command(command)]
     finish_delivery(delivery)
@@ -73,6 +73,79 @@ test "a stranger's run leaves an old file that a sender has just opened" with sc
       expect outcome.stdout.contains(
         "finished:\n  t/a.cdr: can't tell whether it's being written\n"
       )
+    }
+  })
+}
+
+test "whoever runs it, a file is changed only if Linux says that nobody is writing it"
+    with scenarios {
+  set_time_limit(120s)
+  (target, user, owner) = (each(Target.all), each(User.all), each(User.owner, :stranger))
+  is_open = each(false, true)
+  can_tell = user is :root or user == owner
+  reason = if can_tell {
+    "it may still be being written"
+  } else {
+    "can't tell whether it's being written"
+  }
+
+  with_owned_tree(() => {
+    for other in Target.all {
+      other.give_to(if other == target { owner } else { user })
+    }
+
+    scenarios.wait(each(0s, 2h, 10_000h))
+    delivery: HostProcess? = if is_open { start_delivery(target.path) } else { none }
+    user.log_in()
+    outcome = run_command(command)
+    if delivery is some(process) { finish_delivery(process) }
+    if can_tell and not is_open {
+      expect outcome.exit_code == 0
+      expect read_file("t/a.cdr") == retained and read_file("t/b.cdr") is none
+      expect read_file("t/INVENTORY") == "a.cdr|1|2.00|2020-01-01|2020-01-01\n"
+      return
+    }
+
+    expect read_file(target.path) == "{target.contents}{if is_open { late } else { "" }}"
+    expect outcome.exit_code == 3
+    expect outcome.stdout.contains("Not finished:\n  {target.path}: {reason}\n\n")
+  })
+}
+
+test "whoever follows an interrupted run, a delivery to the old file survives" with scenarios {
+  set_time_limit(120s)
+  (target, spare): (Target, Str) = each((:trimmed, "t/.expire/1"), (:deleted, "t/.expire/2"))
+  user = each(User.all)
+  with_owned_tree(() => {
+    // Each try gets one sync further, until the first to fail is the one after the changes.
+    var syncs = 0
+    while read_file(target.path) == target.contents {
+      scenarios.main_host().edit_disk(disk => disk.syncs_before_failure = syncs)
+      expect run_command(command).exit_code == 3
+      syncs += 1
+    }
+
+    scenarios.main_host().edit_disk(disk => disk.syncs_before_failure = none)
+    delivery = start_delivery(spare)  // It's as if the sender had opened it just before it moved.
+    user.log_in()
+    outcome = run_command(command)
+    finish_delivery(delivery)
+    User.owner.log_in()
+    expect run_command(command).exit_code == 0
+    expect read_file(target.path) == target.contents.trim_prefix(outdated) + late
+    expect outcome.exit_code == 3
+    expect outcome.stdout.contains("t/a.cdr: can't tell") == (user is :stranger)
+  })
+}
+
+test "a stranger's run counts and indexes files with nothing to remove" with scenarios {
+  with_owned_tree(() => {
+    User.stranger.log_in()
+    for (pause, files_read) in [(59m, 2), (2m, 2), (0s, 0)] {
+      scenarios.wait(pause)
+      outcome = run_command("t --before 2019-01-01")
+      expect outcome.exit_code == 0 and outcome.stdout.contains("3 = 3 kept + 0 removed")
+      expect outcome.stdout.contains("Examined: {files_read} read")
     }
   })
 }
