@@ -4,7 +4,6 @@
 SPEC.md is a brief, so each of these was decided here. The owner should confirm them before the first real run.
 
 - **What do the billing files and the inventories look like?** No format is given. README.md describes the ones that were chosen.
-- **Should a file be changed when Linux won't say whether it's open for writing?** That's so unless root or its owner runs the program, on a local disk. For now it is, once it has been unchanged for an hour, and a sender that has opened it but not yet written loses its delivery without a word. Refusing would be safe, but such runs could then remove nothing.
 - **Can a sender append to a file that has no final line ending?** If so, the agreed rule for joined records still loses a retained one without a flag when it follows free text or a header, or has a numeric type such as `01`. The alternative is to keep and flag any line with a retained date in a later field, which would also keep old records that only mention one.
 - **Should a changed file with no inventory row be reported?** For now it isn't. So a row stays wrong unnoticed if it spells the name another way, as with `./`, other capitals or a byte-order mark after the first line, or if the name has a `|`.
 - **Should a file keep its byte-order mark when its first line is removed?** For now the mark goes with that line, since keeping it would put bytes in front of a retained record.
@@ -13,7 +12,7 @@ SPEC.md is a brief, so each of these was decided here. The owner should confirm 
 - **Should a file with several hard links be changed?** For now it's left alone and reported, since its other names would keep the records that the report called removed.
 
 ## Rules that must always hold
-1. A record that's still within its retention period survives, byte for byte and in order, even if the run crashes or a delivery arrives during it. The two exceptions are in the questions above: a join that isn't recognized, and a writer that Linux won't reveal.
+1. A record that's still within its retention period survives, byte for byte and in order, even if the run crashes or a delivery arrives during it. That's so whoever runs the program. The one exception is a join that isn't recognized, as README.md describes.
 2. After a run, no record is older than the cutoff, except in the files and folders that the report says it couldn't finish.
 3. The kept and removed counts add up to the original count, and every removed record is reported under its day and type.
 4. A line whose date can't be read, or that's taken for joined records, survives byte for byte and is flagged at every run.
@@ -33,9 +32,10 @@ SPEC.md is a brief, so each of these was decided here. The owner should confirm 
 - A rewritten total has two decimal places, or more if it needs them. A rewritten count has no leading zeros.
 - In the report, a record type that isn't UTF-8 has each byte outside ASCII written as `\xNN`, and shares a row with one that's really spelled that way. Control characters are shown as U+FFFD. The columns aren't lined up if any type is over 80 bytes long.
 - A flagged file is read and flagged again at every run.
-- A trimmed file or an updated inventory keeps its mode, group and ACL, and its owner if root runs the program. Any other user who isn't in its group can't keep that, so it gets their group, and a mode that gives nobody more access. It gets a new modification time.
+- A trimmed file or an updated inventory keeps its owner, mode, group and ACL. An owner who isn't in its group can't keep that, so it gets their group, and a mode that gives nobody more access. It gets a new modification time.
 - `.cdr` may be in either case. Other files, including compressed ones, are only counted. Symbolic links below the top are never followed, and a link or a pipe that's named like a billing file is reported as not finished.
-- A file that's open for writing is left for a later run. Linux tells that only to root and the file's owner, so anyone else's run waits until the file has been unchanged for an hour.
+- A file that's open for writing is left for a later run. Where Linux won't say whether it is, a billing file or an inventory is never replaced or deleted, however old it is, and is reported as not finished if it needed changing.
+- An interrupted change to such a file is neither kept nor undone. Its whole folder is reported as not finished, until root or the file's owner runs the program on a local disk.
 - Trimming a file or updating an inventory needs a file system that can swap two files in one step. Elsewhere, as on NFS, it's reported as not finished.
 - Trimming a file needs room for its trimmed copy, and every change, even a deletion, needs a little for the journal. What there's no room for is reported as not finished.
 - If a delivery changes or brings back a file before the run has updated its inventory row, the row is left for the next run, and the file is reported as not finished. What was removed from it is still counted.

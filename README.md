@@ -26,7 +26,7 @@ The second run prints:
 
 In place of `--before`, give `--keep-days N` or `--keep-months N`, which count back from today in the local time zone. Records dated on the cutoff itself are kept.
 
-Run it as root or as the files' owner, on a local disk, since otherwise it can't tell that a sender has a file open. The report isn't synced, so if it goes to a file, a power cut just after the run can lose it.
+Run it as root or as the files' owner, on a local disk, since otherwise Linux won't say whether a sender has a file open. Each file that needed changing is then left alone, and listed under "Not finished" with `can't tell whether it's being written`. So such a run, or any run on NFS, may remove nothing. The report isn't synced, so if it goes to a file, a power cut just after the run can lose it.
 
 | Exit code | Meaning |
 |-|-|
@@ -70,7 +70,7 @@ Proved:
 - **Inventories.** A file's count, total and range of dates are those of its kept records. An updated row has the figures that it's given, a deleted file's row is dropped, and every other line stays byte for byte. Choosing the rows to update, giving each its own file's figures, and noticing that a line is several rows run together, are only tested.
 - **The numbers removed.** Each removal is counted under its own day and type, and stays there when files are added up. The kept and removed counts add up to the original count, for each file and for the run. Printing these numbers, and naming a type that isn't UTF-8, is only tested.
 - **Flags.** A line is flagged exactly when it has no readable date, is kept with no readable amount, or states a wrong count or total. The flag has the line's number before and after a trim, and no later line disturbs it. A file's part of the report has all of its flags, and once that part is added to the report, they're in its text and its exit code isn't 0. That each changed or unfinished file's part is added is only tested.
-- **Which files change.** A deletion is planned only for a file in which no record was kept. A billing file isn't picked for a change if it has no expired record, has other hard links, or is known to be open for writing. No change starts until its trimmed copy, if any, has been synced and a journal that lists it has been saved.
+- **Which files change.** A deletion is planned only for a file in which no record was kept. A billing file isn't picked for a change if it has no expired record. Neither it nor an inventory is picked if it has other hard links, or unless it's known that nobody has it open for writing. No change starts until its trimmed copy, if any, has been synced and a journal that lists it has been saved.
 - **The index.** An entry is used only if the fingerprint matches and the range starts at the cutoff or later. Fingerprints match only if the device, inode, size, mtime and ctime all do. A file that's read gets no entry if it's flagged, is known to be open for writing, or changed in the last two seconds.
 - **The run.** The cutoff is the given date, or exactly the given number of days or months before the date that's taken as today, and is never later than that day. A dry run only reads and locks files, and a real run prints its report before it clears the journals.
 

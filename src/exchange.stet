@@ -5,11 +5,23 @@
 // it isn't the file that was examined, it's put back. Nothing in this module discards a file.
 import io
 import ./checksum { Checksum }
+import ./reading
 
 // For a replacement, `spare` starts out as the draft of the new file. A deletion has no draft.
 pub data Change { name: Text, spare: Text, examined: Checksum, draft: Checksum? }
 
 pub const rescued_suffix = ".rescued"
+
+// Linux won't say whether a version of this file is being written, so keeping its change and
+// undoing it could each lose a delivery.
+pub type Unsettled { name: Text }
+
+pub fn Unsettled.problems(self, folder: io.Folder) -> List<Text> {
+  [
+    "{folder.name_of(@name)}: {reading.writer_unknown}",
+    "{folder.name}: left until root or that file's owner finishes its interrupted change",
+  ]
+}
 
 // Moves the old file to the spare name. `settle` has to follow, even if this fails.
 pub fn Change.start(self, folder: io.Folder) {
@@ -41,7 +53,7 @@ pub fn Change.settle(self, folder: io.Folder) -> Bool {
       and not starts_as(folder, @name, @examined)
   }
 
-  if holds(folder, @spare, @examined) { return true }
+  if @holds(folder, @spare, @examined) { return true }
   if not @undo(folder) { @rescue(folder) }
   false
 }
@@ -49,8 +61,8 @@ pub fn Change.settle(self, folder: io.Folder) -> Bool {
 // Returns false if the old file can't be put back, because its name has had another delivery.
 fn Change.undo(self, folder: io.Folder) -> Bool {
   draft = @draft else return move_if_free(folder, @spare, @name)
-  if holds(folder, @spare, draft) { return true }
-  holds(folder, @name, draft) and folder.swap(@spare, @name) and holds(folder, @spare, draft)
+  if @holds(folder, @spare, draft) { return true }
+  @holds(folder, @name, draft) and folder.swap(@spare, @name) and @holds(folder, @spare, draft)
 }
 
 // Keeps both versions, for a person to merge.
@@ -66,10 +78,12 @@ fn move_if_free(folder: io.Folder, from: Str, to: Str) -> Bool {
 }
 
 // Writers are looked for first, since one could add its records and leave while the file is read.
-fn holds(folder: io.Folder, name: Str, expected: Checksum) -> Bool {
-  folder.stat(name)?.kind == :file
-    and folder.is_open_for_writing(name) != true
-    and checksum.of_file(folder.open(name)) == expected
+fn Change.holds(self, folder: io.Folder, name: Str, expected: Checksum) -> Bool {
+  if folder.stat(name)?.kind != :file { return false }
+  has_writer = folder.is_open_for_writing(name)
+  if has_writer == true or checksum.of_file(folder.open(name)) != expected { return false }
+  if has_writer is none { fail Unsettled { name: @name } }
+  true
 }
 
 fn starts_as(folder: io.Folder, name: Str, expected: Checksum) -> Bool {

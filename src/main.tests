@@ -395,13 +395,18 @@ test "room for one draft is enough, and a run that changes nothing takes none" (
 
 data Access { user: Int, group: Int, mode: Int }
 
-// Has this user rewrite a billing file or an inventory that starts with the given access.
-fn access_after_run(before: Access, user: Int, group: Int) -> Access {
-  (path, contents): (Path, Text) =
-    each(("t/north/mixed.cdr", trimmed), ("t/north/INVENTORY", new_inventory))
+// Has this user try to rewrite a billing file or an inventory that starts with the given access.
+// The folder's other files are their own.
+fn access_after_run(before: Access, user: Int, group: Int, is_refused: Bool = false) -> Access {
+  (path, original, rewritten): (Path, Text, Text) =
+    each(("t/north/mixed.cdr", mixed, trimmed), ("t/north/INVENTORY", old_inventory, new_inventory))
   var after = before
   with_tree(() => {
     scenarios.main_host().edit_disk(disk => with Fs, Disk, FileInfo, FileControl = edit disk {
+      for name in ["2026.cdr", "mixed.cdr", "INVENTORY"] {
+        file_details.chown("t/north/{name}", user, group)
+      }
+
       file_details.chmod(path, before.mode)
       file_details.chown(path, before.user, before.group)
       Fs.user = user
@@ -409,7 +414,14 @@ fn access_after_run(before: Access, user: Int, group: Int) -> Access {
     })
 
     scenarios.wait(2h)
-    expect run_command(command).exit_code == 0 and read_file(path.display()) == contents
+    outcome = run_command(command)
+    if is_refused {
+      expect outcome.exit_code == 3 and read_file(path.display()) == original
+      expect outcome.stdout.contains("  {path.display()}: can't tell whether it's being written\n")
+    } else {
+      expect outcome.exit_code == 0 and read_file(path.display()) == rewritten
+    }
+
     after = scenarios.main_host()
       .edit_disk(disk => with Fs, Disk, FileInfo, FileControl = edit disk {
         file = file_details.metadata(path, follow: false) else panic("it was just read")
@@ -425,15 +437,25 @@ test "root's run keeps a rewritten file's owner, group and mode" with scenarios 
   expect access_after_run(before, user: 0, group: 0) == before
 }
 
-test "a member of a file's group keeps its group and mode, and becomes its owner" with scenarios {
+test "a member of a file's group is refused" with scenarios {
   before = Access { user: 1234, group: 5678, mode: 0o660 }
-  expect access_after_run(before, user: 1000, group: 5678) == Access { ..before, user: 1000 }
+  expect access_after_run(before, user: 1000, group: 5678, is_refused: true) == before
 }
 
-test "anyone else becomes its owner, and gives their own group no more access" with scenarios {
+test "anyone else is refused" with scenarios {
   before = Access { user: 1234, group: 5678, mode: 0o664 }
-  expect access_after_run(before, user: 1000, group: 1000)
-    == Access { user: 1000, group: 1000, mode: 0o644 }
+  expect access_after_run(before, user: 1000, group: 1000, is_refused: true) == before
+}
+
+test "an owner who is in a file's group keeps its group and mode" with scenarios {
+  before = Access { user: 1234, group: 5678, mode: 0o660 }
+  expect access_after_run(before, user: 1234, group: 5678) == before
+}
+
+test "an owner who isn't in a file's group gives their own no more access" with scenarios {
+  before = Access { user: 1234, group: 5678, mode: 0o664 }
+  expect access_after_run(before, user: 1234, group: 1000)
+    == Access { user: 1234, group: 1000, mode: 0o644 }
 }
 
 test "a report that couldn't be printed comes with the next run's" with scenarios {

@@ -12,8 +12,10 @@ const piece_bytes = 1 << 16
 // A line is held whole, so without a limit one damaged file could use up the memory at every run.
 const max_line_bytes = 256 << 20
 
-// Linux tells only a file's owner, or root, whether it's open for writing. Anyone else has to
-// assume that it is until it has gone unchanged for this long.
+// Linux tells only a file's owner or root whether it's open for writing, and only on a local disk.
+pub const writer_unknown = "can't tell whether it's being written"
+
+// Where it won't say, a file gets into the index once it has gone unchanged for this long.
 const quiet_period = 1h
 
 // The coarsest timestamps, which are FAT's, go in steps of two seconds.
@@ -33,17 +35,17 @@ pub fn state_of(folder: io.Folder, name: Str, file: io.File) -> FileState {
   }
 }
 
-fn FileState.may_have_writer(self) -> Bool { @has_writer else (@age < quiet_period) }
-
 // Whether any later change is sure to alter the fingerprint. One might not if it came in the same
 // tick of the disk's clock as the last, or through a mapping that's already open.
 pub fn FileState.will_show_changes(self) -> Bool {
-  @age >= settling_time and not @may_have_writer()
+  may_have_writer = @has_writer else (@age < quiet_period)
+  @age >= settling_time and not may_have_writer
 }
 
 // Returns the reason that the file mustn't be replaced or deleted now, if there is one.
 pub fn FileState.obstacle(self) -> Text? {
-  if @may_have_writer() { return "it may still be being written" }
+  has_writer = @has_writer else return writer_unknown
+  if has_writer { return "it may still be being written" }
   if @links > 1 {
     return "it has other hard links, which would keep its old contents"
   }

@@ -10,9 +10,9 @@ expect state(0s, has_writer: false).obstacle() is none
 expect state(24h, has_writer: true).obstacle() is not none
 expect state(24h, has_writer: false, links: 2).obstacle() is not none
 
-test "where Linux won't say who is writing, a file is left alone for an hour" {
-  expect state(59m, has_writer: none).obstacle() is not none
-  expect state(60m, has_writer: none).obstacle() is none
+test "where Linux won't say who is writing, a file is left alone however old it is" {
+  expect state(each(0s, 59m, 60m, 10_000h), has_writer: none).obstacle()
+    == "can't tell whether it's being written"
 }
 
 test "a fingerprint is trusted only once the file has come to rest" {

@@ -24,7 +24,13 @@ pub fn preview(folder: io.Folder, edit report: Report) {
 // Returns the changes to acknowledge once the report has been printed.
 pub fn enforce(folder: io.Folder, edit report: Report) -> Account {
   var changes = journal.recover(folder, edit report), flagged = List<Text>()
-  expire_files(folder, edit changes, edit flagged, edit report) catch e { report.add_failure(e) }
+  expire_files(folder, edit changes, edit flagged, edit report) catch e {
+    match e {
+      io.Error(cause) => report.add_failure(cause)
+      exchange.Unsettled(change) => report.problems.extend(change.problems(folder))
+    }
+  }
+
   for name in flagged {
     if not changes.changed.has(name) { flag_unfinished(folder, name, edit report) }
   }
@@ -156,7 +162,9 @@ fn rewrite_inventory(
   if seen != state.fingerprint { fail file.error(:changed) }
   before = file.read_all()
   after = inventory.updated(before, updates)
-  if state.obstacle() is some(obstacle) {
+
+  // Not knowing who is writing it only matters if it has to be replaced.
+  if state.obstacle() is some(obstacle) and (after != before or state.has_writer is not none) {
     report.problems.push("{file.name}: {obstacle}")
     return false
   }

@@ -13,9 +13,15 @@ pub fn walk(
   folder: io.Folder,
   path: Str,
   edit report: Report,
-  visit: fn(io.Folder, Str, edit Report) fails io.Error,
+  visit: fn(io.Folder, Str, edit Report) fails io.Error | exchange.Unsettled,
 ) {
-  visit(folder, path, edit report) catch e { report.add_failure(e) }
+  visit(folder, path, edit report) catch e {
+    match e {
+      io.Error(cause) => report.add_failure(cause)
+      exchange.Unsettled(change) => report.problems.extend(change.problems(folder))
+    }
+  }
+
   entries = folder.list() catch e { return report.add_failure(e) }
   for entry in entries {
     name = entry.name
