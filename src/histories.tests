@@ -92,6 +92,8 @@ fn simplified(report: Str) -> Text {
     if line.cut_text(": line") is (path, some(flag)) and flag.cut(':') is (place, some(reason)) {
       ends = place.trim_prefix("s").trim().split('-').filter_map(digits => digits.to_int())
       for number in ends[0]..=ends[ends.size - 1] { flags.push("{path}: line {number}:{reason}\n") }
+    } else if line.ends_with(": no row in its inventory") {
+      flags.push("{line}\n")
     } else if not line.starts_with("Examined: ") {
       text += flags.sorted_by(flag => flag.cut(':').0).join("") + "{line}\n"
       flags.clear()
@@ -244,6 +246,13 @@ test "a delivery between a crash and the next run survives, and hides no removal
   set_time_limit(300s)
   late = two_files().map(first => Delivery { place: first.place, calls: [Call { day: 5 }] })
   check_crash(two_files(), 3, late, 3)
+}
+
+test "a missing row is flagged with its file's change, even after a crash" with scenarios {
+  set_time_limit(300s)
+  var first = two_files()
+  first[0].updates_row = false
+  check_crash(first, 3, [], 3)
 }
 
 test "a drawn tree recovers from a crash" (

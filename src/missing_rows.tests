@@ -1,5 +1,6 @@
 // These tests run the real main on files that their folder's inventory may not list.
-import server/scenarios { CommandResult, read_file, run_command }
+import sim
+import server/scenarios { CommandResult, read_file, run_command, write_file }
 import ./main
 
 const command = "t --before 2020-01-01"
@@ -80,4 +81,103 @@ test "a dry run flags a changed file with no row, after its other flags" with sc
       expect run_command("{command} --dry-run") == CommandResult { exit_code: 1, stdout }
     },
   )
+}
+
+fn flags_in(outcome: CommandResult) -> List<Text> {
+  rest = outcome.stdout.cut_text("\nFlagged:\n").1 else return []
+  rest.cut_text("\n\n").0.lines().map(line => "{line.trim()}")
+}
+
+// A line of an inventory, with a * for the file's name.
+table Spelling | is_exact: Bool | line: Str {
+  plain        | true           | "*|9|9||\n"
+  alone        | true           | "*\r\n"
+  dotted       | false          | "./*|9|9||\n"
+  padded       | false          | "* |9|9||\n"
+  marked       | false          | "\n\u{feff}*|9|9||\n"
+  longer       | false          | "*.gz|9|9||\n"
+  mentioned    | false          | "z.cdr|9|9|||*\n"
+}
+
+table Fate | contents: Str {
+  kept     | "COUNT|1\nSMS|2020-01-01|2\n"
+  trimmed  | "COUNT|1\nSMS|2020-01-01|2\nSMS|2019-12-31|1\n"
+  deleted  | "COUNT|1\nSMS|2019-12-31|1\n"
+}
+
+const wrong_count = "line 1: the count was 1, but should have been 0"
+
+test "each changed file has its rows corrected or dropped, or else is flagged" (
+  rows: List<(Fate, Spelling)>,
+  has_byte_order_mark: Bool,
+) with scenarios {
+  set_time_limit(120s)
+  var before = if has_byte_order_mark { "\u{feff}" } else { "" }
+  var after = copy before
+  for (fate, spelling) in rows {
+    line = spelling.line.replace("*", "{fate.name}.cdr")
+    before += line
+    if fate is :kept or not spelling.is_exact {
+      after += line
+    } else if fate is :trimmed {
+      after += "trimmed.cdr|1|2.00|2020-01-01|2020-01-01"
+      after += if spelling is :alone { "\r\n" } else { "\n" }
+    }
+  }
+
+  with_files([("t/INVENTORY", before)], () => {
+    for fate in Fate.all { write_file("t/{fate.name}.cdr", fate.contents) }
+    for outcome in [run_command("{command} -n"), run_command(command)] {
+      for fate in Fate.all {
+        path = "t/{fate.name}.cdr"
+        var flags: List<Text> = ["{path}: {wrong_count}"]
+        if fate is not :kept and not rows.any(row => row.0 == fate and row.1.is_exact) {
+          flags.push("{path}: no row in its inventory")
+        }
+
+        expect flags_in(outcome).filter(flag => flag.starts_with(path)) == flags
+        expect outcome.stdout.contains(flags.join("\n  "))
+      }
+    }
+
+    expect read_file("t/INVENTORY") == after
+  })
+}
+
+test "a file with a bar in its name can have no row" with scenarios {
+  with_files([("t/a|b.cdr", mixed), ("t/INVENTORY", "a|b.cdr|2|3\n")], () => {
+    expect flags_in(run_command(command)) == ["t/a|b.cdr: no row in its inventory"]
+  })
+}
+
+const max_operations = 300
+
+test "a row that's respelled during a run is flagged, unless it had been corrected" with scenarios {
+  set_time_limit(300s)
+  run_as_written()
+  operation = each(1..=max_operations)
+  rows = "a.cdr|9|9||\nb.cdr|9|9||\n"
+  with_files([("t/INVENTORY", rows)], () => {
+    for name in ["a", "b"] { write_file("t/{name}.cdr", Fate.trimmed.contents) }
+    (outcome, was_stale) = sim.pause_at_file_operation(
+      operation,
+      1m,
+      () => run_command(command),
+      _ => {
+        now = read_file("t/INVENTORY") else ""
+        write_file("t/INVENTORY", "./{now}")
+        now == rows
+      },
+    )
+
+    if operation == max_operations { expect was_stale is none }  // So no operation was left out.
+    if outcome.stdout.contains("Not finished:\n  t/INVENTORY: ") {
+      expect outcome.exit_code == 3 and was_stale == true
+      return
+    }
+
+    var flags: List<Text> = ["t/a.cdr: {wrong_count}", "t/b.cdr: {wrong_count}"]
+    if was_stale == true { flags.insert(1, "t/a.cdr: no row in its inventory") }
+    expect flags_in(outcome) == flags and read_file("t/.expire/journal") is none
+  })
 }

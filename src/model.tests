@@ -205,6 +205,10 @@ pub fn Tree.expire(
     }
   )
 
+  if @inventories.get(place.inventory()) is some(rows) and rows.all(row => row.0 != place) {
+    findings.flags.push("{place.path()}: no row in its inventory")
+  }
+
   if is_dry_run { return }
   if records == 0 { _ = @files.swap_remove(place) } else { @files[place] = kept }
   @stale_rows.add(place)
