@@ -5,7 +5,6 @@ SPEC.md is a brief, so each of these was decided here. The owner should confirm 
 
 - **What do the billing files and the inventories look like?** No format is given. README.md describes the ones that were chosen.
 - **Can a sender append to a file that has no final line ending?** If so, the agreed rule for joined records still loses a retained one without a flag when it follows free text or a header, or has a numeric type such as `01`. The alternative is to keep and flag any line with a retained date in a later field, which would also keep old records that only mention one.
-- **Should a changed file with no inventory row be reported?** For now it isn't. So a row stays wrong unnoticed if it spells the name another way, as with `./`, other capitals or a byte-order mark after the first line, or if the name has a `|`.
 - **Should a file keep its byte-order mark when its first line is removed?** For now the mark goes with that line, since keeping it would put bytes in front of a retained record.
 - **Should a file be trimmed if its count or total was wrong to begin with?** For now it is, since the age limit still applies, and the report gives the stated and the actual figure.
 - **Should an inventory be corrected for files that the program didn't change?** For now it isn't, since a row that disagrees may be the only sign of a lost delivery.
@@ -19,7 +18,8 @@ SPEC.md is a brief, so each of these was decided here. The owner should confirm 
 5. A rewritten file's count and total lines, and its inventory row, match what's left in it.
 6. A file that has changed is always examined again. This relies on Linux updating its ctime, which tmpfs may not do for a write through a memory mapping.
 7. A dry run changes nothing.
-8. Every flag names the line that it's about: in the file as the run left it, or as it was if the run deleted it.
+8. Every flag about a line names that line: in the file as the run left it, or as it was if the run deleted it.
+9. After a run that exits with 0, each file that it changed has had its row corrected or dropped, if its folder has an inventory.
 
 ## Other rules
 - A record's day is the one that's written in it. Its time and time zone are ignored, but the date is unreadable if what follows it doesn't start with a digit, as in `2019-12-31 to 2024-01-01`. Such a date still shows that its record was joined to another.
@@ -39,6 +39,8 @@ SPEC.md is a brief, so each of these was decided here. The owner should confirm 
 - Trimming a file or updating an inventory needs a file system that can swap two files in one step. Elsewhere, as on NFS, it's reported as not finished.
 - Trimming a file needs room for its trimmed copy, and every change, even a deletion, needs a little for the journal. What there's no room for is reported as not finished.
 - If a delivery changes or brings back a file before the run has updated its inventory row, the row is left for the next run, and the file is reported as not finished. What was removed from it is still counted.
+- A changed file's missing row is flagged with that change, even after a crash, and not at later runs. That includes a row that a delivery takes away before the run has corrected it.
+- An inventory that's a symbolic link, isn't a regular file or may not be read gives no such flag, then or later, and is reported as not finished. If the disk fails to read one, its folder's changes wait for a later run, so that no flag is missed.
 - If a changed file's inventory row may have run together with another, the inventory is left alone and reported as not finished, and the first run after it's mended updates it. The signs are a carriage return inside the line, or a further name ending in `.cdr` with a count and three more fields after it.
 - The counts in a report leave out the files that couldn't be read or changed. Those that were read still have their lines flagged.
 - If deliveries reach a file both just before and just after it's changed, one version is set aside as `NAME.N.rescued`. Every run reports it until someone merges and removes it.

@@ -31,7 +31,7 @@ Run it as root or as the files' owner, on a local disk, since otherwise Linux wo
 | Exit code | Meaning |
 |-|-|
 | 0 | The limit was applied everywhere. |
-| 1 | The same, but some lines are listed under "Flagged". |
+| 1 | The same, but something is listed under "Flagged". |
 | 2 | The run couldn't start, and changed nothing. |
 | 3 | Something is listed under "Not finished", or the report couldn't be printed, or a journal couldn't be cleared. Mend the cause, if it lasts, and run again. |
 
@@ -50,6 +50,8 @@ A delivery that's appended to a file with no final line ending joins two records
 A folder's inventory is the file `INVENTORY`, with a row for each billing file:
 
     NAME|RECORDS|TOTAL|OLDEST DATE|NEWEST DATE|anything
+
+If a file is trimmed or deleted, and no line's first field is exactly its name, it's flagged with `no row in its inventory`. The change still goes ahead. No row is added, and no other spelling, such as `./a.cdr`, is guessed at.
 
 ## How it works
 It keeps its own files in a `.expire` folder beside the billing files.

@@ -67,7 +67,7 @@ pub fn updated(contents: [u8], updates: Map<Text, Update>) -> List<u8> {
 
     line = rest.first_items(rest.find_or_end('\n') + 1)
     rest = rest[line.size..]
-    name = system.decode_file_name(billing.without_ending(line).cut('|').0)
+    name = name_in(line)
     proof update_is_found(name, updates)
     match updates.get(name) {
       none => output.extend(line)
@@ -77,6 +77,18 @@ pub fn updated(contents: [u8], updates: Map<Text, Update>) -> List<u8> {
   }
 
   output
+}
+
+// The names whose rows `updated` would find.
+pub fn listed_names(contents: [u8]) -> Set<Text> {
+  rows = contents.strip_prefix(billing.byte_order_mark) else contents
+  var names = Set<Text>()
+  for line in rows.split('\n') { names.add(name_in(line)) }
+  names
+}
+
+fn name_in(line: [u8]) -> Text {
+  system.decode_file_name(billing.without_ending(line).cut('|').0)
 }
 
 fn updated_row(line: [u8], summary: Summary) -> List<u8> {

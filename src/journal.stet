@@ -8,6 +8,7 @@ import system { Disk }
 import ./exchange { Change }
 import ./fingerprint { Fingerprint }
 import ./report { Account, Report }
+import ./stocktake
 
 pub const work_folder = ".expire"
 const journal_path = ".expire/journal"
@@ -32,6 +33,7 @@ Saved is Bytes { is_saved = true }
 
 pub type Journal {
   pub readonly changed: Set<Text> = Set(),  // This run has changed and reported these files.
+  rowless: Set<Text> = Set(),  // This run has flagged these for having no inventory row.
   saved: Saved,
   batch: List<Plan> = [],
   draft_bytes: Int = 0,
@@ -92,11 +94,12 @@ pub fn Journal.commit(edit self, folder: io.Folder, edit report: Report) {
   claim before discard_spares(_) { Change.start never called or Journal.record returned _ }
 
   if @batch.is_empty() { return }
-  batch = replace(edit @batch, [])
+  var batch = replace(edit @batch, [])
   @draft_bytes = 0
   drafts = batch.filter(plan => plan.change.draft is not none).map(plan => plan.change.spare)
   {
     folder.sync_all(drafts)
+    @flag_missing_rows(folder, edit batch)
     @save(folder, Saved { ..@saved, pending: batch })
   } catch e {
     discard_spares(folder)  // They're all still drafts, and may be what has filled the disk.
@@ -115,6 +118,37 @@ pub fn Journal.commit(edit self, folder: io.Folder, edit report: Report) {
   }
 
   discard_spares(folder)
+}
+
+// This comes before the batch is written down, so that a crash can't part a change from its flag.
+fn Journal.flag_missing_rows(edit self, folder: io.Folder, edit batch: [Plan]) {
+  if batch.all(plan => plan.account is none) { return }
+  listed = stocktake.listed_names(folder) else return
+  for edit plan in batch {
+    if listed.has(plan.change.name) { continue }
+    edit account = plan.account else continue
+    account.flag_missing_row(folder.name_of(plan.change.name))
+    @rowless.add(plan.change.name)
+  }
+}
+
+// A delivery can take a row away, or bring the first inventory, after this run has changed a file.
+pub fn Journal.flag_lost_rows(
+  edit self,
+  folder: io.Folder,
+  listed: Set<Text>,
+  edit report: Report,
+) {
+  lost = @changed.filter(name => not listed.has(name) and not @rowless.has(name))
+  if lost.is_empty() { return }
+  var next = @saved
+  for name in lost {
+    report.account.flag_missing_row(folder.name_of(name))
+    next.unreported.flag_missing_row(folder.name_of(name))
+    @rowless.add(name)
+  }
+
+  @save(folder, next)
 }
 
 pub fn Journal.stale_rows(self) -> List<Text> { @saved.stale_rows.keys() }

@@ -527,9 +527,11 @@ test "however its rows end, an inventory is corrected, or else left and reported
       row => line.contains(row.before) and line.trim() != row.before
     )
   )
+  has_both_rows = rows.has(:deleted) and rows.has(:shrunk)
   with_tree(() => {
     write_file("t/north/INVENTORY", before)
-    expect run_command(command).exit_code == if is_row_joined { 3 } else { 0 }
+    expect run_command(command).exit_code
+      == if is_row_joined { 3 } else if has_both_rows { 0 } else { 1 }
     expect read_file("t/north/INVENTORY") == if is_row_joined { before } else { after }
   })
 }
@@ -668,7 +670,12 @@ test "a delivery survives, at whatever point of a run it arrives" with scenarios
     _ = run_with_meddling(() => write_file(path, "{before}{late}"))
     expect read_file(path) is some(now) and now.ends_with(late)
 
-    expect run_command(command).exit_code == 0
+    // This sender adds no row, so a file that it brings back may have none.
+    lacks_row =
+      read_file("t/north/2026.cdr") is not none and read_file("t/north/INVENTORY") == new_inventory
+    next = run_command(command)
+    expect next.exit_code == if lacks_row { 1 } else { 0 }
+    expect next.stdout.contains("t/north/2026.cdr: no row in its inventory") == lacks_row
     expect read_file(path) is some(later) and later.ends_with(late)
     expect files_containing("SMS|2019-12-31") == 1
   })

@@ -77,6 +77,16 @@ fn flag_lines(path: Str, file: Sieve, was_trimmed: Bool) -> List<Text> {
   file.flags.map(flag => "{path}: {flag.describe(was_trimmed)}")
 }
 
+// The flag goes straight after any others that the file has.
+pub fn Account.flag_missing_row(edit self, path: Str) {
+  claim @flags.has("{path}: no row in its inventory")
+  claim every flag in old @flags { @flags.has(flag) }
+
+  prefix = "{path}: line"
+  last = @flags.find_last_where(flag => flag.starts_with(prefix)) else (@flags.size - 1)
+  @flags.insert(last + 1, "{path}: no row in its inventory")
+}
+
 pub fn Account.add(edit self, other: Account) {
   claim @kept == old @kept + other.kept and @original == old @original + other.original
   claim @flags == old @flags + other.flags

@@ -9,15 +9,19 @@ import ./journal { Journal, Plan }
 import ./reading { Examined }
 import ./report { Account, Report }
 import ./sieve { Summary }
+import ./stocktake
 import ./survey { Survey }
 
 pub fn preview(folder: io.Folder, edit report: Report) {
   claim never uses files except [files.read]
 
-  var files = Survey(folder)
+  var files = Survey(folder), listed: Set<Text>? = none, is_first = true
   for name in billing_names(folder) {
     found = files.find_expired(folder, name, edit report) else continue
-    report.account.add(Account.of_file(found.file.name, found.sifted, is_dry_run: true))
+    if replace(edit is_first, false) { listed = stocktake.listed_names(folder) }
+    var account = Account.of_file(found.file.name, found.sifted, is_dry_run: true)
+    if listed is some(names) and not names.has(name) { account.flag_missing_row(found.file.name) }
+    report.account.add(account)
   }
 }
 
@@ -161,6 +165,7 @@ fn rewrite_inventory(
   state = reading.state_of(folder, name, file)
   if seen != state.fingerprint { fail file.error(:changed) }
   before = file.read_all()
+  changes.flag_lost_rows(folder, inventory.listed_names(before), edit report)
   after = inventory.updated(before, updates)
 
   // Not knowing who is writing it only matters if it has to be replaced.

@@ -138,6 +138,17 @@ test "whoever follows an interrupted run, a delivery to the old file survives" w
   })
 }
 
+test "another user's inventory holds nothing up if it has no row to change" with scenarios {
+  with_owned_tree(() => {
+    scenarios.write_file("t/INVENTORY", "c.cdr|1|1||\n")
+    Target.inventory.give_to(:stranger)
+    User.owner.log_in()
+    for outcome in [run_command("{command} -n"), run_command(command)] {
+      expect outcome.exit_code == 1 and outcome.stdout.count("no row in its inventory") == 2
+    }
+  })
+}
+
 test "a stranger's run counts and indexes files with nothing to remove" with scenarios {
   with_owned_tree(() => {
     User.stranger.log_in()
