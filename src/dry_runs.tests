@@ -1,4 +1,6 @@
 // These tests compare what a dry run foresees with what the real run then can't finish.
+import file_details
+import io
 import server/scenarios { CommandResult, run_command }
 import ./main
 
@@ -7,7 +9,7 @@ const mixed = "SMS|2019-12-31|1\nSMS|2020-01-01|2\nCOUNT|2\nTOTAL|3\n"
 const other_row = "b.cdr|1|1.00|2021-01-01|2021-01-01\n"
 
 fn with_files(files: [(Str, [u8])], scene: fn()) {
-  scenarios.run(main.main, autostart: false, files: files, scene)
+  scenarios.run(main.main, autostart: false, files: files, other_programs: _ => meddler(), scene)
 }
 
 const one_trimmed = """
@@ -60,4 +62,100 @@ test "a dry run skips a folder with a damaged journal" with scenarios {
     scenarios.write_file("t/sub/.expire/journal", "junk\n")
     expect run_command("{command} -n") == unfinished("Dry run: would remove {one_trimmed}", problem)
   })
+}
+
+table Target  | path: Str           | contents: Str {
+  trimmed     | "t/a.cdr"           | "SMS|2019-12-31|1\nSMS|2020-01-01|2\n"
+  deleted     | "t/b.cdr"           | "SMS|2019-12-31|1\n"
+  inventory   | "t/INVENTORY"       | "a.cdr|2|3||\nb.cdr|1|1||\n"
+  no_rows     | "t/INVENTORY"       | "c.cdr|2|3||\nd.cdr|1|1||\n"
+  journal     | "t/.expire/journal" | "junk\n"
+  work_folder | "t/.expire"         | "junk\n"
+}
+
+type State =
+  | plain
+  | missing
+  | joined
+  | symbolic_link
+  | hard_link
+  | folder
+  | unreadable
+  | foreign
+  | open
+
+// Another program, which makes one target afresh.
+fn meddler() -> u8 {
+  [target_name, state_name] = Env.args() else return 2
+  target = Target.from_name(target_name) else return 2
+  state = State.from_name(state_name) else return 2
+  here = io.Folder.open_to_edit(".")
+  if target is :journal and here.stat("t/.expire")?.kind != :folder {
+    here.remove("t/.expire")
+    here.make_folders("t/.expire")
+  }
+
+  here.remove_tree(target.path)
+  here.remove(target.name)
+  contents = target.contents.replace("\n", if state is :joined { "" } else { "\n" })
+  here.save(target.name, contents, mode: if state is :unreadable { 0 } else { 0o644 })
+  match state {
+    :missing => {}
+    :symbolic_link => file_details.make_symlink_below(here, target.path, target.name)
+    :hard_link => file_details.make_hard_link_in(here, target.name, target.path)
+    :folder => here.make_folders(target.path)
+    else => here.rename(target.name, target.path)
+  }
+
+  if state is :open {
+    file = here.open_to_write(target.path)
+    file.add(io.read_stdin())  // No input comes before the test ends.
+  }
+
+  0
+}
+
+fn Target.put_in(self, state: State) {
+  scenarios.main_host().edit_disk(disk => disk.user = if state is :foreign { 1000 } else { 1234 })
+  process = scenarios.start_command("{@name} {state.name}", program: "meddler")
+  expect process.wait_for_exit(5s) == if state is :open { none } else { some(0) }
+  scenarios.main_host().edit_disk(disk => disk.user = 1234)
+}
+
+fn problems_in(outcome: CommandResult) -> Text? {
+  rest = try outcome.stdout.cut_text("\nNot finished:\n").1
+  "{rest.cut_text("\n\n").0}"
+}
+
+fn all_files() -> Map<Text, List<u8>> { scenarios.main_host().edit_disk(disk => copy disk.files) }
+
+type Mishaps = List<(Target, State)> where it.size <= 3
+type Rounds = List<Mishaps> where it.size <= 4
+
+fn check_rounds(rounds: Rounds) {
+  with_files([("t/notes.txt", "")], () => {
+    for target in [Target.trimmed, :deleted, :inventory] { target.put_in(:plain) }
+    for mishaps in rounds {
+      for (target, state) in mishaps { target.put_in(state) }
+      before = all_files()
+      dry = run_command("{command} -n")
+      expect all_files() == before
+
+      real = run_command(command)
+      expect problems_in(dry) == problems_in(real) and dry.exit_code == real.exit_code
+      expect dry.stdout.count("no row") == real.stdout.count("no row")
+    }
+  })
+}
+
+test "a dry run changes nothing, and lists just what the real run can't finish" (rounds: Rounds)
+    with scenarios {
+  set_time_limit(120s)
+  check_rounds(rounds)
+}
+
+test "a dry run foresees what becomes of a row that an earlier run left waiting" with scenarios {
+  set_time_limit(120s)
+  file = each(Target.trimmed, :deleted)
+  check_rounds([[(:inventory, :joined)], [(:inventory, each(State.all)), (file, each(State.all))]])
 }

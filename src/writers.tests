@@ -97,18 +97,20 @@ test "whoever runs it, a file is changed only if Linux says that nobody is writi
     scenarios.wait(each(0s, 2h, 10_000h))
     delivery: HostProcess? = if is_open { start_delivery(target.path) } else { none }
     user.log_in()
-    outcome = run_command(command)
+    outcomes = [run_command("{command} -n"), run_command(command)]
     if delivery is some(process) { finish_delivery(process) }
     if can_tell and not is_open {
-      expect outcome.exit_code == 0
+      expect outcomes.all(outcome => outcome.exit_code == 0)
       expect read_file("t/a.cdr") == retained and read_file("t/b.cdr") is none
       expect read_file("t/INVENTORY") == "a.cdr|1|2.00|2020-01-01|2020-01-01\n"
       return
     }
 
     expect read_file(target.path) == "{target.contents}{if is_open { late } else { "" }}"
-    expect outcome.exit_code == 3
-    expect outcome.stdout.contains("Not finished:\n  {target.path}: {reason}\n\n")
+    for outcome in outcomes {
+      expect outcome.exit_code == 3
+      expect outcome.stdout.contains("Not finished:\n  {target.path}: {reason}\n\n")
+    }
   })
 }
 
