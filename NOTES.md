@@ -17,7 +17,7 @@ SPEC.md is a brief, so each of these was decided here. The owner should confirm 
 4. A line whose date can't be read, or that's taken for joined records, survives byte for byte and is flagged at every run.
 5. A rewritten file's count and total lines, and its inventory row, match what's left in it.
 6. A file that has changed is always examined again. This relies on Linux updating its ctime, which tmpfs may not do for a write through a memory mapping.
-7. A dry run changes nothing.
+7. A dry run changes nothing, and lists the same "Not finished" lines as the real run would, wherever reading alone can show them.
 8. Every flag about a line names that line: in the file as the run left it, or as it was if the run deleted it.
 9. After a run that exits with 0, each file that it changed has had its row corrected or dropped, if its folder has an inventory.
 
@@ -39,13 +39,12 @@ SPEC.md is a brief, so each of these was decided here. The owner should confirm 
 - Trimming a file or updating an inventory needs a file system that can swap two files in one step. Elsewhere, as on NFS, it's reported as not finished.
 - Trimming a file needs room for its trimmed copy, and every change, even a deletion, needs a little for the journal. What there's no room for is reported as not finished.
 - If a delivery changes or brings back a file before the run has updated its inventory row, the row is left for the next run, and the file is reported as not finished. What was removed from it is still counted.
-- A changed file's missing row is flagged with that change, even after a crash, and not at later runs. That includes a row that a delivery takes away before the run has corrected it.
+- A changed file's missing row is flagged with that change, even after a crash, and not at later runs. That includes a row that a delivery takes away before the run has corrected it, unless the inventory is then reported as not finished.
 - An inventory that's a symbolic link, isn't a regular file or may not be read gives no such flag, then or later, and is reported as not finished. If the disk fails to read one, its folder's changes wait for a later run, so that no flag is missed.
 - If a changed file's inventory row may have run together with another, the inventory is left alone and reported as not finished, and the first run after it's mended updates it. The signs are a carriage return inside the line, or a further name ending in `.cdr` with a count and three more fields after it.
 - The counts in a report leave out the files that couldn't be read or changed. Those that were read still have their lines flagged.
 - If deliveries reach a file both just before and just after it's changed, one version is set aside as `NAME.N.rescued`. Every run reports it until someone merges and removes it.
 - If a power cut interrupts a file's change, and a delivery replaces that file before the next run, the old file's removals are reported only if that run finds it whole in `.expire`.
-- A dry run looks at no journal or inventory, so the real run may still find one that it can't finish.
 - Any folder named `.expire` is taken to be the program's. Billing files in it are ignored, and files in it with numbers for names are removed.
 - Runs on the same folder wait for each other.
 - Changes that an earlier run may not have reported are listed apart, at the end of the next real run's report. They appear in both reports if that run was stopped just after printing, or overlapped this one from another level of the tree.

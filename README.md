@@ -26,6 +26,8 @@ The second run prints:
 
 In place of `--before`, give `--keep-days N` or `--keep-months N`, which count back from today in the local time zone. Records dated on the cutoff itself are kept.
 
+A dry run lists the same "Not finished" lines as the real run would, wherever reading alone can show them, and skips a folder whose journal is damaged. It doesn't foresee a write that's refused or fails, as on a full disk, or the outcome of a change that a crash interrupted.
+
 Run it as root or as the files' owner, on a local disk, since otherwise Linux won't say whether a sender has a file open. Each file that needed changing is then left alone, and listed under "Not finished" with `can't tell whether it's being written`. So such a run, or any run on NFS, may remove nothing. The report isn't synced, so if it goes to a file, a power cut just after the run can lose it.
 
 | Exit code | Meaning |

@@ -98,7 +98,7 @@ fn meddler() -> u8 {
   here.remove_tree(target.path)
   here.remove(target.name)
   contents = target.contents.replace("\n", if state is :joined { "" } else { "\n" })
-  here.save(target.name, contents, mode: if state is :unreadable { 0 } else { 0o644 })
+  here.save(target.name, contents, mode: if state is :unreadable { 0o200 } else { 0o644 })
   match state {
     :missing => {}
     :symbolic_link => file_details.make_symlink_below(here, target.path, target.name)

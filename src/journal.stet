@@ -58,6 +58,14 @@ pub fn recover(folder: io.Folder, edit report: Report) -> Journal {
   journal
 }
 
+// Returns the rows that earlier runs left waiting. It fails if `recover` would be unable to read
+// the journal or list the spares.
+pub fn read_stale_rows(folder: io.Folder) -> List<Text> {
+  saved = load(folder) else Saved {}
+  _ = list_spares(folder)
+  saved.stale_rows.keys()
+}
+
 // Returns a free name for a change's spare.
 pub fn Journal.new_spare(edit self, folder: io.Folder) -> Text {
   if @spares == 0 { folder.make_folders(work_folder) }
@@ -216,10 +224,14 @@ fn load(folder: io.Folder) -> Saved? {
   bytes.try_decode<Saved>(contents) else fail folder.error("{journal_path} (damaged)", :other)
 }
 
+fn list_spares(folder: io.Folder) -> List<Text> {
+  names = folder.list_names(work_folder) catch io.Error { reason: :missing, .. } { return [] }
+  names.filter(name => name.to_u64() is not none or file_trees.is_unfinished(name))
+}
+
 // This is what destroys the old files, so no change that has started may be pending.
 fn discard_spares(folder: io.Folder) {
-  names = folder.list_names(work_folder) catch io.Error { reason: :missing, .. } { return }
-  spares = names.filter(name => name.to_u64() is not none or file_trees.is_unfinished(name))
+  spares = list_spares(folder)
   for name in spares { folder.remove("{work_folder}/{name}", durable: false) }
   if not spares.is_empty() { folder.sync(work_folder) }
 }

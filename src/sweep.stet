@@ -3,26 +3,40 @@ import io
 import ./billing
 import ./checksum { Checksum }
 import ./exchange { Change }
-import ./fingerprint { Fingerprint }
 import ./inventory
 import ./journal { Journal, Plan }
 import ./reading { Examined }
 import ./report { Account, Report }
 import ./sieve { Summary }
-import ./stocktake
+import ./stocktake { Corrections }
 import ./survey { Survey }
 
+// Reports what `enforce` would, as far as reading can show it.
 pub fn preview(folder: io.Folder, edit report: Report) {
   claim never uses files except [files.read]
 
-  var files = Survey(folder), listed: Set<Text>? = none, is_first = true
+  var stale_rows = journal.read_stale_rows(folder)
+  versions = stocktake.versions_of(folder, stale_rows)
+  var files = Survey(folder), listed: Set<Text>? = none, updates = Map<Text, inventory.Update>()
   for name in billing_names(folder) {
     found = files.find_expired(folder, name, edit report) else continue
-    if replace(edit is_first, false) { listed = stocktake.listed_names(folder) }
+    if updates.is_empty() { listed = stocktake.listed_names(folder) }
+    updates[name] = if found.sifted.verdict() is :delete {
+      :deleted
+    } else {
+      :holds(found.sifted.kept)
+    }
+
     var account = Account.of_file(found.file.name, found.sifted, is_dry_run: true)
     if listed is some(names) and not names.has(name) { account.flag_missing_row(found.file.name) }
     report.account.add(account)
   }
+
+  if stale_rows.is_empty() and updates.is_empty() { return }
+  stale_rows.retain(name => not updates.has(name))
+  var corrections = stocktake.corrections_for(folder, stale_rows, files.kept, versions, edit report)
+  for name, update in updates { corrections.updates[name] = update }
+  _ = corrections.revise(folder, edit report)
 }
 
 // Returns the changes to acknowledge once the report has been printed.
@@ -56,11 +70,7 @@ fn expire_files(
   edit report: Report,
 ) {
   var files = Survey(folder), trimmed = Map<Text, Summary>()
-
-  // For each row to update, the version of the file that its figures will describe.
-  var versions = Map<Text, io.Stat?>()
-  for name in changes.stale_rows() { versions[name] = folder.stat(name) }
-
+  var versions = stocktake.versions_of(folder, changes.stale_rows())
   for name in billing_names(folder) {
     found = files.find_expired(folder, name, edit report) else continue
     if found.sifted.verdict() is :trim { trimmed[name] = found.sifted.kept }
@@ -114,7 +124,6 @@ fn plan_change(folder: io.Folder, name: Str, found: Examined, edit changes: Jour
   version
 }
 
-// A row waits for a later run if its file is unfinished, or has changed since it was read.
 fn update_inventory(
   folder: io.Folder,
   summaries: Map<Text, Summary>,
@@ -124,35 +133,18 @@ fn update_inventory(
 ) {
   stale_rows = changes.stale_rows()
   if stale_rows.is_empty() { return }
-
-  // This comes before the look at the files, so a delivery that writes its own row shows in one or
-  // the other, and that row isn't replaced with older figures.
-  seen = fingerprint.of_name(folder, inventory.file_name)
-  var updates = Map<Text, inventory.Update>()
-  for name in stale_rows {
-    now = folder.stat(name)
-    if now?.kind != :file {
-      updates[name] = :deleted
-    } else if summaries.get(name) is some(summary)
-        and (seen is none or versions.get(name) == some(now)) {
-      updates[name] = :holds(summary)
-    } else if seen is not none {
-      report.problems.push("{folder.name_of(name)}: its inventory row is left for a later run")
-    }
-  }
-
-  if not updates.is_empty()
-      and rewrite_inventory(folder, seen, updates, edit changes, edit report) {
-    changes.mark_rows_current(folder, updates.keys())
+  corrections = stocktake.corrections_for(folder, stale_rows, summaries, versions, edit report)
+  if not corrections.updates.is_empty()
+      and rewrite_inventory(folder, corrections, edit changes, edit report) {
+    changes.mark_rows_current(folder, corrections.updates.keys())
   }
 }
 
-// Returns whether the inventory, if there is one, now has the updates. Deliveries add to it too, so
-// it's replaced as carefully as a billing file.
+// Returns whether the inventory, if there is one, now has the corrections. Deliveries add to it
+// too, so it's replaced as carefully as a billing file.
 fn rewrite_inventory(
   folder: io.Folder,
-  seen: Fingerprint?,
-  updates: Map<Text, inventory.Update>,
+  corrections: Corrections,
   edit changes: Journal,
   edit report: Report,
 ) -> Bool {
@@ -160,36 +152,22 @@ fn rewrite_inventory(
     last reading.state_of returned state and state.has_writer == false and state.links <= 1
   }
 
+  outcome = corrections.revise(folder, edit report)
+  :revised(revision) = outcome else return outcome is :no_inventory
+  changes.flag_lost_rows(folder, inventory.listed_names(revision.before), edit report)
+  if revision.after == revision.before { return true }
+
   name = inventory.file_name
-  file = folder.open(name) catch io.Error { reason: :missing, .. } { return true }
-  state = reading.state_of(folder, name, file)
-  if seen != state.fingerprint { fail file.error(:changed) }
-  before = file.read_all()
-  changes.flag_lost_rows(folder, inventory.listed_names(before), edit report)
-  after = inventory.updated(before, updates)
-
-  // Not knowing who is writing it only matters if it has to be replaced.
-  if state.obstacle() is some(obstacle) and (after != before or state.has_writer is not none) {
-    report.problems.push("{file.name}: {obstacle}")
-    return false
-  }
-
-  if inventory.find_joined_rows(before, updates) is some(line) {
-    report.problems.push("{file.name}: line {line} may be several rows run together")
-    return false
-  }
-
-  if after == before { return true }
   spare = changes.new_spare(folder)
-  folder.stage(name, after, at: spare, durable: false)
+  folder.stage(name, revision.after, at: spare, durable: false)
   change = Change {
     name,
     spare,
-    examined: checksum.of_bytes(before),
-    draft: checksum.of_bytes(after),
+    examined: checksum.of_bytes(revision.before),
+    draft: checksum.of_bytes(revision.after),
   }
 
-  changes.plan(Plan { change, seen: state.fingerprint, account: none })
+  changes.plan(Plan { change, seen: revision.seen, account: none })
   changes.commit(folder, edit report)
   changes.changed.has(name)
 }

@@ -77,6 +77,28 @@ exec 3>&-
 expire 0 open
 cmp trimmed open/a.cdr
 
+# A dry run foresees an inventory that can't be replaced. The change goes ahead, with no flag.
+for kind in soft hard pipe folder held; do
+  mkdir "$kind"
+  cp mixed "$kind/a.cdr"
+  echo 'a.cdr|2|3||' > "$kind.rows"
+  case $kind in
+    soft) ln -s ../soft.rows soft/INVENTORY ;;
+    hard) ln hard.rows hard/INVENTORY ;;
+    pipe) mkfifo pipe/INVENTORY ;;
+    folder) mkdir folder/INVENTORY ;;
+    held) mv held.rows held/INVENTORY; exec 3>> held/INVENTORY ;;
+  esac
+  expect_exit 3 "$PROGRAM" "$kind" --before 2020-01-01 --dry-run
+  tail -n +2 out > foreseen
+  expire 3 "$kind"
+  tail -n +2 out | cmp - foreseen
+  expect_text out "$kind/INVENTORY: "
+  [ "$(grep -c Flagged out)" = 0 ]
+  cmp trimmed "$kind/a.cdr"
+done
+exec 3>&-
+
 # An edit is noticed even if it keeps the file's inode, size and modification time.
 mkdir edited
 cp trimmed edited/a.cdr
