@@ -1,5 +1,6 @@
 // expire TREE (--keep-days N | --keep-months N | --before DATE) [--dry-run]
 import cli
+import file_details
 import io
 import system
 import time { Date }
@@ -67,6 +68,18 @@ fn preview(path: Path, cutoff: Date) -> u8 {
 fn enforce(path: Path, cutoff: Date) -> u8 {
   // No removal is forgotten until it has been reported.
   claim before journal.acknowledge(_, _) { io.write_stdout returned _ }
+
+  // Nor until that report is on the disk, if there's any way to put it there.
+  claim before journal.acknowledge(_, _) {
+    (any file_details.open_regular_file(_) returned file {
+      io.File.sync(file) returned _
+        or io.File.sync(file) failed io.Error { reason: :invalid | :unsupported, .. }
+    })
+      or file_details.open_regular_file failed io.Error {
+        reason: :not_file | :missing | :denied,
+        ..,
+      }
+  }
 
   top = io.Folder.open_to_edit(path)
   _lock = top.lock()

@@ -1,0 +1,44 @@
+// These tests run the real main with /dev/stdout leading to a file.
+import file_details
+import io
+import server/scenarios { read_file, run_command }
+import ./main
+
+const command = "t --before 2020-01-01"
+const outdated = "SMS|2019-12-31|1\n"
+
+// A simulated program's output never reaches a file, so these unsynced bytes stand for it.
+const report = "the report"
+
+fn redirect() -> u8 {
+  io.open_to_write("report.txt").add(report)
+  io.make_folders("/dev")
+  file_details.make_symlink("/here/report.txt", "/dev/stdout")
+  0
+}
+
+fn with_redirected_output(scene: fn()) {
+  scenarios.run(
+    main.main,
+    autostart: false,
+    files: [("t/a.cdr", outdated), ("t/north/a.cdr", outdated)],
+    other_programs: _ => redirect(),
+    () => {
+      expect run_command("", program: "shell").exit_code == 0
+      scene()
+    },
+  )
+}
+
+test "whatever fails, each removal is in the saved report or in the next one" with scenarios {
+  set_time_limit(120s)
+  with_redirected_output(() => {
+    first = simulate(() => run_command(command))
+    scenarios.power_loss()
+    is_saved = read_file("report.txt") == report
+    if first.exit_code == 0 { expect is_saved }
+
+    reports = (if is_saved { first.stdout } else { "" }) + run_command(command).stdout
+    expect reports.contains("delete t/a.cdr") and reports.contains("delete t/north/a.cdr")
+  })
+}
