@@ -13,7 +13,7 @@ SPEC.md is a brief, so each of these was decided here. The owner should confirm 
 ## Rules that must always hold
 1. A record that's still within its retention period survives, byte for byte and in order, even if the run crashes or a delivery arrives during it. That's so whoever runs the program. The one exception is a join that isn't recognized, as README.md describes.
 2. After a run, no record is older than the cutoff, except in the files and folders that the report says it couldn't finish.
-3. The kept and removed counts add up to the original count, and every removed record is reported under its day and type.
+3. The kept and removed counts add up to the original count, and every removed record is reported under its day and type. No journal is cleared until that report has been printed, and synced if it's in a file that can be.
 4. A line whose date can't be read, or that's taken for joined records, survives byte for byte and is flagged at every run.
 5. A rewritten file's count and total lines, and its inventory row, match what's left in it.
 6. A file that has changed is always examined again. This relies on Linux updating its ctime, which tmpfs may not do for a write through a memory mapping.

@@ -28,14 +28,16 @@ In place of `--before`, give `--keep-days N` or `--keep-months N`, which count b
 
 A dry run lists the same "Not finished" lines as the real run would, wherever reading alone can show them, and skips a folder whose journal is damaged. It doesn't foresee a write that's refused or fails, as on a full disk, or the outcome of a change that a crash interrupted.
 
-Run it as root or as the files' owner, on a local disk, since otherwise Linux won't say whether a sender has a file open. Each file that needed changing is then left alone, and listed under "Not finished" with `can't tell whether it's being written`. So such a run, or any run on NFS, may remove nothing. The report isn't synced, so if it goes to a file, a power cut just after the run can lose it.
+Run it as root or as the files' owner, on a local disk, since otherwise Linux won't say whether a sender has a file open. Each file that needed changing is then left alone, and listed under "Not finished" with `can't tell whether it's being written`. So such a run, or any run on NFS, may remove nothing.
+
+If a real run's output is a regular file, as with `> report.txt`, that file is synced before any journal is cleared. If the disk fails to do that, the journals are kept, and the next run reports those changes again. A power cut can still lose a report that goes to a pipe, as with `| tee`, to a terminal, or to a file that the program has no way to sync: one that its user may not read, one whose file system can't sync, or any file if /proc isn't mounted. The report's folder isn't synced, so a new report relies on the file system to save its name with it, as ext4, XFS and Btrfs do.
 
 | Exit code | Meaning |
 |-|-|
 | 0 | The limit was applied everywhere. |
 | 1 | The same, but something is listed under "Flagged". |
 | 2 | The run couldn't start, and changed nothing. |
-| 3 | Something is listed under "Not finished", or the report couldn't be printed, or a journal couldn't be cleared. Mend the cause, if it lasts, and run again. |
+| 3 | Something is listed under "Not finished", or the report couldn't be printed or synced, or a journal couldn't be cleared. Mend the cause, if it lasts, and run again. |
 
 ## The files
 A billing file's name ends in `.cdr`. Its lines end in LF or CR LF, in any encoding that extends ASCII.

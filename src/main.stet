@@ -49,6 +49,18 @@ fn print(report: Report) {
   io.write_stdout(report.text()) catch cause { fail ReportLost { cause } }
 }
 
+// It does nothing unless the output is a regular file that this user can open again and sync.
+fn sync_report() {
+  file = file_details.open_regular_file("/dev/stdout") catch io.Error {
+    reason: :not_file | :missing | :denied,
+    ..,
+  } {
+    return
+  }
+
+  file.sync() catch io.Error { reason: :invalid | :unsupported, .. } {}
+}
+
 fn preview(path: Path, cutoff: Date) -> u8 {
   claim never uses files except [files.read, io.Folder.lock]
 
@@ -70,6 +82,10 @@ fn enforce(path: Path, cutoff: Date) -> u8 {
   claim before journal.acknowledge(_, _) { io.write_stdout returned _ }
 
   // Nor until that report is on the disk, if there's any way to put it there.
+  claim before file_details.open_regular_file(output) {
+    io.write_stdout returned _ and output.display() == "/dev/stdout"
+  }
+
   claim before journal.acknowledge(_, _) {
     (any file_details.open_regular_file(_) returned file {
       io.File.sync(file) returned _
@@ -90,6 +106,10 @@ fn enforce(path: Path, cutoff: Date) -> u8 {
   })
 
   print(report)
+  sync_report() catch e {
+    return io.report(3, "expire: couldn't sync the report, so the journals are kept: {e}")
+  }
+
   var exit_code = report.exit_code()
   for (below, changes) in changed {
     acknowledge(top, below, changes) catch e {

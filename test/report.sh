@@ -25,3 +25,14 @@ if ! sed -n '/sync(.*report.txt/,$p' calls | grep -q 'unlink.*"journal"'; then
   echo "the journal wasn't removed after a sync of the report"
   exit 1
 fi
+
+# If the disk fails, the next run reports the change again.
+expire 3 -P "$PWD/report.txt" -e inject=fsync:error=EIO
+grep -q "couldn't sync the report" err
+"$PROGRAM" t --before 2020-01-01 2> err | grep -q 'delete t/a.cdr'
+[ ! -s err ]
+[ ! -e t/.expire ]
+
+# A file that can't be synced at all holds nothing up, and nor did that pipe.
+expire 0 -P "$PWD/report.txt" -e inject=fsync:error=EINVAL
+[ ! -e t/.expire ]
