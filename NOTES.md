@@ -1,14 +1,7 @@
 # Notes
 
 ## Open questions
-SPEC.md is a brief, so each of these was decided here. The owner should confirm them before the first real run.
-
-- **What do the billing files and the inventories look like?** No format is given. README.md describes the ones that were chosen.
-- **Can a sender append to a file that has no final line ending?** If so, the agreed rule for joined records still loses a retained one without a flag when it follows free text or a header, or has a numeric type such as `01`. The alternative is to keep and flag any line with a retained date in a later field, which would also keep old records that only mention one.
-- **Should a file keep its byte-order mark when its first line is removed?** For now the mark goes with that line, since keeping it would put bytes in front of a retained record.
-- **Should a file be trimmed if its count or total was wrong to begin with?** For now it is, since the age limit still applies, and the report gives the stated and the actual figure.
-- **Should an inventory be corrected for files that the program didn't change?** For now it isn't, since a row that disagrees may be the only sign of a lost delivery.
-- **Should a file with several hard links be changed?** For now it's left alone and reported, since its other names would keep the records that the report called removed.
+None.
 
 ## Rules that must always hold
 1. A record that's still within its retention period survives, byte for byte and in order, even if the run crashes or a delivery arrives during it. That's so whoever runs the program. The one exception is a join that isn't recognized, as README.md describes.
@@ -22,6 +15,12 @@ SPEC.md is a brief, so each of these was decided here. The owner should confirm 
 9. After a run that exits with 0, each file that it changed has had its row corrected or dropped, if its folder has an inventory.
 
 ## Other rules
+- Billing files and inventories have the formats that README.md gives.
+- A joined record isn't recognized if it follows free text or a header, or has a numeric type such as `01`. It then shares the fate of its line, with no flag.
+- A billing file's byte-order mark goes with its first line, if that's removed.
+- A file whose count or total was wrong is still trimmed or deleted, and the report gives the stated and the actual figure.
+- The inventory row of a file that the program didn't change is never corrected, since it may be the only sign of a lost delivery.
+- A billing file or an inventory with several hard links is left alone and reported, since its other names would keep its old contents.
 - A record's day is the one that's written in it. Its time and time zone are ignored, but the date is unreadable if what follows it doesn't start with a digit, as in `2019-12-31 to 2024-01-01`. Such a date still shows that its record was joined to another.
 - Counting back by months to a day that doesn't exist gives that month's last day. A cutoff later than today is refused.
 - A line with a carriage return inside it, or a count or total with ASCII letters in its figure, is treated as having an unreadable date, since it may be several lines run together. So is a count or total whose next field is a date, if its figure has anything but digits, signs, points, commas and spaces.
