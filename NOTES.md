@@ -20,7 +20,7 @@ None.
 - A billing file's byte-order mark goes with its first line, if that's removed.
 - A file whose count or total was wrong is still trimmed or deleted, and the report gives the stated and the actual figure.
 - The inventory row of a file that the program didn't change is never corrected, since it may be the only sign of a lost delivery.
-- A billing file or an inventory with several hard links is left alone and reported, since its other names would keep its old contents.
+- A billing file or an inventory with several hard links is never changed, since its other names would keep its old contents. What that holds up is reported as not finished.
 - A record's day is the one that's written in it. Its time and time zone are ignored, but the date is unreadable if what follows it doesn't start with a digit, as in `2019-12-31 to 2024-01-01`. Such a date still shows that its record was joined to another.
 - Counting back by months to a day that doesn't exist gives that month's last day. A cutoff later than today is refused.
 - A line with a carriage return inside it, or a count or total with ASCII letters in its figure, is treated as having an unreadable date, since it may be several lines run together. So is a count or total whose next field is a date, if its figure has anything but digits, signs, points, commas and spaces.

@@ -73,17 +73,18 @@ Proved:
 - **Reading a line.** Headers, blank lines, counts and totals are told from records as described above and in NOTES.md. A record's type, date and amount come from its first three fields, and records that are recognized as joined have no date or amount. Turning an amount's digits into a number is only tested.
 - **Keeping records.** Sifting a line drops a record exactly when it's dated before the cutoff. Any other record is added to the end of the output byte for byte.
 - **Counts and totals.** Such a line gets the exact figure for the records kept since the last line of its kind, and keeps its other bytes.
-- **Inventories.** A file's count, total and range of dates are those of its kept records. An updated row has the figures that it's given, a deleted file's row is dropped, and every other line stays byte for byte. Choosing the rows to update, giving each its own file's figures, and noticing that a line is several rows run together, are only tested.
+- **Inventories.** A file's count, total and range of dates are those of its kept records. An updated row has the figures that it's given, a deleted file's row is dropped, and every other line stays byte for byte. Choosing the rows to update, giving each its own file's figures, and noticing that a row is missing or that a line is several rows run together, are only tested.
 - **The numbers removed.** Each removal is counted under its own day and type, and stays there when files are added up. The kept and removed counts add up to the original count, for each file and for the run. Printing these numbers, and naming a type that isn't UTF-8, is only tested.
 - **Flags.** A line is flagged exactly when it has no readable date, is kept with no readable amount, or states a wrong count or total. The flag has the line's number before and after a trim, and no later line disturbs it. A file's part of the report has all of its flags, and once that part is added to the report, they're in its text and its exit code isn't 0. That each changed or unfinished file's part is added is only tested.
 - **Which files change.** A deletion is planned only for a file in which no record was kept. A billing file isn't picked for a change if it has no expired record. Neither it nor an inventory is picked if it has other hard links, or unless it's known that nobody has it open for writing. No change starts until its trimmed copy, if any, has been synced and a journal that lists it has been saved.
 - **The index.** An entry is used only if the fingerprint matches and the range starts at the cutoff or later. Fingerprints match only if the device, inode, size, mtime and ctime all do. A file that's read gets no entry if it's flagged, is known to be open for writing, or changed in the last two seconds.
-- **The run.** The cutoff is the given date, or exactly the given number of days or months before the date that's taken as today, and is never later than that day. A dry run only reads and locks files, and a real run prints its report before it clears the journals.
+- **The run.** The cutoff is the given date, or exactly the given number of days or months before the date that's taken as today, and is never later than that day. A dry run only reads and locks files, and a real run prints its report before it clears the journals. In between, it syncs its output, unless the system says that there's no way to. That the file which it opens for this is its output is only tested.
 
 Only tested:
 - Reading the options and today's date, finding the files, asking the system about them and streaming them through the sieve.
 - Whole runs. Drawn trees with inventories go through several runs, with a moving cutoff and deliveries between them, and the files, the report and the exit code are compared with a model's.
+- That a dry run lists what the real run can't finish, on drawn folders with links, open or unreadable files, other users' files, joined rows and damaged journals.
 - Surviving kills, power cuts, full or failing disks and overlapping runs, on a simulated machine. Deliveries append, overwrite or rename, at each point of a run, and between a crash and the next run.
-- Owners, groups, modes, ACLs, links, pipes, open writers and large files, on a real file system. A run by a user other than root is only simulated.
+- Owners, groups, modes, ACLs, links, pipes, open writers, large files and a report that can't be synced, on a real file system. A run by a user other than root is only simulated.
 
 Checked at run time, for every change: the file that's discarded has the size and checksum of the one that was examined.

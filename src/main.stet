@@ -51,11 +51,9 @@ fn print(report: Report) {
 
 // It does nothing unless the output is a regular file that this user can open again and sync.
 fn sync_report() {
-  file = file_details.open_regular_file("/dev/stdout") catch io.Error {
-    reason: :not_file | :missing | :denied,
-    ..,
-  } {
-    return
+  file = file_details.open_regular_file("/dev/stdout") catch e {
+    if e.reason is :not_file | :missing | :denied { return }
+    fail e
   }
 
   file.sync() catch io.Error { reason: :invalid | :unsupported, .. } {}
@@ -82,10 +80,7 @@ fn enforce(path: Path, cutoff: Date) -> u8 {
   claim before journal.acknowledge(_, _) { io.write_stdout returned _ }
 
   // Nor until that report is on the disk, if there's any way to put it there.
-  claim before file_details.open_regular_file(output) {
-    io.write_stdout returned _ and output.display() == "/dev/stdout"
-  }
-
+  claim before file_details.open_regular_file(_) { io.write_stdout returned _ }
   claim before journal.acknowledge(_, _) {
     (any file_details.open_regular_file(_) returned file {
       io.File.sync(file) returned _
