@@ -159,3 +159,8 @@ test "a dry run foresees what becomes of a row that an earlier run left waiting"
   file = each(Target.trimmed, :deleted)
   check_rounds([[(:inventory, :joined)], [(:inventory, each(State.all)), (file, each(State.all))]])
 }
+
+test "neither run lists an inventory if each of its stale rows is waiting for its file"
+    with scenarios {
+  check_rounds([[(:no_rows, :hard_link)], [(:trimmed, :hard_link)], [(:deleted, :hard_link)]])
+}

@@ -59,6 +59,7 @@ pub fn corrections_for(
 
 // Works out the corrected inventory, or reports why it has to wait.
 pub fn Corrections.revise(self, folder: io.Folder, edit report: Report) -> Outcome {
+  if @updates.is_empty() { return :has_to_wait }  // Each stale row has been reported already.
   file = folder.open(inventory.file_name) catch io.Error { reason: :missing, .. } {
     return :no_inventory
   }

@@ -134,8 +134,7 @@ fn update_inventory(
   stale_rows = changes.stale_rows()
   if stale_rows.is_empty() { return }
   corrections = stocktake.corrections_for(folder, stale_rows, summaries, versions, edit report)
-  if not corrections.updates.is_empty()
-      and rewrite_inventory(folder, corrections, edit changes, edit report) {
+  if rewrite_inventory(folder, corrections, edit changes, edit report) {
     changes.mark_rows_current(folder, corrections.updates.keys())
   }
 }
