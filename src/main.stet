@@ -4,6 +4,7 @@ import file_details
 import io
 import system
 import time { Date }
+import unix { FileInfo }
 import zone
 import ./journal
 import ./report { Account, Report }
@@ -51,8 +52,12 @@ fn print(report: Report) {
 
 // It does nothing unless the output is a regular file that this user can open again and sync.
 fn sync_report() {
+  FileInfo.forget_causes()
   file = file_details.open_regular_file("/dev/stdout") catch e {
-    if e.reason is :not_file | :missing | :denied { return }
+    if e.reason is :not_file | :missing { return }
+
+    // The program's own limits also deny it, if an error stops them from following the link.
+    if e.reason is :denied and FileInfo.take_cause(:denied) is not none { return }
     fail e
   }
 

@@ -42,3 +42,20 @@ test "whatever fails, each removal is in the saved report or in the next one" wi
     expect reports.contains("delete t/a.cdr") and reports.contains("delete t/north/a.cdr")
   })
 }
+
+test "a file that can't be found or read holds nothing up" with scenarios {
+  is_missing = each(false, true)
+  with_redirected_output(() => {
+    if is_missing {
+      scenarios.remove_file("report.txt")
+    } else {
+      scenarios.main_host().edit_disk(disk => with Fs, Disk, FileInfo, FileControl = edit disk {
+        file_details.chmod("report.txt", 0o200)
+      })
+    }
+
+    outcome = run_command(command)
+    expect outcome.exit_code == 0 and outcome.stderr == ""
+    expect read_file("t/.expire/journal") is none
+  })
+}
