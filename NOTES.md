@@ -4,8 +4,8 @@
 None.
 
 ## Rules that must always hold
-1. A record that's still within its retention period survives, byte for byte and in order, even if the run crashes or a delivery arrives during it. That's so whoever runs the program. The one exception is a join that isn't recognized, as README.md describes.
-2. After a run, no record is older than the cutoff, except in the files and folders that the report says it couldn't finish.
+1. A record that's held, or still within its type's retention period, survives, byte for byte and in order, even if the run crashes or a delivery arrives during it. That's so whoever runs the program. The one exception is a join that isn't recognized, as README.md describes.
+2. After a run, no other record with a readable date remains, except in the files and folders that the report says it couldn't finish. That's so whatever policies earlier runs had.
 3. The kept and removed counts add up to the original count, and every removed record is reported under its day and type. No journal is cleared until that report has been printed, and synced if it's in a file that can be.
 4. A line whose date can't be read, or that's taken for joined records, survives byte for byte and is flagged at every run.
 5. A rewritten file's count and total lines, and its inventory row, match what's left in it.
@@ -13,6 +13,9 @@ None.
 7. A dry run changes nothing, and lists the same "Not finished" lines as the real run would, wherever reading alone can show them.
 8. Every flag about a line names that line: in the file as the run left it, or as it was if the run deleted it.
 9. After a run that exits with 0, each file that it changed has had its row corrected or dropped, if its folder has an inventory.
+10. Only this run's policy decides what it removes. A change that an interrupted run had made stands, and one that it had only planned is decided afresh.
+11. A held record counts as kept everywhere. The numbers held are exact at every run, for the same files as the "Records" line.
+12. A run whose policy is refused changes nothing.
 
 ## Other rules
 - Billing files and inventories have the formats that README.md gives.
@@ -23,13 +26,19 @@ None.
 - A billing file or an inventory with several hard links is never changed, since its other names would keep its old contents. What that holds up is reported as not finished.
 - A record's day is the one that's written in it. Its time and time zone are ignored, but the date is unreadable if what follows it doesn't start with a digit, as in `2019-12-31 to 2024-01-01`. Such a date still shows that its record was joined to another.
 - Counting back by months to a day that doesn't exist gives that month's last day. A cutoff later than today is refused.
-- A line with a carriage return inside it, or a count or total with ASCII letters in its figure, is treated as having an unreadable date, since it may be several lines run together. So is a count or total whose next field is a date, if its figure has anything but digits, signs, points, commas and spaces.
+- In a policy, a comment may be indented, and a line of only spaces and tabs is blank. A `#` later in a line is part of its field.
+- A policy's keywords are in capitals. A limit is in lower case, with one space between its two words, so `1 day` and `90  days` are refused. Its number is read as the options' are, so `+90 days` is accepted.
+- A policy with no KEEP or HOLD line is accepted, even if it's only a byte-order mark. That mark is only skipped at the very start. A carriage return that's the file's last byte ends its line, as in a billing file.
+- `*` is special only as a hold's whole value. `KEEP|*|…` is for the type that's spelled `*`.
+- "Removed by day and type" shows a type as its record spells it, with any spaces that matching ignored.
+- While the policy is unchanged, a run skips an unchanged, unflagged file with no record past its own type's cutoff. A file with held records is read at every run. If a policy's KEEP lines name other types than the last real run's did, every file is read once more.
+- A line of a billing file with a carriage return inside it, or a count or total with ASCII letters in its figure, is treated as having an unreadable date, since it may be several lines run together. So is a count or total whose next field is a date, if its figure has anything but digits, signs, points, commas and spaces.
 - A record with an unreadable amount still expires by its date, unless it's taken for joined records. While it's kept, it's flagged and adds nothing to a total.
 - A billing file with a line of more than 256 MiB is left alone and reported as not finished.
 - A file with no records is kept. No count line, total line, inventory or inventory row is ever added, and no folder of the user's is removed.
 - A wrong count or total in a file with nothing to remove is flagged, and not corrected.
 - A rewritten total has two decimal places, or more if it needs them. A rewritten count has no leading zeros.
-- In the report, a record type that isn't UTF-8 has each byte outside ASCII written as `\xNN`, and shares a row with one that's really spelled that way. Control characters are shown as U+FFFD. The columns aren't lined up if any type is over 80 bytes long.
+- In the report, a record type that isn't UTF-8 has each byte outside ASCII written as `\xNN`, and shares a row of removals with one that's really spelled that way. A policy's types and names are written the same way, but are sorted by their own bytes and never share a row. Control characters are shown as U+FFFD. The columns aren't lined up if any type is over 80 bytes long.
 - A flagged file is read and flagged again at every run.
 - A trimmed file or an updated inventory keeps its owner, mode, group and ACL. An owner who isn't in its group can't keep that, so it gets their group, and a mode that gives nobody more access. It gets a new modification time.
 - `.cdr` may be in either case. Other files, including compressed ones, are only counted. Symbolic links below the top are never followed, and a link or a pipe that's named like a billing file is reported as not finished.
