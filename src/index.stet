@@ -1,11 +1,13 @@
 // Remembers each file's range of dates, so that a run reads only the files that have changed or
-// that the cutoff has reached. It can only ever keep a file: none is changed without being read.
+// that a cutoff has reached. It can only ever keep a file: none is changed without being read.
 import bytes { Bytes }
 import io
 import time { Date }
 import xxh
 import ./fingerprint { Fingerprint }
 import ./journal
+import ./policy { Policy }
+import ./retention
 import ./sieve { Summary }
 
 const index_path = ".expire/index"
@@ -14,23 +16,39 @@ const index_path = ".expire/index"
 // that older indexes are ignored.
 const reading_version: u64 = 1
 
-pub data Entry { fingerprint: Fingerprint, summary: Summary }
-pub data Index { files: Map<Text, Entry> = Map() }
+// It has a file's dates, including those of held records, and nothing that a run decided about
+// them. So no cutoff or hold outlasts its run.
+pub data Entry { fingerprint: Fingerprint, summary: Summary, oldest: Map<List<u8>, Date> = Map() }
+
+// Each entry's `oldest` is grouped by a policy that gave cutoffs to `kinds`, if there are any.
+pub data Index { files: Map<Text, Entry> = Map(), kinds: Set<List<u8>> = Set() }
 
 Index is Bytes { is_saved = true }
 
-// Returns the file's summary if it needn't be read again.
-pub fn Index.vouch_for(self, name: Str, now: Fingerprint, cutoff: Date) -> Summary? {
-  claim if result is some(summary) {
-    @files.get(name) is some(entry)
-      and entry.summary == summary
+// Returns the file's entry if it needn't be read again.
+pub fn Index.vouch_for(self, name: Str, now: Fingerprint, rules: Policy) -> Entry? {
+  claim if result is some(entry) {
+    identical(@files.get(name), result)
       and entry.fingerprint == now
-      and (if summary.dates is some(dates) { dates.oldest >= cutoff })
+      and if rules.cutoffs.is_empty() {
+        if entry.summary.dates is some(dates) { dates.oldest >= rules.cutoff }
+      } else {
+        (every kind: List<u8> { @kinds.has(kind) == rules.cutoffs.has(kind) })
+          and every group, day in entry.oldest { rules.is_in_period(group, day) }
+      }
   }
 
   known = try @files.get(name)
-  if known.fingerprint != now or known.summary.has_expired(cutoff) { return none }
-  known.summary
+  if known.fingerprint != now or @may_have_expired(known, rules) { return none }
+  known
+}
+
+fn Index.may_have_expired(self, entry: Entry, rules: Policy) -> Bool {
+  if rules.cutoffs.is_empty() { return entry.summary.has_expired(rules.cutoff) }
+  has_same_groups =
+    @kinds.all(kind => rules.cutoffs.has(kind)) and rules.cutoffs.all((kind, _) => @kinds.has(kind))
+  not has_same_groups
+    or entry.oldest.any((group, day) => retention.is_expired(day, rules.cutoff_for(group)))
 }
 
 // An index that can't be read, for whatever reason, is as good as an empty one, since all of the

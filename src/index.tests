@@ -1,5 +1,5 @@
 import system { FileTime }
-import ./helpers { day }
+import ./helpers { day, policy_of }
 import ./sieve { DateRange }
 
 fn changed_at(seconds: Int) -> Fingerprint {
@@ -19,14 +19,40 @@ fn sample() -> Index {
   index
 }
 
-expect sample().vouch_for("a", changed_at(5), day("2020-01-01")) is not none
-expect sample().vouch_for("a", changed_at(5), day("2020-01-02")) is none
-expect sample().vouch_for("a", changed_at(6), day("2020-01-01")) is none
-expect sample().vouch_for("b", changed_at(5), day("2020-01-01")) is none
+expect sample().vouch_for("a", changed_at(5), policy_of("2020-01-01")) is not none
+expect sample().vouch_for("a", changed_at(5), policy_of("2020-01-02")) is none
+expect sample().vouch_for("a", changed_at(6), policy_of("2020-01-01")) is none
+expect sample().vouch_for("b", changed_at(5), policy_of("2020-01-01")) is none
+
+fn grouped_sample() -> Index {
+  var index = sample()
+  index.kinds = Set.of([copy "DATA".bytes, copy "FAX".bytes])
+  index.files["a"].oldest["DATA".bytes] = day("2021-01-01")
+  index.files["a"].oldest["".bytes] = day("2020-01-01")
+  index
+}
+
+fn is_skipped(index: Index, cutoff: Str, cutoffs: [(Str, Str)]) -> Bool {
+  index.vouch_for("a", changed_at(5), policy_of(cutoff, cutoffs)) is not none
+}
+
+test "a file is skipped until one of its records is past its own type's cutoff" {
+  index = grouped_sample()
+  expect is_skipped(index, "2020-01-01", [("FAX", "2026-01-01"), ("DATA", "2021-01-01")])
+  expect not is_skipped(index, "2020-01-01", [("FAX", "2026-01-01"), ("DATA", "2021-01-02")])
+  expect not is_skipped(index, "2020-01-02", [("FAX", "2026-01-01"), ("DATA", "2021-01-01")])
+}
+
+test "dates that were grouped by other types only serve a run with one cutoff" {
+  index = if each(true, false) { sample() } else { grouped_sample() }
+  expect not is_skipped(index, "2020-01-01", [("SMS", "2020-06-01"), ("DATA", "2021-01-01")])
+  expect is_skipped(index, "2020-01-01", []) and not is_skipped(index, "2020-01-02", [])
+}
 
 test "an index reads back, unless any byte is damaged or missing" {
-  saved = sample().encode()
-  expect decode(saved) == sample()
+  index = if each(true, false) { sample() } else { grouped_sample() }
+  saved = index.encode()
+  expect decode(saved) == index
   for at in 0..saved.size {
     var damaged = copy saved
     damaged[at] ^= 1

@@ -7,6 +7,7 @@ import time { Date }
 import unix { FileInfo }
 import zone
 import ./journal
+import ./policy { Policy }
 import ./report { Account, Report }
 import ./retention { Limit, Period }
 import ./sweep
@@ -64,12 +65,12 @@ fn sync_report() {
   file.sync() catch io.Error { reason: :invalid | :unsupported, .. } {}
 }
 
-fn preview(path: Path, cutoff: Date) -> u8 {
+fn preview(path: Path, rules: Frozen<Policy>) -> u8 {
   claim never uses files except [files.read, io.Folder.lock]
 
   top = io.Folder.open_to_read(path)
   _lock = top.lock(shared: true)
-  var report = Report { cutoff, is_dry_run: true }
+  var report = Report { rules, is_dry_run: true }
   tree.walk(
     top,
     "",
@@ -80,7 +81,7 @@ fn preview(path: Path, cutoff: Date) -> u8 {
   report.exit_code()
 }
 
-fn enforce(path: Path, cutoff: Date) -> u8 {
+fn enforce(path: Path, rules: Frozen<Policy>) -> u8 {
   // No removal is forgotten until it has been reported.
   claim before journal.acknowledge(_, _) { io.write_stdout returned _ }
 
@@ -99,7 +100,7 @@ fn enforce(path: Path, cutoff: Date) -> u8 {
 
   top = io.Folder.open_to_edit(path)
   _lock = top.lock()
-  var report = Report { cutoff, is_dry_run: false }, changed = List<(Text, Account)>()
+  var report = Report { rules, is_dry_run: false }, changed = List<(Text, Account)>()
   tree.walk(top, "", edit report, (folder, below, edit findings) => {
     changes = sweep.enforce(folder, edit findings)
     if folder.exists(journal.work_folder) { changed.push((below, changes)) }
@@ -127,17 +128,17 @@ fn acknowledge(top: io.Folder, below: Str, changes: Account) {
   journal.acknowledge(folder, changes)
 }
 
-fn run(path: Path, cutoff: Date, is_dry_run: Bool) -> u8 {
+fn run(path: Path, rules: Frozen<Policy>, is_dry_run: Bool) -> u8 {
   claim if is_dry_run { enforce never called }
   claim never uses files except [preview, enforce]
 
-  if is_dry_run { preview(path, cutoff) } else { enforce(path, cutoff) }
+  if is_dry_run { preview(path, rules) } else { enforce(path, rules) }
 }
 
 fn main() -> u8 {
   options = cli.read<Options>("expire") catch e { return cli.report(e) }
   cutoff = options.cutoff() catch e { return cli.report(e) }
-  run(options.top.path(), cutoff, options.dry_run) catch e {
+  run(options.top.path(), Frozen.of(Policy(cutoff)), options.dry_run) catch e {
     match e {
       io.Error(cause) => io.report(2, "expire: {cause}")
       ReportLost(lost) => io.report(3, "expire: couldn't print the report: {lost.cause}")

@@ -2,9 +2,9 @@
 import file_details
 import io
 import streams
-import time { Date }
 import ./checksum { Checksum, Hasher }
 import ./fingerprint { Fingerprint }
+import ./policy { Policy }
 import ./sieve { Sieve }
 
 const piece_bytes = 1 << 16
@@ -55,17 +55,17 @@ pub fn FileState.obstacle(self) -> Text? {
 
 pub data Examined { file: io.File, state: FileState, sifted: Sieve, checksum: Checksum }
 
-pub fn examine(folder: io.Folder, name: Str, cutoff: Date) -> Examined {
+pub fn examine(folder: io.Folder, name: Str, rules: Frozen<Policy>) -> Examined {
   file = folder.open(name)
   state = state_of(folder, name, file)
-  (sifted, checksum) = sift(file, cutoff, _ => {})
+  (sifted, checksum) = sift(file, rules, _ => {})
   Examined { file, state, sifted, checksum }
 }
 
 // Passes the trimmed file's bytes to `write`, and returns their checksum.
 pub fn Examined.write_trimmed(self, write: fn([u8]) fails io.Error) -> Checksum {
   var written = Hasher()
-  (_, reread) = sift(@file, @sifted.cutoff, piece => {
+  (_, reread) = sift(@file, @sifted.rules, piece => {
     written.add(piece)
     write(piece)
   })
@@ -75,8 +75,8 @@ pub fn Examined.write_trimmed(self, write: fn([u8]) fails io.Error) -> Checksum 
 }
 
 // Also returns the checksum of what was read.
-fn sift(file: io.File, cutoff: Date, write: fn([u8]) fails io.Error) -> (Sieve, Checksum) {
-  var sifted = Sieve(cutoff), input = Hasher(), output = List<u8>()
+fn sift(file: io.File, rules: Frozen<Policy>, write: fn([u8]) fails io.Error) -> (Sieve, Checksum) {
+  var sifted = Sieve(rules), input = Hasher(), output = List<u8>()
   var lines = streams.LineReader.new_fail_fast(max_line_bytes)
   while file.next_line(edit lines) {
     input.add(lines.line_with_ending())

@@ -4,6 +4,7 @@ import io
 import printf
 import time { Date }
 import unicode
+import ./policy { Policy }
 import ./sieve { Sieve }
 import ./tally { Tally }
 
@@ -115,7 +116,7 @@ fn Account.text(self) -> Text {
 }
 
 pub data Report {
-  cutoff: Date,
+  rules: Frozen<Policy>,
   is_dry_run: Bool,
   account: Account = Account(),
   earlier: Account = Account(),  // Earlier runs made these changes, but didn't report them.
@@ -132,7 +133,7 @@ pub fn Report.text(self) -> Text {
   claim if not @earlier.changes.is_empty() { lists(result, @earlier.flags) }
 
   title = if @is_dry_run { "Dry run: would remove" } else { "Removed" }
-  var text = "{title} records dated before {@cutoff}\n" + @account.text()
+  var text = "{title} records dated before {@rules.cutoff}\n" + @account.text()
   text += section("Not finished", @problems)
   text += "\nExamined: {@files_read} read, {@files_skipped} unchanged, "
   text += "{@other_files} not billing files\n"

@@ -3,6 +3,7 @@ import time { Date }
 import ./billing { Control, Record }
 import ./flags { Flag, Mark }
 import ./money
+import ./policy { Policy }
 import ./retention
 import ./tally { Tally }
 
@@ -17,6 +18,10 @@ pub fn Summary.has_expired(self, cutoff: Date) -> Bool {
 
 spec fn covers(summary: Summary, day: Date) -> Bool {
   summary.dates is some(dates) and dates.oldest <= day and day <= dates.newest
+}
+
+pub spec fn reaches(oldest: Map<List<u8>, Date>, group: [u8], day: Date) -> Bool {
+  oldest.get(group) is some(first) and first <= day
 }
 
 // Whether this describes just the records that `before` does, and one more.
@@ -52,19 +57,23 @@ spec fn Balance.has_grown(self, before: Balance, share: Int, is_kept: Bool) -> B
   @original == before.original + share and @kept == before.kept + if is_kept { share } else { 0 }
 }
 
-spec fn is_retained(record: Record, cutoff: Date) -> Bool {
-  if record.date is some(day) { day >= cutoff } else { true }
+spec fn is_retained(record: Record, rules: Policy) -> Bool {
+  if record.date is some(day) { rules.is_in_period(record.kind, day) } else { true }
 }
 
 pub type Verdict = keep | delete | trim
 
 // One pass over one file.
 pub type Sieve {
-  pub readonly cutoff: Date,
+  pub readonly rules: Frozen<Policy>,
   pub readonly original_count: Int = 0,
   pub readonly kept: Summary = Summary {},
   pub readonly removed: Tally = Tally(),
   pub readonly flags: List<Flag> = [],
+
+  // The oldest kept date in each of the policy's groups. It's left empty if there's only one
+  // cutoff.
+  pub readonly oldest: Map<List<u8>, Date> = Map(),
   line_number: Int = 0,
   count: Balance = Balance {},
   total: Balance = Balance {},
@@ -75,7 +84,7 @@ pub type Sieve {
 spec fn Sieve.needs_flag(self, line: billing.Line) -> Bool {
   match line {
     :record(record) =>
-      record.date is none or (record.amount is none and is_retained(record, @cutoff))
+      record.date is none or (record.amount is none and is_retained(record, @rules))
     :header | :blank => false
     :count(control) =>
       not (control.figure.parse_digits(10) is some(stated) and stated == @count.original)
@@ -95,22 +104,22 @@ spec fn Sieve.is_reason_for(self, line: billing.Line, reason: flags.Reason) -> B
   }
 }
 
-pub fn Sieve.new(cutoff: Date) -> Sieve {
-  claim result.cutoff == cutoff and result.original_count == 0 and result.kept == Summary {}
+pub fn Sieve.new(take rules: Frozen<Policy>) -> Sieve {
+  claim identical(result.rules, rules) and result.original_count == 0 and result.kept == Summary {}
   claim result.removed.counts.is_empty() and result.count.is_zero() and result.total.is_zero()
-  claim result.flags.is_empty() and result.line_number == 0
+  claim result.flags.is_empty() and result.line_number == 0 and result.oldest.is_empty()
 
-  Sieve { cutoff }
+  Sieve { rules }
 }
 
 // Takes the file's next line, with its ending, and appends what the trimmed file has in its place.
 pub fn Sieve.sift(edit self, line: [u8], edit output: List<u8>) {
-  claim @cutoff == old @cutoff
+  claim identical(@rules, old @rules)
 
-  // Only a record that's dated before the cutoff is dropped, and the others are copied exactly.
+  // Only a record that's dated before its cutoff is dropped, and the others are copied exactly.
   claim match billing.parse(line) {
     :record(record) => @original_count == old @original_count + 1
-      and if record.date is some(day) and day < @cutoff {
+      and if not is_retained(record, @rules) {
         output == old output and @removed.total == old @removed.total + 1
       } else {
         output == old output + line and @kept.records == old @kept.records + 1
@@ -122,8 +131,8 @@ pub fn Sieve.sift(edit self, line: [u8], edit output: List<u8>) {
 
   // A count or total line gets the figure for the records kept since the last line of its kind.
   claim match billing.parse(line) {
-    :record(record) => @count.has_grown(old @count, 1, is_retained(record, @cutoff))
-      and @total.has_grown(old @total, record.amount else 0, is_retained(record, @cutoff))
+    :record(record) => @count.has_grown(old @count, 1, is_retained(record, @rules))
+      and @total.has_grown(old @total, record.amount else 0, is_retained(record, @rules))
     :header | :blank => @count == old @count and @total == old @total
     :count(control) => @count.is_zero()
       and @total == old @total
@@ -137,13 +146,13 @@ pub fn Sieve.sift(edit self, line: [u8], edit output: List<u8>) {
   claim every key: (Date, Text) {
     is_removed = billing.parse(line) is :record(record)
       and record.date == key.0
-      and key.0 < @cutoff
+      and not is_retained(record, @rules)
       and billing.kind_name(record.kind) == key.1
     @removed.count_of(key) == (old @removed).count_of(key) + if is_removed { 1 } else { 0 }
   }
 
   // The figures for the inventory take in each kept record, and nothing else.
-  claim if billing.parse(line) is :record(record) and is_retained(record, @cutoff) {
+  claim if billing.parse(line) is :record(record) and is_retained(record, @rules) {
     @kept.has_grown(old @kept, record)
   } else {
     @kept == old @kept
@@ -155,8 +164,15 @@ pub fn Sieve.sift(edit self, line: [u8], edit output: List<u8>) {
     if covers(old @kept, day) { covers(@kept, day) }
   }
 
-  claim if billing.parse(line) is :record(record) and record.date is some(day) and day >= @cutoff {
+  claim if billing.parse(line) is :record(record)
+      and record.date is some(day)
+      and is_retained(record, @rules) {
     covers(@kept, day)
+      and (@rules.cutoffs.is_empty() or reaches(@oldest, @rules.group_of(record.kind), day))
+  }
+
+  claim every group: List<u8>, day: Date {
+    if reaches(old @oldest, group, day) { reaches(@oldest, group, day) }
   }
 
   claim if billing.parse(line) is :record(record) and record.date is none {
@@ -205,9 +221,14 @@ fn Sieve.admit(edit self, record: Record) -> Bool {
   @original_count += 1
   @count.original += 1
   @total.original += amount
-  if record.date is some(day) and retention.is_expired(day, @cutoff) {
+  if record.date is some(day) and retention.is_expired(day, @rules.cutoff_for(record.kind)) {
     @removed.add(day, billing.kind_name(record.kind), 1)
     return false
+  }
+
+  if not @rules.cutoffs.is_empty() and record.date is some(day) {
+    edit oldest = @oldest.get_or_insert(@rules.group_of(record.kind), day)
+    oldest = min(oldest, day)
   }
 
   @kept.add(record)

@@ -1,7 +1,9 @@
-import ./helpers { day }
+import ./helpers { day, policy_of }
 
-fn sifted(lines: [Text]) -> (Sieve, Text) {
-  var sieve = Sieve(day("2020-01-05")), output = List<u8>()
+fn sifted(lines: [Text]) -> (Sieve, Text) { sifted_by(policy_of("2020-01-05"), lines) }
+
+fn sifted_by(rules: Policy, lines: [Text]) -> (Sieve, Text) {
+  var sieve = Sieve(Frozen.of(rules)), output = List<u8>()
   for line in lines { sieve.sift(line, edit output) }
   (sieve, output.utf8_lossy())
 }
@@ -21,6 +23,19 @@ test "the cutoff's own day is kept, and the count and total are corrected" {
       + "COUNT|2|x\r\nTOTAL|-2.075"
   expect sieve.kept.dates == DateRange { oldest: day("2020-01-05"), newest: day("2021-06-01") }
   expect sieve.verdict() == :trim and sieve.flags.is_empty()
+}
+
+test "a type's own cutoff may be earlier or later than the others'" {
+  rules = policy_of("2020-01-05", [("A", "2020-01-02"), ("B", "2020-01-08")])
+  (sieve, output) = sifted_by(rules, [
+    "A|2020-01-01|1\n", "A|2020-01-03|1\n", " A|2020-01-02|1\n", "B|2020-01-07|1\n",
+    "B|2020-01-08|1\n", "C|2020-01-04|1\n", "C|2020-01-05|1\n", "D|2020-01-06|1\n",
+  ])
+
+  expect output
+    == "A|2020-01-03|1\n A|2020-01-02|1\nB|2020-01-08|1\nC|2020-01-05|1\nD|2020-01-06|1\n"
+  expect sieve.oldest.map((group, first) => "{group.utf8_lossy()}:{first}")
+    == ["A:2020-01-02", "B:2020-01-08", ":2020-01-05"]
 }
 
 test "each batch in a file has its own count and total" {
@@ -122,7 +137,7 @@ test "a record of any type survives being appended to a count or a total" (drawn
   // README.md says that a type which reads as more of the figure can't be recognized.
   if kind.all(byte => "0123456789+-., ".has(byte)) { return }
   line = concat([each("COUNT|12", "TOTAL|-0.10", "TOTAL|"), kind, "|2020-01-05|2.50\n"])
-  var sieve = Sieve(day("2020-01-05")), output = List<u8>()
+  var sieve = Sieve(Frozen.of(policy_of("2020-01-05"))), output = List<u8>()
   sieve.sift(line, edit output)
   expect output == line and sieve.kept.records == 1
 }

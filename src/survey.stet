@@ -2,6 +2,7 @@
 import io
 import ./fingerprint
 import ./index { Entry, Index }
+import ./policy { Policy }
 import ./reading { Examined }
 import ./report { Account, Report }
 import ./sieve { Summary }
@@ -10,10 +11,12 @@ import ./sieve { Summary }
 pub type Survey {
   pub readonly kept: Map<Text, Summary> = Map(),
   old_index: Index,
-  new_index: Index = Index {},
+  new_index: Index,
 }
 
-pub fn Survey.new(folder: io.Folder) -> Survey { Survey { old_index: index.load(folder) } }
+pub fn Survey.new(folder: io.Folder, rules: Policy) -> Survey {
+  Survey { old_index: index.load(folder), new_index: Index { kinds: Set.of(rules.kinds()) } }
+}
 
 // Returns the file if it has expired records and may be changed. Otherwise it reports on it.
 pub fn Survey.find_expired(
@@ -35,7 +38,7 @@ pub fn Survey.find_expired(
 
   found = {
     if @keep_unread(folder, name, edit report) { return none }
-    reading.examine(folder, name, report.cutoff)
+    reading.examine(folder, name, report.rules)
   } catch e {
     if e.reason is not :is_folder { report.add_failure(e) }  // The walk goes into folders.
     return none
@@ -56,17 +59,18 @@ pub fn Survey.find_expired(
 // The index only saves time, so a folder where it can't be written is still finished.
 pub fn Survey.save_index(self, folder: io.Folder) {
   if @new_index == @old_index { return }
+  if @new_index.files.is_empty() and @old_index.files.is_empty() { return }
   @new_index.save(folder) catch e { Log.line("expire: couldn't save an index: {e}") }
 }
 
 // Returns false if the file has to be read.
 fn Survey.keep_unread(edit self, folder: io.Folder, name: Str, edit report: Report) -> Bool {
   now = fingerprint.of_name(folder, name) else return false
-  summary = @old_index.vouch_for(name, now, report.cutoff) else return false
+  entry = @old_index.vouch_for(name, now, report.rules) else return false
   report.files_skipped += 1
-  report.account.add(Account.of_kept_file(summary.records))
-  @kept[name] = summary
-  @new_index.files[name] = Entry { fingerprint: now, summary }
+  report.account.add(Account.of_kept_file(entry.summary.records))
+  @kept[name] = entry.summary
+  @new_index.files[name] = entry
   true
 }
 
@@ -84,6 +88,10 @@ fn Survey.keep(edit self, name: Str, found: Examined, edit report: Report) {
 
   // A flagged file is left out, so that every run flags it until someone mends it.
   if found.sifted.flags.is_empty() and found.state.will_show_changes() {
-    @new_index.files[name] = Entry { fingerprint: found.state.fingerprint, summary }
+    @new_index.files[name] = Entry {
+      fingerprint: found.state.fingerprint,
+      summary,
+      oldest: found.sifted.oldest,
+    }
   }
 }

@@ -17,7 +17,9 @@ pub fn preview(folder: io.Folder, edit report: Report) {
 
   var stale_rows = journal.read_stale_rows(folder)
   versions = stocktake.versions_of(folder, stale_rows)
-  var files = Survey(folder), listed: Set<Text>? = none, updates = Map<Text, inventory.Update>()
+  var files = Survey(folder, report.rules)
+  var listed: Set<Text>? = none
+  var updates = Map<Text, inventory.Update>()
   for name in billing_names(folder) {
     found = files.find_expired(folder, name, edit report) else continue
     if updates.is_empty() { listed = stocktake.listed_names(folder) }
@@ -58,7 +60,7 @@ pub fn enforce(folder: io.Folder, edit report: Report) -> Account {
 
 // The file is read again, since a delivery or a half-finished change may have moved its lines.
 fn flag_unfinished(folder: io.Folder, name: Str, edit report: Report) {
-  found = reading.examine(folder, name, report.cutoff) catch e { return report.add_failure(e) }
+  found = reading.examine(folder, name, report.rules) catch e { return report.add_failure(e) }
   report.account.add(Account.of_unfinished_file(found.file.name, found.sifted))
 }
 
@@ -69,7 +71,7 @@ fn expire_files(
   edit flagged: List<Text>,
   edit report: Report,
 ) {
-  var files = Survey(folder), trimmed = Map<Text, Summary>()
+  var files = Survey(folder, report.rules), trimmed = Map<Text, Summary>()
   var versions = stocktake.versions_of(folder, changes.stale_rows())
   for name in billing_names(folder) {
     found = files.find_expired(folder, name, edit report) else continue
