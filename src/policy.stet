@@ -1,11 +1,17 @@
 // Says how long each record is kept. A run with no --policy has one too, with just its cutoff.
 import time { Date }
+import ./billing
 
 const padding = ascii_set(" \t")
+const any_value = "*"
+
+// One HOLD line, apart from its value. A day that's none leaves that end open.
+pub data Hold { name: List<u8>, first: Date? = none, last: Date? = none }
 
 pub type Policy {
   pub readonly cutoff: Date,  // This is for each type that isn't in `cutoffs`.
   pub readonly cutoffs: Map<List<u8>, Date> = Map(),
+  pub readonly holds: Map<List<u8>, List<Hold>> = Map(),  // by value
 }
   claim not @cutoffs.has("".bytes)
 
@@ -37,4 +43,54 @@ pub fn Policy.cutoff_for(self, kind: [u8]) -> Date {
 pub fn Policy.group_of(self, kind: [u8]) -> [u8] {
   name = unpadded(kind)
   if @cutoffs.has(name) { name } else { [] }
+}
+
+pub fn Policy.add_hold(edit self, value: [u8], take hold: Hold) {
+  @holds.get_or_insert(value, []).push(hold)
+}
+
+// Each name once, in byte order.
+pub fn Policy.hold_names(self) -> List<List<u8>> {
+  Set.of(@holds.values().flat_map(holds => holds.map(hold => hold.name))).keys().sorted()
+}
+
+// Whether the policy has a HOLD line with this name and value, whose days include this one.
+pub spec fn Policy.has_hold(self, name: [u8], value: [u8], day: Date) -> Bool {
+  @holds.get(value) is some(holds) and any hold in holds {
+    hold.name == name and (hold.first else day) <= day and day <= (hold.last else day)
+  }
+}
+
+pub spec fn Policy.covers(self, name: [u8], line: [u8], day: Date) -> Bool {
+  fields = billing.content_of(line).parts('|')
+  @has_hold(name, "*", day)
+    or any column in 3..fields.size { @has_hold(name, fields[column].trim_chars(padding), day) }
+}
+
+// The names of the holds that cover the record on this line. It looks up each of the record's
+// fields, so its time doesn't depend on how many values are held.
+pub fn Policy.holds_on(self, line: [u8], day: Date) -> Set<List<u8>> {
+  claim every name: List<u8> { result.has(name) == @covers(name, line, day) }
+
+  var names = Set<List<u8>>()
+  if @holds.is_empty() { return names }
+  @add_names(any_value, day, edit names)
+  for column, field in billing.without_ending(line).split('|') {
+    if column >= 3 { @add_names(unpadded(field), day, edit names) }
+  }
+
+  names
+}
+
+fn Policy.add_names(self, value: [u8], day: Date, edit names: Set<List<u8>>) {
+  claim every name: List<u8> {
+    names.has(name) == ((old names).has(name) or @has_hold(name, value, day))
+  }
+
+  holds = @holds.get(value) else return
+  for hold in holds {
+    if hold.first is some(first) and day < first { continue }
+    if hold.last is some(last) and day > last { continue }
+    names.add(hold.name)
+  }
 }

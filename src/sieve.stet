@@ -5,7 +5,7 @@ import ./flags { Flag, Mark }
 import ./money
 import ./policy { Policy }
 import ./retention
-import ./tally { Tally }
+import ./tally { Held, Tally }
 
 pub data DateRange { oldest: Date, newest: Date }
 
@@ -57,8 +57,20 @@ spec fn Balance.has_grown(self, before: Balance, share: Int, is_kept: Bool) -> B
   @original == before.original + share and @kept == before.kept + if is_kept { share } else { 0 }
 }
 
-spec fn is_retained(record: Record, rules: Policy) -> Bool {
-  if record.date is some(day) { rules.is_in_period(record.kind, day) } else { true }
+spec fn is_past_cutoff(record: Record, rules: Policy) -> Bool {
+  record.date is some(day) and not rules.is_in_period(record.kind, day)
+}
+
+spec fn is_held_by(name: [u8], line: [u8], record: Record, rules: Policy) -> Bool {
+  is_past_cutoff(record, rules) and record.date is some(day) and rules.covers(name, line, day)
+}
+
+spec fn is_held(line: [u8], record: Record, rules: Policy) -> Bool {
+  any name: List<u8> { is_held_by(name, line, record, rules) }
+}
+
+spec fn is_retained(line: [u8], record: Record, rules: Policy) -> Bool {
+  not is_past_cutoff(record, rules) or is_held(line, record, rules)
 }
 
 pub type Verdict = keep | delete | trim
@@ -69,6 +81,7 @@ pub type Sieve {
   pub readonly original_count: Int = 0,
   pub readonly kept: Summary = Summary {},
   pub readonly removed: Tally = Tally(),
+  pub readonly held: Held = Held(),  // These are among the kept.
   pub readonly flags: List<Flag> = [],
 
   // The oldest kept date in each of the policy's groups. It's left empty if there's only one
@@ -81,10 +94,10 @@ pub type Sieve {
   claim @kept.records + @removed.total == @original_count
 
 // Whether this line has to be flagged, if it comes next.
-spec fn Sieve.needs_flag(self, line: billing.Line) -> Bool {
-  match line {
+spec fn Sieve.needs_flag(self, line: [u8], parsed: billing.Line) -> Bool {
+  match parsed {
     :record(record) =>
-      record.date is none or (record.amount is none and is_retained(record, @rules))
+      record.date is none or (record.amount is none and is_retained(line, record, @rules))
     :header | :blank => false
     :count(control) =>
       not (control.figure.parse_digits(10) is some(stated) and stated == @count.original)
@@ -108,6 +121,7 @@ pub fn Sieve.new(take rules: Frozen<Policy>) -> Sieve {
   claim identical(result.rules, rules) and result.original_count == 0 and result.kept == Summary {}
   claim result.removed.counts.is_empty() and result.count.is_zero() and result.total.is_zero()
   claim result.flags.is_empty() and result.line_number == 0 and result.oldest.is_empty()
+  claim result.held.total == 0 and result.held.counts.is_empty()
 
   Sieve { rules }
 }
@@ -116,10 +130,10 @@ pub fn Sieve.new(take rules: Frozen<Policy>) -> Sieve {
 pub fn Sieve.sift(edit self, line: [u8], edit output: List<u8>) {
   claim identical(@rules, old @rules)
 
-  // Only a record that's dated before its cutoff is dropped, and the others are copied exactly.
+  // Only a record that's past its cutoff and isn't held is dropped. The others are copied exactly.
   claim match billing.parse(line) {
     :record(record) => @original_count == old @original_count + 1
-      and if not is_retained(record, @rules) {
+      and if not is_retained(line, record, @rules) {
         output == old output and @removed.total == old @removed.total + 1
       } else {
         output == old output + line and @kept.records == old @kept.records + 1
@@ -131,8 +145,8 @@ pub fn Sieve.sift(edit self, line: [u8], edit output: List<u8>) {
 
   // A count or total line gets the figure for the records kept since the last line of its kind.
   claim match billing.parse(line) {
-    :record(record) => @count.has_grown(old @count, 1, is_retained(record, @rules))
-      and @total.has_grown(old @total, record.amount else 0, is_retained(record, @rules))
+    :record(record) => @count.has_grown(old @count, 1, is_retained(line, record, @rules))
+      and @total.has_grown(old @total, record.amount else 0, is_retained(line, record, @rules))
     :header | :blank => @count == old @count and @total == old @total
     :count(control) => @count.is_zero()
       and @total == old @total
@@ -146,13 +160,23 @@ pub fn Sieve.sift(edit self, line: [u8], edit output: List<u8>) {
   claim every key: (Date, Text) {
     is_removed = billing.parse(line) is :record(record)
       and record.date == key.0
-      and not is_retained(record, @rules)
+      and not is_retained(line, record, @rules)
       and billing.kind_name(record.kind) == key.1
     @removed.count_of(key) == (old @removed).count_of(key) + if is_removed { 1 } else { 0 }
   }
 
+  // A held record is counted once in all, and once under each name that covers it.
+  claim if billing.parse(line) is :record(record) and is_held(line, record, @rules) {
+    @held.total == old @held.total + 1 and every name: List<u8> {
+      @held.count_of(name)
+        == (old @held).count_of(name) + if is_held_by(name, line, record, @rules) { 1 } else { 0 }
+    }
+  } else {
+    identical(@held, old @held)
+  }
+
   // The figures for the inventory take in each kept record, and nothing else.
-  claim if billing.parse(line) is :record(record) and is_retained(record, @rules) {
+  claim if billing.parse(line) is :record(record) and is_retained(line, record, @rules) {
     @kept.has_grown(old @kept, record)
   } else {
     @kept == old @kept
@@ -166,7 +190,7 @@ pub fn Sieve.sift(edit self, line: [u8], edit output: List<u8>) {
 
   claim if billing.parse(line) is :record(record)
       and record.date is some(day)
-      and is_retained(record, @rules) {
+      and is_retained(line, record, @rules) {
     covers(@kept, day)
       and (@rules.cutoffs.is_empty() or reaches(@oldest, @rules.group_of(record.kind), day))
   }
@@ -183,7 +207,7 @@ pub fn Sieve.sift(edit self, line: [u8], edit output: List<u8>) {
 
   // Earlier flags stay as they are, and a new one gives its line's place in both versions.
   claim @line_number == old @line_number + 1
-  claim if (old self).needs_flag(billing.parse(line)) {
+  claim if (old self).needs_flag(line, billing.parse(line)) {
     @flags.last() is some(flag)
       and (old self).is_reason_for(billing.parse(line), flag.reason)
       and flags.marks(@flags)
@@ -200,7 +224,7 @@ pub fn Sieve.sift(edit self, line: [u8], edit output: List<u8>) {
 
   @line_number += 1
   match billing.parse(line) {
-    :record(record) => if @admit(record) { output.extend(line) }
+    :record(record) => if @admit(line, record) { output.extend(line) }
     :header | :blank => output.extend(line)
     :count(control) => output.append(@correct_count(control))
     :total(control) => output.append(@correct_total(control))
@@ -216,14 +240,19 @@ pub fn Sieve.verdict(self) -> Verdict {
 }
 
 // Counts the record, and returns whether it's kept.
-fn Sieve.admit(edit self, record: Record) -> Bool {
+fn Sieve.admit(edit self, line: [u8], record: Record) -> Bool {
   amount = record.amount else 0  // A total is the sum of the amounts that can be read.
   @original_count += 1
   @count.original += 1
   @total.original += amount
   if record.date is some(day) and retention.is_expired(day, @rules.cutoff_for(record.kind)) {
-    @removed.add(day, billing.kind_name(record.kind), 1)
-    return false
+    names = @rules.holds_on(line, day)
+    if names.is_empty() {
+      @removed.add(day, billing.kind_name(record.kind), 1)
+      return false
+    }
+
+    @held.add(names)
   }
 
   if not @rules.cutoffs.is_empty() and record.date is some(day) {

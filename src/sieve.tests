@@ -38,6 +38,23 @@ test "a type's own cutoff may be earlier or later than the others'" {
     == ["A:2020-01-02", "B:2020-01-08", ":2020-01-05"]
 }
 
+test "a held record counts as kept, and only if it's past its cutoff" {
+  var rules = policy_of("2020-01-05")
+  rules.add_hold("7", policy.Hold { name: "a".bytes })
+  rules.add_hold("8", policy.Hold { name: "a".bytes })
+  rules.add_hold("8", policy.Hold { name: "b".bytes })
+  kept: List<Text> = [
+    "A|2020-01-01|1|7|8\n", "A|2020-01-02|free|7\n", "A|2020-01-05|2|7\n", "A|soon|4|7\n",
+  ]
+  (sieve, output) = sifted_by(rules, kept + ["A|2020-01-01|8|9\n", "COUNT|5\n", "TOTAL|15\n"])
+
+  expect output == "{kept.join("")}COUNT|4\nTOTAL|7.00\n"
+  expect sieve.held.total == 2 and sieve.held.count_of("a") == 2 and sieve.held.count_of("b") == 1
+  expect sieve.kept.dates?.oldest == day("2020-01-01")
+  expect sieve.flags.map(flag => flag.describe(was_trimmed: true))
+    == ["line 2: unreadable amount", "line 4: unreadable date"]
+}
+
 test "each batch in a file has its own count and total" {
   batch: List<Text> = ["A|2020-01-01|1\n", "A|2020-01-09|2\n", "COUNT|2\n", "TOTAL|3\n"]
   (sieve, output) = sifted(batch + batch)

@@ -1,4 +1,4 @@
-// Numbers of records, by day and record type.
+// Numbers of records: those removed by day and record type, and those held by their holds' names.
 import bytes { Bytes }
 import time { Date }
 
@@ -40,4 +40,33 @@ pub fn Tally.add_all(edit self, other: Tally) {
 
     @add(entry.key.0, entry.key.1, entry.value)
   }
+}
+
+// A record counts once in the total, and once under each name that covers it.
+pub type Held { pub readonly counts: Map<List<u8>, Int> = Map(), pub readonly total: Int = 0 }
+
+pub Held is Bytes
+
+pub fn Held.new() -> Held { Held {} }
+
+pub fn Held.count_of(self, name: [u8]) -> Int { @counts.get(name) else 0 }
+
+pub fn Held.add(edit self, names: Set<List<u8>>) {
+  claim @total == old @total + 1
+  claim every name: List<u8> {
+    @count_of(name) == (old self).count_of(name) + if names.has(name) { 1 } else { 0 }
+  }
+
+  for name in names { @counts.get_or_insert(name, 0) += 1 }
+  @total += 1
+}
+
+pub fn Held.add_all(edit self, other: Held) {
+  claim @total == old @total + other.total
+  claim every name: List<u8> {
+    @count_of(name) == (old self).count_of(name) + other.count_of(name)
+  }
+
+  for name, count in other.counts { @counts.get_or_insert(name, 0) += count }
+  @total += other.total
 }
