@@ -1,4 +1,4 @@
-// expire TREE (--keep-days N | --keep-months N | --before DATE) [--dry-run]
+// expire TREE (--keep-days N | --keep-months N | --before DATE) [--policy FILE] [--dry-run]
 import cli
 import file_details
 import io
@@ -8,6 +8,7 @@ import unix { FileInfo }
 import zone
 import ./journal
 import ./policy { Policy }
+import ./policy_file
 import ./report { Account, Report }
 import ./retention { Limit, Period }
 import ./sweep
@@ -19,11 +20,12 @@ data Options {
   keep_days: Period?,    // keep records that are up to N days old
   keep_months: Period?,  // keep records that are up to N months old
   before: Date?,         // remove records dated before DATE, such as 2020-01-31
+  policy: cli.File?,     // take cutoffs by record type, and legal holds, from FILE
   dry_run: Bool,         // print the report, but change nothing
 }
 
 Options is cli.Cli {
-  top as "TREE", before as "--before DATE", dry_run as "-n --dry-run"
+  top as "TREE", before as "--before DATE", policy as "--policy FILE", dry_run as "-n --dry-run"
 }
 
 // Returns none unless there's exactly one.
@@ -36,13 +38,28 @@ fn Options.limit(self) -> Limit? {
   }
 }
 
-fn Options.cutoff(self) -> Date fails cli.Error {
+fn Options.cutoff(self, today: Date) -> Date fails cli.Error {
   limit =
     @limit() else fail cli.invalid("expire", "give one of --keep-days, --keep-months and --before")
-  local = zone.local(system.time_zone()) catch e { fail cli.invalid("expire", "{e}") }
-  retention.cutoff(limit, local.to_local(Clock.now()).date) catch e {
+  retention.cutoff(limit, today) catch e {
     fail cli.invalid("expire", "{system.unquoted_line(e.message)}")
   }
+}
+
+// A repeated option takes its last value, which for this one would lift the first file's holds.
+fn is_policy_repeated() -> Bool {
+  words = Env.args()
+  options = words[..words.find_where(word => word == "--") else words.size]
+  options.count(word => word == "--policy" or word.starts_with("--policy=")) > 1
+}
+
+fn Options.rules(self) -> Policy {
+  if is_policy_repeated() { fail cli.invalid("expire", "--policy was given twice") }
+  local = zone.local(system.time_zone()) catch e { fail cli.invalid("expire", "{e}") }
+  today = local.to_local(Clock.now()).date
+  cutoff = @cutoff(today)
+  file = @policy else return Policy(cutoff)
+  policy_file.parse(file.text(), io.read(file.path()), cutoff, today)
 }
 
 type ReportLost { cause: io.Error }
@@ -137,8 +154,17 @@ fn run(path: Path, rules: Frozen<Policy>, is_dry_run: Bool) -> u8 {
 
 fn main() -> u8 {
   options = cli.read<Options>("expire") catch e { return cli.report(e) }
-  cutoff = options.cutoff() catch e { return cli.report(e) }
-  run(options.top.path(), Frozen.of(Policy(cutoff)), options.dry_run) catch e {
+  rules = options.rules() catch e {
+    return match e {
+      cli.Error(mistake) => cli.report(mistake)
+      io.Error(cause) => io.report(2, "expire: couldn't read the policy: {cause}")
+      policy_file.NoBytes(_) => io.report(2, "expire: the policy's file is empty")
+      policy_file.Refusal(bad) =>
+        io.report(2, "expire: the policy's line {bad.line}: {system.unquoted_line(bad.reason)}")
+    }
+  }
+
+  run(options.top.path(), Frozen.of(rules), options.dry_run) catch e {
     match e {
       io.Error(cause) => io.report(2, "expire: {cause}")
       ReportLost(lost) => io.report(3, "expire: couldn't print the report: {lost.cause}")

@@ -9,13 +9,14 @@ const any_value = "*"
 pub data Hold { name: List<u8>, first: Date? = none, last: Date? = none }
 
 pub type Policy {
-  pub readonly cutoff: Date,  // This is for each type that isn't in `cutoffs`.
+  pub readonly file_name: Text?,  // as it was given to --policy
+  pub readonly cutoff: Date,      // This is for each type that isn't in `cutoffs`.
   pub readonly cutoffs: Map<List<u8>, Date> = Map(),
   pub readonly holds: Map<List<u8>, List<Hold>> = Map(),  // by value
 }
   claim not @cutoffs.has("".bytes)
 
-pub fn Policy.new(cutoff: Date) -> Policy { Policy { cutoff } }
+pub fn Policy.new(cutoff: Date, file_name: Str? = none) -> Policy { Policy { file_name, cutoff } }
 
 pub fn unpadded(field: [u8]) -> [u8] { field.trim_chars(padding) }
 

@@ -24,10 +24,14 @@ pub table Mistake | message: Str {
 
 pub data Refusal { line: Int, reason: Text }
 
-pub fn parse(contents: [u8], cutoff: Date, today: Date) -> Policy {
+// A file that was emptied by accident mustn't pass for one that lifts every hold.
+pub type NoBytes {}
+
+pub fn parse(file_name: Str, contents: [u8], cutoff: Date, today: Date) -> Policy {
   claim if succeeds { result.cutoff == cutoff }
 
-  var rules = Policy(cutoff)
+  if contents.is_empty() { fail NoBytes {} }
+  var rules = Policy(cutoff, file_name)
   text = contents.strip_prefix(billing.byte_order_mark) else contents
   for at, line in text.split('\n') {
     add_line(edit rules, billing.without_ending(line), today) catch e {

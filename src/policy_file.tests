@@ -1,6 +1,14 @@
-import ./helpers { day, policy_of }
+import ./helpers { day }
 
-fn parsed(contents: [u8]) -> Policy { parse(contents, day("2020-01-01"), day("2027-03-31")) }
+fn parsed(contents: [u8]) -> Policy {
+  parse("p.txt", contents, day("2020-01-01"), day("2027-03-31"))
+}
+
+fn policy_with(cutoffs: [(Str, Str)]) -> Policy {
+  var rules = Policy(day("2020-01-01"), "p.txt")
+  for (kind, cutoff) in cutoffs { rules.set_cutoff(kind, day(cutoff)) }
+  rules
+}
 
 test "a limit is worked out as the options' are" {
   (limit, cutoff) = each(
@@ -12,16 +20,16 @@ test "a limit is worked out as the options' are" {
     ("from 2027-03-31", "2027-03-31"),
   )
 
-  expect parsed("KEEP|DATA|{limit}") == policy_of("2020-01-01", [("DATA", cutoff)])
+  expect parsed("KEEP|DATA|{limit}") == policy_with([("DATA", cutoff)])
 }
 
 test "blank lines and comments are skipped" {
   expect parsed(each("\n", " \t\r\n", "#HOLD|a|*||", "\t# a\r", "\u{feff}", "\u{feff}# a\n"))
-    == policy_of("2020-01-01")
+    == policy_with([])
 }
 
 test "padding, endings and a byte-order mark are ignored, and every other byte counts" {
-  var expected = policy_of("2020-01-01", [("A", "2015-01-01"), ("a", "2016-01-01")])
+  var expected = policy_with([("A", "2015-01-01"), ("a", "2016-01-01")])
   expected.add_hold([0xe9], Hold { name: "Smith v #2".bytes, last: day("9999-12-31") })
   keeps = "\u{feff}KEEP | A\t| from 2015-01-01 \r\n KEEP|a|from 2016-01-01\n"
   expect parsed(concat([keeps, "HOLD| Smith v #2 |", [0xe9], " | |9999-12-31"])) == expected
@@ -56,7 +64,7 @@ test "the first bad line is refused, with its number and the reason" {
     ("HOLD|a|1||\r\r", "carriage return"),
   )
 
-  _ = parsed("KEEP|A|1 days\n\n# a\n{line}\nrubbish\n") catch e {
+  _ = parsed("KEEP|A|1 days\n\n# a\n{line}\nrubbish\n") catch Refusal(e) {
     expect e.line == 4 and e.reason.contains(reason)
     return
   }
@@ -66,5 +74,10 @@ test "the first bad line is refused, with its number and the reason" {
 
 test "any bytes are either a policy or refused at one of their lines" (drawn: List<u8>) {
   contents = concat([each("", "KEEP|A|", "HOLD|a|1|"), drawn])
-  _ = parsed(contents) catch e { expect 1 <= e.line <= contents.split('\n').count() }
+  _ = parsed(contents) catch e {
+    expect match e {
+      Refusal(bad) => 1 <= bad.line <= contents.split('\n').count()
+      NoBytes(_) => contents.is_empty()
+    }
+  }
 }

@@ -4,9 +4,10 @@ import io
 import printf
 import time { Date }
 import unicode
+import ./billing
 import ./policy { Policy }
 import ./sieve { Sieve }
-import ./tally { Tally }
+import ./tally { Held, Tally }
 
 const max_aligned_kind_bytes = 80
 
@@ -20,6 +21,7 @@ pub type Account {
   removed: Tally = Tally(),
   changes: List<Text> = [],
   flags: List<Text> = [],
+  held: Held = Held(),
 }
   claim @kept + @removed.total == @original
 
@@ -37,7 +39,7 @@ pub fn Account.of_kept_file(records: Int) -> Account {
 // had when they were read, unless the file is really trimmed.
 pub fn Account.of_file(path: Str, file: Sieve, is_dry_run: Bool) -> Account {
   claim result.original == file.original_count and result.removed.total == file.removed.total
-  claim identical(result.removed, file.removed)
+  claim identical(result.removed, file.removed) and identical(result.held, file.held)
   claim result.flags
     == flag_lines(path, file, not is_dry_run and file.removed.total != 0 and file.kept.records != 0)
 
@@ -47,6 +49,7 @@ pub fn Account.of_file(path: Str, file: Sieve, is_dry_run: Bool) -> Account {
     kept: file.kept.records,
     removed: file.removed,
     flags: flag_lines(path, file, was_trimmed),
+    held: file.held,
   }
 
   match file.verdict() {
@@ -67,6 +70,7 @@ pub fn Account.of_file(path: Str, file: Sieve, is_dry_run: Bool) -> Account {
 // A file whose verdict couldn't be carried out isn't counted, but its lines are still flagged.
 pub fn Account.of_unfinished_file(path: Str, file: Sieve) -> Account {
   claim result.flags == flag_lines(path, file, was_trimmed: false)
+  claim result.original == 0 and result.held.total == 0 and result.held.counts.is_empty()
 
   Account { flags: flag_lines(path, file, was_trimmed: false) }
 }
@@ -95,6 +99,11 @@ pub fn Account.add(edit self, other: Account) {
     @removed.count_of(key) == (old @removed).count_of(key) + other.removed.count_of(key)
   }
 
+  claim @held.total == old @held.total + other.held.total
+  claim every name: List<u8> {
+    @held.count_of(name) == (old @held).count_of(name) + other.held.count_of(name)
+  }
+
   @kept_files += other.kept_files
   @trimmed_files += other.trimmed_files
   @deleted_files += other.deleted_files
@@ -103,6 +112,7 @@ pub fn Account.add(edit self, other: Account) {
   @removed.add_all(other.removed)
   @changes.extend(other.changes)
   @flags.extend(other.flags)
+  @held.add_all(other.held)
 }
 
 fn Account.text(self) -> Text {
@@ -133,8 +143,9 @@ pub fn Report.text(self) -> Text {
   claim if not @earlier.changes.is_empty() { lists(result, @earlier.flags) }
 
   title = if @is_dry_run { "Dry run: would remove" } else { "Removed" }
-  var text = "{title} records dated before {@rules.cutoff}\n" + @account.text()
+  var text = "{title} records dated before {@rules.cutoff}{exception(@rules)}\n" + @account.text()
   text += section("Not finished", @problems)
+  text += policy_sections(@rules, @account.held)
   text += "\nExamined: {@files_read} read, {@files_skipped} unchanged, "
   text += "{@other_files} not billing files\n"
 
@@ -153,6 +164,17 @@ pub fn Report.exit_code(self) -> u8 {
   if @account.flags.is_empty() and @earlier.flags.is_empty() { 0 } else { 1 }
 }
 
+fn exception(rules: Policy) -> Text {
+  file_name = rules.file_name else return ""
+  ", except as {printf.replace_control_chars(file_name)} says"
+}
+
+fn policy_sections(rules: Policy, held: Held) -> Text {
+  cutoffs = rules.kinds().map(kind => "{billing.kind_name(kind)}: {rules.cutoff_for(kind)}")
+  holds = rules.hold_names().map(name => "{billing.kind_name(name)}: {held.count_of(name)}")
+  section("Cutoffs by type", cutoffs) + section("Held past their cutoff", holds, " {held.total}")
+}
+
 fn tally_table(removed: Tally) -> List<Text> {
   entries = removed.counts.entry_list().sorted_by(entry => (entry.key.0, entry.key.1[..]))
   var rows = List<List<Text>>()
@@ -167,11 +189,12 @@ fn tally_table(removed: Tally) -> List<Text> {
 }
 
 // Names and figures come from the files, so they mustn't be able to start a line of their own.
-fn section(title: Str, lines: [Text]) -> Text {
+fn section(title: Str, lines: [Text], after_title: Str = "") -> Text {
   claim lists(result, lines)
 
   if lines.is_empty() { return "" }
-  "\n{title}:\n" + lines.map(line => "  {printf.replace_control_chars(line)}\n").join("")
+  "\n{title}:{after_title}\n"
+    + lines.map(line => "  {printf.replace_control_chars(line)}\n").join("")
 }
 
 // Whether the text has each of these lines, as far as it's safe to print.
