@@ -4,9 +4,16 @@ import io
 import sim
 import server/scenarios { read_file, run_command, write_file }
 import ./main
-import ./model { Day, Call, Delivery, Findings, Method, Place, Tree }
+import ./model { Day, Call, Delivery, Findings, Method, Place, Policy, Tree }
 
-fn command(cutoff: Day) -> Text { "t --before 2020-01-0{cutoff}" }
+fn command(cutoff: Day, policy: Policy? = none) -> Text {
+  "t --before 2020-01-0{cutoff}" + if policy is none { "" } else { " --policy p.txt" }
+}
+
+fn adopt(edit tree: Tree, policy: Policy?) {
+  tree.policy = policy
+  if policy is some(given) { write_file("p.txt", given.text()) }
+}
 
 // Another program, which takes none of the locks.
 fn sender() -> u8 {
@@ -105,11 +112,10 @@ fn simplified(report: Str) -> Text {
 
 fn run_both(edit tree: Tree, cutoff: Day, is_dry_run: Bool = false) {
   before = all_files()
-  outcome = run_command(command(cutoff) + if is_dry_run { " -n" } else { "" })
+  outcome = run_command(command(cutoff, tree.policy) + if is_dry_run { " -n" } else { "" })
   findings = tree.run(cutoff, is_dry_run)
   title = if is_dry_run { "Dry run: would remove" } else { "Removed" }
-  expect simplified(outcome.stdout)
-    == "{title} records dated before 2020-01-0{cutoff}\n{findings.text()}\n"
+  expect simplified(outcome.stdout) == "{title} {findings.report(cutoff, tree.policy)}"
   expect outcome.exit_code == if findings.flags.is_empty() { 0 } else { 1 }
   expect outcome.stderr == ""
   expect_on_disk(tree)
@@ -132,6 +138,33 @@ test "runs with a moving cutoff, and deliveries between them, match the model" (
       if not round.is_hurried { scenarios.wait(5s) }
       run_both(edit tree, round.cutoff, is_dry_run: true)
       run_both(edit tree, round.cutoff)
+    }
+  })
+}
+
+// One policy, or none, for two nights.
+data Era { deliveries: Deliveries, policy: Policy?, cutoff: Day, next_cutoff: Day }
+type Eras = List<Era> where it.size <= 4
+
+test "only a run's own policy applies, and while it lasts, idle files are skipped" (eras: Eras)
+    with scenarios {
+  set_time_limit(120s)
+  with_empty_tree(() => {
+    var tree = Tree {}
+    for era in eras {
+      for delivery in era.deliveries { deliver(edit tree, delivery) }
+      adopt(edit tree, era.policy)
+
+      // The second run puts the files that the first one trimmed into the index.
+      for _ in 0..2 {
+        scenarios.wait(5s)
+        run_both(edit tree, era.cutoff)
+      }
+
+      run_both(edit tree, era.next_cutoff, is_dry_run: true)
+      idle = tree.idle_files(era.next_cutoff)
+      expect run_command("{command(era.next_cutoff, era.policy)} -n").stdout
+        .contains("Examined: {tree.files.size - idle} read, {idle} unchanged")
     }
   })
 }
@@ -186,7 +219,14 @@ fn has_two_names(place: Place) -> Bool {
   })
 }
 
-fn check_recovery(original: Tree, cutoff: Day, crashed: Str, late: [Delivery], next_cutoff: Day) {
+fn check_recovery(
+  original: Tree,
+  cutoff: Day,
+  crashed: Str,
+  late: [Delivery],
+  next_cutoff: Day,
+  next_policy: Policy? = none,
+) {
   // Otherwise a later power cut could undo a change that the model has already made.
   expect run_command("", program: "sync").exit_code == 0
   var tree = copy original
@@ -215,17 +255,15 @@ fn check_recovery(original: Tree, cutoff: Day, crashed: Str, late: [Delivery], n
     deliver(edit tree, delivery)
   }
 
-  next = run_command(command(next_cutoff))
-  var expected =
-    "Removed records dated before 2020-01-0{next_cutoff}\n" + tree.run(next_cutoff).text()
-  if not rescued.is_empty() { expected += "\nNot finished:\n" }
-  for path in rescued.keys().sorted() {
-    expected += "  {path}: a delivery was set aside, and needs merging\n"
-  }
+  adopt(edit tree, next_policy)
+  next = run_command(command(next_cutoff, next_policy))
+  problems =
+    rescued.keys().sorted().map(path => "{path}: a delivery was set aside, and needs merging")
+  expected = tree.run(next_cutoff).report(next_cutoff, next_policy, problems)
 
   report = simplified(next.stdout)
   (own, earlier) = report.cut_text("\nLeft unreported by an earlier run, and not counted above:\n")
-  expect own == "{expected}\n"
+  expect own == "Removed {expected}"
   made = findings_for(original, cutoff, changed.keys())
   expect_reported(original, cutoff, made, simplified(crashed), earlier)
   expect next.exit_code
@@ -270,6 +308,30 @@ test "a drawn tree recovers from a crash" (
     late.map(delivery => Delivery { ..delivery, updates_row: true }),
     next_cutoff,
   )
+}
+
+fn check_policy_change(first: [Delivery], cutoff: Day, policy: Policy?, next_policy: Policy?) {
+  with_empty_tree(() => {
+    var original = planted(first)
+    adopt(edit original, policy)
+    crashed = simulate(() => run_command(command(cutoff, policy)))
+    check_recovery(original, cutoff, crashed.stdout, [], cutoff, next_policy)
+  })
+}
+
+test "a hold that's placed after a crash saves each file that hadn't been changed" with scenarios {
+  set_time_limit(300s)
+  check_policy_change(two_files(), 3, none, Policy { holds: [model.Hold { party: none }] })
+}
+
+test "a drawn tree recovers from a crash under another policy" (
+  first: Deliveries,
+  cutoff: Day,
+  policy: Policy,
+  next_policy: Policy?,
+) with scenarios {
+  set_time_limit(300s)
+  check_policy_change(first, cutoff, policy, next_policy)
 }
 
 test "what's appended after a kill survives a later power cut" with scenarios {

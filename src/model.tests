@@ -23,14 +23,48 @@ pub table Price | text: Str | thousandths: Int {
 }
 
 pub type Kind = sms | fax
-pub data Call { kind: Kind = :sms, day: Day, price: Price = :dime }
+pub type Party = ann | anna
+type Parties = List<Party> where it.size <= 2
+pub data Call { kind: Kind = :sms, day: Day, price: Price = :dime, parties: Parties = [] }
+
+fn Call.party_fields(self) -> Text { @parties.map(party => "| {party.name}").join("") }
+
+pub type Matter = audit | lawsuit
+
+// With no party, it's for everyone.
+pub data Hold { matter: Matter = :audit, party: Party?, first: Day? = none, last: Day? = none }
+  where (first else 1) <= (last else 5)
+
+type Holds = List<Hold> where it.size <= 3
+pub data Policy { cutoffs: Map<Kind, Day> = Map(), holds: Holds = [] }
+
+fn day_text(day: Day?) -> Text {
+  if day is some(number) { "2020-01-0{number}" } else { "" }
+}
+
+pub fn Policy.text(self) -> Text {
+  var text = "# drawn\n"
+  for kind, day in @cutoffs { text += "KEEP|{kind.name}|from {day_text(day)}\n" }
+  for hold in @holds {
+    text += "HOLD|{hold.matter.name}|{hold.party?.name else "*"}|"
+    text += "{day_text(hold.first)}|{day_text(hold.last)}\n"
+  }
+
+  text
+}
+
+fn Hold.covers(self, call: Call) -> Bool {
+  has_party = if @party is some(party) { call.parties.has(party) } else { true }
+  has_party and (@first else 1) <= call.day <= (@last else 5)
+}
 
 pub type Line = call(Call) | undated(Price) | joined | header | blank | count(i16) | total(i32)
 
 fn Line.text(self) -> Text {
   match self {
-    :call(call) if call.kind is :fax => "fax|2020-01-0{call.day}T23:59|{call.price.text}|é\r\n"
-    :call(call) => "sms|2020-01-0{call.day}|{call.price.text}\n"
+    :call(call) if call.kind is :fax =>
+      "fax|2020-01-0{call.day}T23:59|{call.price.text}|é{call.party_fields()}\r\n"
+    :call(call) => "sms|2020-01-0{call.day}|{call.price.text}{call.party_fields()}\n"
     :undated(price) => "sms|2020-01-32|{price.text}\n"
     :joined => "sms|2020-01-01|1fax|2020-01-05|1\n"
     :header => "HDR|2001-01-01\n"
@@ -40,7 +74,19 @@ fn Line.text(self) -> Text {
   }
 }
 
-fn Line.is_expired(self, cutoff: Day) -> Bool { self is :call(call) and call.day < cutoff }
+fn Line.is_past_cutoff(self, cutoff: Day, policy: Policy) -> Bool {
+  self is :call(call) and call.day < (policy.cutoffs.get(call.kind) else cutoff)
+}
+
+fn Line.held_for(self, cutoff: Day, policy: Policy) -> List<Matter> {
+  :call(call) = self else return []
+  if not @is_past_cutoff(cutoff, policy) { return [] }
+  policy.holds.filter(hold => hold.covers(call)).map(hold => hold.matter)
+}
+
+fn Line.is_expired(self, cutoff: Day, policy: Policy) -> Bool {
+  @is_past_cutoff(cutoff, policy) and @held_for(cutoff, policy).is_empty()
+}
 
 fn money_text(thousandths: Int) -> Text {
   sign = if thousandths < 0 { "-" } else { "" }
@@ -69,13 +115,13 @@ fn total_after(lines: [Line]) -> Int {
   sum_of(lines[(lines.find_last_where(line => line is :total(_)) else -1) + 1..])
 }
 
-fn trimmed(lines: [Line], cutoff: Day) -> List<Line> {
+fn trimmed(lines: [Line], cutoff: Day, policy: Policy) -> List<Line> {
   var kept = List<Line>()
   for line in lines {
     match line {
       :count(_) => kept.push(:count(i16(count_after(kept))))
       :total(_) => kept.push(:total(i32(total_after(kept))))
-      else => if not line.is_expired(cutoff) { kept.push(line) }
+      else => if not line.is_expired(cutoff, policy) { kept.push(line) }
     }
   }
 
@@ -101,6 +147,7 @@ pub data Findings {
   removed: List<Call> = [],
   changes: List<Text> = [],
   flags: List<Text> = [],
+  held: List<List<Matter>> = [],  // for each held record
 }
 
 pub fn Findings.text(self) -> Text {
@@ -119,6 +166,27 @@ pub fn Findings.text(self) -> Text {
     )
     + section("Changes", @changes)
     + section("Flagged", @flags)
+}
+
+// A report's text, as far as the line that depends on the index.
+pub fn Findings.report(self, cutoff: Day, given: Policy?, problems: [Text] = []) -> Text {
+  exception = if given is none { "" } else { ", except as p.txt says" }
+  policy = given else Policy {}
+  var text = "records dated before {day_text(cutoff)}{exception}\n{@text()}"
+    + section("Not finished", problems)
+    + section(
+      "Cutoffs by type",
+      policy.cutoffs.map((kind, day) => "{kind.name}: {day_text(day)}").sorted(),
+    )
+
+  if not policy.holds.is_empty() { text += "\nHeld past their cutoff: {@held.size}\n" }
+  for matter in Matter.all {
+    if policy.holds.any(hold => hold.matter == matter) {
+      text += "  {matter.name}: {@held.count(matters => matters.has(matter))}\n"
+    }
+  }
+
+  text + "\n"
 }
 
 fn section(title: Str, lines: [Text]) -> Text {
@@ -142,6 +210,7 @@ pub data Tree {
   files: Map<Place, List<Line>> = Map(),
   inventories: Map<Text, List<(Place, Text)>> = Map(),
   stale_rows: Set<Place> = Set(),
+  policy: Policy? = none,  // The next run is given this.
 }
 
 pub fn Tree.row(self, place: Place) -> Text? {
@@ -180,14 +249,22 @@ pub fn Tree.expire(
   is_dry_run: Bool = false,
 ) {
   lines = copy @files.get(place) else return
-  kept = trimmed(lines, cutoff)
+  policy = @policy else Policy {}
+  kept = trimmed(lines, cutoff, policy)
   (records, removed) = (records_in(kept), lines.size - kept.size)
   findings.kept += records
   for at, line in lines {
-    if line is :call(call) and line.is_expired(cutoff) {
+    matters = line.held_for(cutoff, policy)
+    if not matters.is_empty() { findings.held.push(matters) }
+    if line is :call(call) and line.is_expired(cutoff, policy) {
       findings.removed.push(call)
     } else if complaint(line, lines[..at]) is some(reason) {
-      above = if is_dry_run or records == 0 { at } else { trimmed(lines[..at], cutoff).size }
+      above = if is_dry_run or records == 0 {
+        at
+      } else {
+        trimmed(lines[..at], cutoff, policy).size
+      }
+
       findings.flags.push("{place.path()}: line {above + 1}: {reason}")
     }
   }
@@ -225,6 +302,19 @@ pub fn Tree.run(edit self, cutoff: Day, is_dry_run: Bool = false) -> Findings {
   }
 
   findings
+}
+
+// The number of files that are unflagged, and have no record past its cutoff.
+pub fn Tree.idle_files(self, cutoff: Day) -> Int {
+  policy = @policy else Policy {}
+  @files.count((_, lines) => {
+    for at, line in lines {
+      if line.is_past_cutoff(cutoff, policy) { return false }
+      if complaint(line, lines[..at]) is not none { return false }
+    }
+
+    true
+  })
 }
 
 // Each file's path and text.
