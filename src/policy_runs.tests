@@ -1,4 +1,6 @@
 // These tests run the real main with --policy, on a simulated machine.
+import file_details
+import time
 import server/scenarios { CommandResult, read_file, run_command, write_file }
 import ./main
 
@@ -245,5 +247,63 @@ test "a refused policy changes nothing" with scenarios {
     outcome = run_command("t --before 2020-01-01 --policy {arguments}")
     expect outcome.exit_code == 2 and outcome.stdout == "" and outcome.stderr.contains(message)
     expect read_file("t/a.cdr") == records
+  })
+}
+
+test "a period counts back from today, and a file is skipped until its day comes" with scenarios {
+  with_files([("p.txt", "KEEP|DATA|2 days\nKEEP|VOICE|1200 months\n")], () => {
+    old_call = "VOICE|2001-01-01|1\n"
+    write_file("t/a.cdr", "{old_call}DATA|{time.date(Clock.now())}|1\n")
+    scenarios.wait(5s)
+    for expected in ["1 read, 0 unchanged", "0 read", "0 read", "1 kept + 1 removed"] {
+      expect run_command("t --keep-days 30 --policy p.txt").stdout.contains(expected)
+      scenarios.wait(24h)
+    }
+
+    expect read_file("t/a.cdr") == old_call
+  })
+}
+
+test "the numbers held leave out a file that couldn't be changed" with scenarios {
+  held = "SMS|2019-01-01|1|4477\n"
+  files: List<(Text, Text)> = [
+    ("p.txt", "HOLD|a|4477||\n"),
+    ("t/a.cdr", "{held}SMS|2019-01-01|1\n"),
+    ("t/b.cdr", held),
+  ]
+  has_link = each(true, false)
+  with_files(files, () => {
+    scenarios.main_host().edit_disk(disk => with Fs, Disk, FileInfo, FileControl = edit disk {
+      file_details.make_hard_link("t/b.cdr", "b.bak")  // This one needs no change.
+      if has_link { file_details.make_hard_link("t/a.cdr", "a.bak") }
+      Fs.supports_swaps = has_link
+    })
+
+    outcome = run_command(command)
+    expect outcome.exit_code == 3 and outcome.stdout.contains("Records: 1 = 1 kept + 0 removed")
+    (_, some(rest)) = outcome.stdout.cut_text("Not finished:\n  t/a.cdr: ") else panic("finished")
+    expect rest.lines()[1..5].join("\n") == "\nHeld past their cutoff: 1\n  a: 1\n"
+  })
+}
+
+test "types and names are listed in byte order, and can't forge a line" with scenarios {
+  with_files([("t/a.cdr", "SMS|2019-01-01|1|7\n")], () => {
+    var text = List<u8>()
+    for name in [
+      concat([[0xe9]]),
+      concat(["é"]),
+      concat(["a\u{1b}"]),
+      concat(["a"]),
+      concat(["B"]),
+    ] {
+      text.append(concat(["KEEP|", name, "|from 2015-01-01\nHOLD|", name, "|7||\n"]))
+    }
+
+    write_file("p\u{1b}.txt", text)
+    stdout = run_command("t --before 2020-01-01 --policy p\u{1b}.txt").stdout
+    shown = ["B", "a", "a\u{fffd}", "é", `\xe9`]
+    expect stdout.contains("except as p\u{fffd}.txt says\n")
+    expect stdout.contains(shown.map(name => "  {name}: 2015-01-01\n").join(""))
+    expect stdout.contains(shown.map(name => "  {name}: 1\n").join(""))
   })
 }
