@@ -8,11 +8,18 @@ const any_value = "*"
 // One HOLD line, apart from its value. A day that's none leaves that end open.
 pub data Hold { name: List<u8>, first: Date? = none, last: Date? = none }
 
+// A name's position among a policy's names. Counting by it spares each held record a copy and a
+// hash of its names.
+pub type NameId = Int
+
+pub data Span { name: NameId, first: Date?, last: Date? }
+
 pub type Policy {
   pub readonly file_name: Text?,  // as it was given to --policy
   pub readonly cutoff: Date,      // This is for each type that isn't in `cutoffs`.
   pub readonly cutoffs: Map<List<u8>, Date> = Map(),
-  pub readonly holds: Map<List<u8>, List<Hold>> = Map(),  // by value
+  pub readonly holds: Map<List<u8>, List<Span>> = Map(),  // by value
+  pub readonly names: Set<List<u8>> = Set(),
 }
   claim not @cutoffs.has("".bytes)
 
@@ -46,23 +53,25 @@ pub fn Policy.group_of(self, kind: [u8]) -> [u8] {
   if @cutoffs.has(name) { name } else { [] }
 }
 
-pub fn Policy.add_hold(edit self, value: [u8], take hold: Hold) {
-  @holds.get_or_insert(value, []).push(hold)
+pub fn Policy.add_hold(edit self, value: [u8], hold: Hold) {
+  name = @names.position(hold.name) else @names.size
+  @names.add(hold.name)
+  @holds.get_or_insert(value, []).push(Span { name, first: hold.first, last: hold.last })
 }
 
-// Each name once, in byte order.
-pub fn Policy.hold_names(self) -> List<List<u8>> {
-  Set.of(@holds.values().flat_map(holds => holds.map(hold => hold.name))).keys().sorted()
+// They're in their names' byte order.
+pub fn Policy.name_ids(self) -> List<NameId> {
+  List.filled_by(@names.size, id => id).sorted_by(id => @names.key_at(id)[..])
 }
 
 // Whether the policy has a HOLD line with this name and value, whose days include this one.
-pub spec fn Policy.has_hold(self, name: [u8], value: [u8], day: Date) -> Bool {
+pub spec fn Policy.has_hold(self, name: NameId, value: [u8], day: Date) -> Bool {
   @holds.get(value) is some(holds) and any hold in holds {
     hold.name == name and (hold.first else day) <= day and day <= (hold.last else day)
   }
 }
 
-pub spec fn Policy.covers(self, name: [u8], line: [u8], day: Date) -> Bool {
+pub spec fn Policy.covers(self, name: NameId, line: [u8], day: Date) -> Bool {
   fields = billing.content_of(line).parts('|')
   @has_hold(name, "*", day)
     or any column in 3..fields.size { @has_hold(name, fields[column].trim_chars(padding), day) }
@@ -70,11 +79,10 @@ pub spec fn Policy.covers(self, name: [u8], line: [u8], day: Date) -> Bool {
 
 // The names of the holds that cover the record on this line. It looks up each of the record's
 // fields, so its time doesn't depend on how many values are held.
-pub fn Policy.holds_on(self, line: [u8], day: Date) -> Set<List<u8>> {
-  claim every name: List<u8> { result.has(name) == @covers(name, line, day) }
+pub fn Policy.holds_on(self, line: [u8], day: Date) -> Set<NameId> {
+  claim every name: NameId { result.has(name) == @covers(name, line, day) }
 
-  var names = Set<List<u8>>()
-  if @holds.is_empty() { return names }
+  var names = Set<NameId>()
   @add_names(any_value, day, edit names)
   for column, field in billing.without_ending(line).split('|') {
     if column >= 3 { @add_names(unpadded(field), day, edit names) }
@@ -83,8 +91,8 @@ pub fn Policy.holds_on(self, line: [u8], day: Date) -> Set<List<u8>> {
   names
 }
 
-fn Policy.add_names(self, value: [u8], day: Date, edit names: Set<List<u8>>) {
-  claim every name: List<u8> {
+fn Policy.add_names(self, value: [u8], day: Date, edit names: Set<NameId>) {
+  claim every name: NameId {
     names.has(name) == ((old names).has(name) or @has_hold(name, value, day))
   }
 

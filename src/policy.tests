@@ -9,7 +9,7 @@ test "a type is matched byte for byte, apart from the spaces and tabs around it"
 }
 
 fn names_on(rules: Policy, line: Str, date: Str = "2019-03-15") -> List<Text> {
-  rules.holds_on(line, day(date)).map(name => name.utf8_lossy()).sorted()
+  rules.holds_on(line, day(date)).map(id => rules.names.key_at(id).utf8_lossy()).sorted()
 }
 
 test "a hold's value has to be a whole field after the third" {

@@ -100,7 +100,7 @@ pub fn Account.add(edit self, other: Account) {
   }
 
   claim @held.total == old @held.total + other.held.total
-  claim every name: List<u8> {
+  claim every name: policy.NameId {
     @held.count_of(name) == (old @held).count_of(name) + other.held.count_of(name)
   }
 
@@ -171,7 +171,8 @@ fn exception(rules: Policy) -> Text {
 
 fn policy_sections(rules: Policy, held: Held) -> Text {
   cutoffs = rules.kinds().map(kind => "{billing.kind_name(kind)}: {rules.cutoff_for(kind)}")
-  holds = rules.hold_names().map(name => "{billing.kind_name(name)}: {held.count_of(name)}")
+  holds =
+    rules.name_ids().map(id => "{billing.kind_name(rules.names.key_at(id))}: {held.count_of(id)}")
   section("Cutoffs by type", cutoffs) + section("Held past their cutoff", holds, " {held.total}")
 }
 

@@ -3,7 +3,7 @@ import time { Date }
 import ./billing { Control, Record }
 import ./flags { Flag, Mark }
 import ./money
-import ./policy { Policy }
+import ./policy { NameId, Policy }
 import ./retention
 import ./tally { Held, Tally }
 
@@ -61,12 +61,12 @@ spec fn is_past_cutoff(record: Record, rules: Policy) -> Bool {
   record.date is some(day) and not rules.is_in_period(record.kind, day)
 }
 
-spec fn is_held_by(name: [u8], line: [u8], record: Record, rules: Policy) -> Bool {
+spec fn is_held_by(name: NameId, line: [u8], record: Record, rules: Policy) -> Bool {
   is_past_cutoff(record, rules) and record.date is some(day) and rules.covers(name, line, day)
 }
 
 spec fn is_held(line: [u8], record: Record, rules: Policy) -> Bool {
-  any name: List<u8> { is_held_by(name, line, record, rules) }
+  any name: NameId { is_held_by(name, line, record, rules) }
 }
 
 spec fn is_retained(line: [u8], record: Record, rules: Policy) -> Bool {
@@ -167,7 +167,7 @@ pub fn Sieve.sift(edit self, line: [u8], edit output: List<u8>) {
 
   // A held record is counted once in all, and once under each name that covers it.
   claim if billing.parse(line) is :record(record) and is_held(line, record, @rules) {
-    @held.total == old @held.total + 1 and every name: List<u8> {
+    @held.total == old @held.total + 1 and every name: NameId {
       @held.count_of(name)
         == (old @held).count_of(name) + if is_held_by(name, line, record, @rules) { 1 } else { 0 }
     }
@@ -246,13 +246,10 @@ fn Sieve.admit(edit self, line: [u8], record: Record) -> Bool {
   @count.original += 1
   @total.original += amount
   if record.date is some(day) and retention.is_expired(day, @rules.cutoff_for(record.kind)) {
-    names = @rules.holds_on(line, day)
-    if names.is_empty() {
+    if @rules.holds.is_empty() or not @hold(line, day) {
       @removed.add(day, billing.kind_name(record.kind), 1)
       return false
     }
-
-    @held.add(names)
   }
 
   if not @rules.cutoffs.is_empty() and record.date is some(day) {
@@ -269,6 +266,14 @@ fn Sieve.admit(edit self, line: [u8], record: Record) -> Bool {
     @flag(:unreadable_amount)
   }
 
+  true
+}
+
+// Returns whether a hold covers the record, and if so counts it.
+fn Sieve.hold(edit self, line: [u8], day: Date) -> Bool {
+  names = @rules.holds_on(line, day)
+  if names.is_empty() { return false }
+  @held.add(names)
   true
 }
 

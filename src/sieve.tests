@@ -49,7 +49,7 @@ test "a held record counts as kept, and only if it's past its cutoff" {
   (sieve, output) = sifted_by(rules, kept + ["A|2020-01-01|8|9\n", "COUNT|5\n", "TOTAL|15\n"])
 
   expect output == "{kept.join("")}COUNT|4\nTOTAL|7.00\n"
-  expect sieve.held.total == 2 and sieve.held.count_of("a") == 2 and sieve.held.count_of("b") == 1
+  expect sieve.held.total == 2 and sieve.held.count_of(0) == 2 and sieve.held.count_of(1) == 1
   expect sieve.kept.dates?.oldest == day("2020-01-01")
   expect sieve.flags.map(flag => flag.describe(was_trimmed: true))
     == ["line 2: unreadable amount", "line 4: unreadable date"]

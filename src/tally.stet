@@ -1,6 +1,7 @@
 // Numbers of records: those removed by day and record type, and those held by their holds' names.
 import bytes { Bytes }
 import time { Date }
+import ./policy { NameId }
 
 pub type Tally { pub readonly counts: Map<(Date, Text), Int> = Map(), pub readonly total: Int = 0 }
   claim @total == @counts.values().sum()
@@ -42,18 +43,19 @@ pub fn Tally.add_all(edit self, other: Tally) {
   }
 }
 
-// A record counts once in the total, and once under each name that covers it.
-pub type Held { pub readonly counts: Map<List<u8>, Int> = Map(), pub readonly total: Int = 0 }
+// A record counts once in the total, and once under each name that covers it. The names are one
+// run's, so what a journal has of an earlier run's counts is never reported.
+pub type Held { pub readonly counts: Map<NameId, Int> = Map(), pub readonly total: Int = 0 }
 
 pub Held is Bytes
 
 pub fn Held.new() -> Held { Held {} }
 
-pub fn Held.count_of(self, name: [u8]) -> Int { @counts.get(name) else 0 }
+pub fn Held.count_of(self, name: NameId) -> Int { @counts.get(name) else 0 }
 
-pub fn Held.add(edit self, names: Set<List<u8>>) {
+pub fn Held.add(edit self, names: Set<NameId>) {
   claim @total == old @total + 1
-  claim every name: List<u8> {
+  claim every name: NameId {
     @count_of(name) == (old self).count_of(name) + if names.has(name) { 1 } else { 0 }
   }
 
@@ -63,7 +65,7 @@ pub fn Held.add(edit self, names: Set<List<u8>>) {
 
 pub fn Held.add_all(edit self, other: Held) {
   claim @total == old @total + other.total
-  claim every name: List<u8> {
+  claim every name: NameId {
     @count_of(name) == (old self).count_of(name) + other.count_of(name)
   }
 
