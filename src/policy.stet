@@ -14,6 +14,10 @@ pub type NameId = Int
 
 pub data Span { name: NameId, first: Date?, last: Date? }
 
+spec fn Span.applies(self, name: NameId, day: Date) -> Bool {
+  @name == name and (@first else day) <= day and day <= (@last else day)
+}
+
 pub type Policy {
   pub readonly file_name: Text?,  // as it was given to --policy
   pub readonly cutoff: Date,      // This is for each type that isn't in `cutoffs`.
@@ -66,15 +70,23 @@ pub fn Policy.name_ids(self) -> List<NameId> {
 
 // Whether the policy has a HOLD line with this name and value, whose days include this one.
 pub spec fn Policy.has_hold(self, name: NameId, value: [u8], day: Date) -> Bool {
-  @holds.get(value) is some(holds) and any hold in holds {
-    hold.name == name and (hold.first else day) <= day and day <= (hold.last else day)
-  }
+  opaque
+  @holds.get(value) is some(holds) and any hold in holds { hold.applies(name, day) }
 }
 
 pub spec fn Policy.covers(self, name: NameId, line: [u8], day: Date) -> Bool {
+  opaque
   fields = billing.content_of(line).parts('|')
   @has_hold(name, "*", day)
     or any column in 3..fields.size { @has_hold(name, fields[column].trim_chars(padding), day) }
+}
+
+pub spec fn Policy.is_covered(self, line: [u8], day: Date) -> Bool {
+  opaque
+
+  claim if @holds.is_empty() { not result }
+
+  any name: NameId { @covers(name, line, day) }
 }
 
 // The names of the holds that cover the record on this line. It looks up each of the record's
@@ -84,7 +96,15 @@ pub fn Policy.holds_on(self, line: [u8], day: Date) -> Set<NameId> {
 
   var names = Set<NameId>()
   @add_names(any_value, day, edit names)
+  spec fields = billing.content_of(line).parts('|')
   for column, field in billing.without_ending(line).split('|') {
+    invariant column <= fields.size and _rest.remaining() == fields[column..]
+    invariant every name: NameId {
+      names.has(name)
+        == (@has_hold(name, "*", day)
+          or any done in 3..column { @has_hold(name, fields[done].trim_chars(padding), day) })
+    }
+
     if column >= 3 { @add_names(unpadded(field), day, edit names) }
   }
 
@@ -97,7 +117,12 @@ fn Policy.add_names(self, value: [u8], day: Date, edit names: Set<NameId>) {
   }
 
   holds = @holds.get(value) else return
-  for hold in holds {
+  for at, hold in holds {
+    invariant every name: NameId {
+      names.has(name)
+        == ((old names).has(name) or any done in 0..at { holds[done].applies(name, day) })
+    }
+
     if hold.first is some(first) and day < first { continue }
     if hold.last is some(last) and day > last { continue }
     names.add(hold.name)

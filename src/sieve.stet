@@ -66,7 +66,7 @@ spec fn is_held_by(name: NameId, line: [u8], record: Record, rules: Policy) -> B
 }
 
 spec fn is_held(line: [u8], record: Record, rules: Policy) -> Bool {
-  any name: NameId { is_held_by(name, line, record, rules) }
+  is_past_cutoff(record, rules) and record.date is some(day) and rules.is_covered(line, day)
 }
 
 spec fn is_retained(line: [u8], record: Record, rules: Policy) -> Bool {
@@ -246,7 +246,7 @@ fn Sieve.admit(edit self, line: [u8], record: Record) -> Bool {
   @count.original += 1
   @total.original += amount
   if record.date is some(day) and retention.is_expired(day, @rules.cutoff_for(record.kind)) {
-    if @rules.holds.is_empty() or not @hold(line, day) {
+    if @rules.holds.is_empty() or not count_if_held(@rules, line, day, edit @held) {
       @removed.add(day, billing.kind_name(record.kind), 1)
       return false
     }
@@ -269,11 +269,21 @@ fn Sieve.admit(edit self, line: [u8], record: Record) -> Bool {
   true
 }
 
-// Returns whether a hold covers the record, and if so counts it.
-fn Sieve.hold(edit self, line: [u8], day: Date) -> Bool {
-  names = @rules.holds_on(line, day)
+// Returns whether a hold covers the record.
+fn count_if_held(rules: Policy, line: [u8], day: Date, edit held: Held) -> Bool {
+  claim result == rules.is_covered(line, day)
+  claim if result {
+    held.total == old held.total + 1 and every name: NameId {
+      held.count_of(name)
+        == (old held).count_of(name) + if rules.covers(name, line, day) { 1 } else { 0 }
+    }
+  } else {
+    identical(held, old held)
+  }
+
+  names = rules.holds_on(line, day)
   if names.is_empty() { return false }
-  @held.add(names)
+  held.add(names)
   true
 }
 

@@ -59,7 +59,15 @@ pub fn Held.add(edit self, names: Set<NameId>) {
     @count_of(name) == (old self).count_of(name) + if names.has(name) { 1 } else { 0 }
   }
 
-  for name in names { @counts.get_or_insert(name, 0) += 1 }
+  for name in names {
+    invariant every id: NameId {
+      @count_of(id)
+        == (old self).count_of(id) + if names.has(id) and not _rest.has(id) { 1 } else { 0 }
+    }
+
+    @counts.get_or_insert(name, 0) += 1
+  }
+
   @total += 1
 }
 
@@ -69,6 +77,13 @@ pub fn Held.add_all(edit self, other: Held) {
     @count_of(name) == (old self).count_of(name) + other.count_of(name)
   }
 
-  for name, count in other.counts { @counts.get_or_insert(name, 0) += count }
+  for name, count in other.counts {
+    invariant every id: NameId {
+      @count_of(id) == (old self).count_of(id) + if _rest.has(id) { 0 } else { other.count_of(id) }
+    }
+
+    @counts.get_or_insert(name, 0) += count
+  }
+
   @total += other.total
 }
