@@ -38,6 +38,13 @@ pub fn Index.vouch_for(self, name: Str, now: Fingerprint, rules: Policy) -> Entr
       }
   }
 
+  // So the file has no record that's past its own type's cutoff, whether or not it was once held.
+  claim if result is some(entry) and not rules.cutoffs.is_empty() {
+    every kind: List<u8>, day: Date {
+      if sieve.reaches(entry.oldest, rules.group(kind), day) { rules.is_in_period(kind, day) }
+    }
+  }
+
   known = try @files.get(name)
   if known.fingerprint != now or @may_have_expired(known, rules) { return none }
   known

@@ -2,7 +2,7 @@
 import time { Date }
 import ./billing
 
-const padding = ascii_set(" \t")
+pub const padding = ascii_set(" \t")
 const any_value = "*"
 
 // One HOLD line, apart from its value. A day that's none leaves that end open.
@@ -52,12 +52,32 @@ pub fn Policy.cutoff_for(self, kind: [u8]) -> Date {
 }
 
 // A type with its own cutoff is a group by itself. All the others are in the group with no name.
+pub spec fn Policy.group(self, kind: [u8]) -> [u8] {
+  if @cutoffs.has(kind.trim_chars(padding)) { kind.trim_chars(padding) } else { [] }
+}
+
 pub fn Policy.group_of(self, kind: [u8]) -> [u8] {
+  claim result == @group(kind)
+
   name = unpadded(kind)
   if @cutoffs.has(name) { name } else { [] }
 }
 
+pub spec fn Policy.has_line(self, name: [u8], value: [u8], first: Date?, last: Date?) -> Bool {
+  opaque
+  @names.position(name) is some(id) and @holds.get(value) is some(holds) and any hold in holds {
+    hold.name == id and hold.first == first and hold.last == last
+  }
+}
+
 pub fn Policy.add_hold(edit self, value: [u8], hold: Hold) {
+  claim @has_line(hold.name, value, hold.first, hold.last)
+
+  // No hold displaces another, even if they share a name or a value.
+  claim every name: List<u8>, other: List<u8>, first: Date?, last: Date? {
+    if (old self).has_line(name, other, first, last) { @has_line(name, other, first, last) }
+  }
+
   name = @names.position(hold.name) else @names.size
   @names.add(hold.name)
   @holds.get_or_insert(value, []).push(Span { name, first: hold.first, last: hold.last })

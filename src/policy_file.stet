@@ -27,13 +27,40 @@ pub data Refusal { line: Int, reason: Text }
 // A file that was emptied by accident mustn't pass for one that lifts every hold.
 pub type NoBytes {}
 
+// Whether the policy has what this line of its file asks for.
+spec fn obeys(rules: Policy, line: [u8]) -> Bool {
+  opaque
+  fields = line.parts('|')
+  if field_at(fields, 0) == "KEEP" { return rules.cutoffs.has(field_at(fields, 1)) }
+  field_at(fields, 0) != "HOLD"
+    or rules.has_line(
+      field_at(fields, 1),
+      field_at(fields, 2),
+      time.parsed_date(field_at(fields, 3)),
+      time.parsed_date(field_at(fields, 4)),
+    )
+}
+
+spec fn field_at(fields: [List<u8>], column: Int) -> [u8] {
+  (fields.get(column) else []).trim_chars(policy.padding)
+}
+
 pub fn parse(file_name: Str, contents: [u8], cutoff: Date, today: Date) -> Policy {
   claim if succeeds { result.cutoff == cutoff }
+
+  // No line is overlooked, or undone by a later one.
+  claim if succeeds {
+    lines = (contents.strip_prefix(billing.byte_order_mark) else contents).parts('\n')
+    every line in lines { obeys(result, billing.content_of(line)) }
+  }
 
   if contents.is_empty() { fail NoBytes {} }
   var rules = Policy(cutoff, file_name)
   text = contents.strip_prefix(billing.byte_order_mark) else contents
   for at, line in text.split('\n') {
+    invariant at <= text.parts('\n').size and _rest.remaining() == text.parts('\n')[at..]
+    invariant every done in 0..at { obeys(rules, billing.content_of(text.parts('\n')[done])) }
+
     add_line(edit rules, billing.without_ending(line), today) catch e {
       reason = match e {
         Mistake(mistake) => mistake.message
@@ -48,6 +75,11 @@ pub fn parse(file_name: Str, contents: [u8], cutoff: Date, today: Date) -> Polic
 }
 
 fn add_line(edit rules: Policy, line: [u8], today: Date) {
+  claim if succeeds { obeys(rules, line) }
+  claim every other: List<u8> {
+    if obeys(old rules, other) { obeys(rules, other) }
+  }
+
   // This comes first, since a comment could otherwise hide a hold that looks like a line of its
   // own.
   if line.has('\r') { fail Mistake.carriage_return }

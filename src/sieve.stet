@@ -192,7 +192,7 @@ pub fn Sieve.sift(edit self, line: [u8], edit output: List<u8>) {
       and record.date is some(day)
       and is_retained(line, record, @rules) {
     covers(@kept, day)
-      and (@rules.cutoffs.is_empty() or reaches(@oldest, @rules.group_of(record.kind), day))
+      and (@rules.cutoffs.is_empty() or reaches(@oldest, @rules.group(record.kind), day))
   }
 
   claim every group: List<u8>, day: Date {
