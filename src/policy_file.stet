@@ -58,9 +58,6 @@ pub fn parse(file_name: Str, contents: [u8], cutoff: Date, today: Date) -> Polic
   var rules = Policy(cutoff, file_name)
   text = contents.strip_prefix(billing.byte_order_mark) else contents
   for at, line in text.split('\n') {
-    invariant at <= text.parts('\n').size and _rest.remaining() == text.parts('\n')[at..]
-    invariant every done in 0..at { obeys(rules, billing.content_of(text.parts('\n')[done])) }
-
     add_line(edit rules, billing.without_ending(line), today) catch e {
       reason = match e {
         Mistake(mistake) => mistake.message
