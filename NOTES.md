@@ -29,6 +29,7 @@ None.
 - In a policy, a comment may be indented, and a line of only spaces and tabs is blank. A `#` later in a line is part of its field.
 - A policy's keywords are in capitals. A limit is in lower case, with one space between its two words, so `1 day` and `90  days` are refused. Its number is read as the options' are, so `+90 days` is accepted.
 - A policy with no KEEP or HOLD line is accepted, even if it's only a byte-order mark. That mark is only skipped at the very start. A carriage return that's the file's last byte ends its line, as in a billing file.
+- A policy counts as unreadable if it's reached by a symbolic link that's inside the tree and leads out of it.
 - `*` is special only as a hold's whole value. `KEEP|*|…` is for the type that's spelled `*`.
 - "Removed by day and type" shows a type as its record spells it, with any spaces that matching ignored.
 - While the policy is unchanged, a run skips an unchanged, unflagged file with no record past its own type's cutoff. A file with held records is read at every run. If a policy's KEEP lines name other types than the last real run's did, every file is read once more.

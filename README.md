@@ -1,6 +1,6 @@
 # expire
 
-Enforces an age limit on a tree of billing files, by the dates inside them. A file is kept if none of its records has expired, deleted if all have, and otherwise trimmed. Count and total lines and folder inventories are corrected to match, and a report gives the numbers removed by day and record type. It runs on Linux.
+Enforces an age limit on a tree of billing files, by the dates inside them. A file is kept if none of its records has expired, deleted if all have, and otherwise trimmed. Count and total lines and folder inventories are corrected to match, and a report gives the numbers removed by day and record type. A policy can give each type its own limit, and put records under legal hold. It runs on Linux.
 
 ## Running it
 `stet build` writes the program to tmp/main. Try it on a small tree:
@@ -39,6 +39,45 @@ If a real run's output is a regular file, as with `> report.txt`, that file is s
 | 2 | The run couldn't start, and changed nothing. |
 | 3 | Something is listed under "Not finished", or the report couldn't be printed or synced, or a journal couldn't be cleared. Mend the cause, if it lasts, and run again. |
 
+## A policy
+`--policy FILE` gives record types their own cutoffs, and places legal holds:
+
+    # Blank lines, and lines that start with #, are skipped.
+    KEEP|DATA|90 days
+    KEEP|VOICE|84 months
+    KEEP|SMS|from 2020-01-01
+    HOLD|case-17|447700900123|2019-01-01|2019-12-31
+
+**Warning: only this run's policy applies.** If a hold is lifted, a period is shortened or `--policy` is left out, the next run removes what has then expired, for good, even from files that haven't changed. So give `--policy` to every run, and try each edit with `--dry-run`. A new hold doesn't undo a change that an interrupted run had already made.
+
+- **`KEEP|TYPE|LIMIT`** gives that type its own cutoff, worked out as for `--keep-days`, `--keep-months` or `--before`. One of those options is still required, and sets the cutoff for every other type. A type's may be earlier or later than that.
+- **`HOLD|NAME|VALUE|FIRST DAY|LAST DAY`** covers each record, of any type, that's dated within those days inclusive and has VALUE as a whole field after its third. An empty day leaves that end open. The VALUE `*` covers every record of those days. Several lines may share a NAME.
+
+A covered record that's past its cutoff is *held*. It counts as kept in counts, totals, inventory rows and flags. Holding isn't itself a flag or unfinished work, and a line with an unreadable date never counts as held.
+
+Spaces and tabs around a policy's fields are ignored, as are those around a record's type or field when matching. Otherwise matching is byte for byte. The policy may have CR LF endings and a byte-order mark.
+
+The run changes nothing and exits with 2 if `--policy` is given twice, or its file is unreadable or has no bytes. It does the same, giving the line's number and the reason, at the first line that has:
+- another keyword, or too few or too many fields;
+- an empty type, name or value;
+- a second KEEP for one type;
+- a limit in none of the three forms, or one that the options would refuse;
+- a day that isn't a real `YYYY-MM-DD`, or a first day after the last;
+- a carriage return inside it, even in a comment.
+
+The report's first line ends `, except as FILE says`. These sections come just before "Examined", each only if the policy has such lines:
+
+    Cutoffs by type:
+      DATA: 2021-01-01
+      VOICE: 2015-01-01
+
+    Held past their cutoff: 3
+      audit: 2
+      case-17: 2
+      case-18: 0
+
+Both list every type or name, in byte order. A held record counts once in the heading, and once under each name that covers it. The counts are for the same files as the "Records" line.
+
 ## The files
 A billing file's name ends in `.cdr`. Its lines end in LF or CR LF, in any encoding that extends ASCII.
 
@@ -60,31 +99,33 @@ If a file is trimmed or deleted, and no line's first field is exactly its name, 
 ## How it works
 It keeps its own files in a `.expire` folder beside the billing files.
 
-- **An index** has each file's range of dates. A file is read again when the cutoff reaches that range, or when its device, inode, size, mtime or ctime differs.
+- **An index** has each file's range of dates, and the oldest date under each of a policy's cutoffs. A file is read again when one of its records is past its cutoff, even if it's held, or when its device, inode, size, mtime or ctime differs. It's also read when the KEEP lines name other types than before.
 - **A journal** lists changes before they're made. After a crash, just run the program again: it finishes the inventories and reports what the interrupted run removed. Don't delete `.expire` in between.
 - **A file is moved aside before it's discarded,** in one step with putting its trimmed version in place. It's then checked for writers and against a checksum, and put back if a delivery got there first.
 
-On one core, trimming a 5 GB file of 80 million records took 18 s and 13 MB of memory. A folder of 100,000 small files took 7 s and 112 MB, and 0.2 s once they were in the index.
+On one core, trimming a 5 GB file of 80 million records took 18 s and 13 MB of memory. A folder of 100,000 small files took 7 s and 112 MB, and 0.2 s once they were in the index. Trimming 80 million records under holds on 10,000 values took 58 s and 14 MB. Holds on 10,000 values took 1.0 to 1.5 times as long as holds on ten, depending on how many more records they held. HOLD lines that share a value, or have `*`, are tried one by one.
 
 ## What's proved, and what isn't
 Each proof is about one part of the program. Carrying results from one part to the next, and to the disk, is only tested.
 
 Proved:
 - **Reading a line.** Headers, blank lines, counts and totals are told from records as described above and in NOTES.md. A record's type, date and amount come from its first three fields, and records that are recognized as joined have no date or amount. Turning an amount's digits into a number is only tested.
-- **Keeping records.** Sifting a line drops a record exactly when it's dated before the cutoff. Any other record is added to the end of the output byte for byte.
+- **Keeping records.** Sifting a line drops a record exactly when it's dated before its type's cutoff and no hold covers it. Any other record is added to the end of the output byte for byte.
+- **Reading a policy.** A policy that's accepted has every HOLD line of its file, with that line's name, value and days, and has a cutoff for the type of every KEEP line. That this cutoff is the line's limit, that the policy has nothing more, and which files are refused, are only tested.
+- **The numbers held.** A held record is counted once in all and once for each name that covers it, and stays so when files are added up. Printing each number beside its name is only tested.
 - **Counts and totals.** Such a line gets the exact figure for the records kept since the last line of its kind, and keeps its other bytes.
 - **Inventories.** A file's count, total and range of dates are those of its kept records. An updated row has the figures that it's given, a deleted file's row is dropped, and every other line stays byte for byte. Choosing the rows to update, giving each its own file's figures, and noticing that a row is missing or that a line is several rows run together, are only tested.
 - **The numbers removed.** Each removal is counted under its own day and type, and stays there when files are added up. The kept and removed counts add up to the original count, for each file and for the run. Printing these numbers, and naming a type that isn't UTF-8, is only tested.
 - **Flags.** A line is flagged exactly when it has no readable date, is kept with no readable amount, or states a wrong count or total. The flag has the line's number before and after a trim, and no later line disturbs it. A file's part of the report has all of its flags, and once that part is added to the report, they're in its text and its exit code isn't 0. That each changed or unfinished file's part is added is only tested.
-- **Which files change.** A deletion is planned only for a file in which no record was kept. A billing file isn't picked for a change if it has no expired record. Neither it nor an inventory is picked if it has other hard links, or unless it's known that nobody has it open for writing. No change starts until its trimmed copy, if any, has been synced and a journal that lists it has been saved.
-- **The index.** An entry is used only if the fingerprint matches and the range starts at the cutoff or later. Fingerprints match only if the device, inode, size, mtime and ctime all do. A file that's read gets no entry if it's flagged, is known to be open for writing, or changed in the last two seconds.
+- **Which files change.** A deletion is planned only for a file in which no record was kept. A billing file isn't picked for a change if it has no record to remove. Neither it nor an inventory is picked if it has other hard links, or unless it's known that nobody has it open for writing. No change starts until its trimmed copy, if any, has been synced and a journal that lists it has been saved.
+- **The index.** An entry is used only if the fingerprint matches and its dates show no record that's past its own type's cutoff under this run's policy. That such a file is in fact skipped is only tested. Fingerprints match only if the device, inode, size, mtime and ctime all do. A file that's read gets no entry if it's flagged, is known to be open for writing, or changed in the last two seconds.
 - **The run.** The cutoff is the given date, or exactly the given number of days or months before the date that's taken as today, and is never later than that day. A dry run only reads and locks files, and a real run prints its report before it clears the journals. In between, it syncs its output, unless the system says that there's no way to. That the file which it opens for this is its output is only tested.
 
 Only tested:
 - Reading the options and today's date, finding the files, asking the system about them and streaming them through the sieve.
-- Whole runs. Drawn trees with inventories go through several runs, with a moving cutoff and deliveries between them, and the files, the report and the exit code are compared with a model's.
+- Whole runs. Drawn trees with inventories go through several runs, with a moving cutoff, and with deliveries and changes of policy between them, and the files, the report and the exit code are compared with a model's.
 - That a dry run lists what the real run can't finish, on drawn folders with links, open or unreadable files, other users' files, joined rows and damaged journals.
-- Surviving kills, power cuts, full or failing disks and overlapping runs, on a simulated machine. Deliveries append, overwrite or rename, at each point of a run, and between a crash and the next run.
+- Surviving kills, power cuts, full or failing disks and overlapping runs, on a simulated machine. Deliveries append, overwrite or rename, at each point of a run, and between a crash and the next run. The policy changes then too.
 - Owners, groups, modes, ACLs, links, pipes, open writers, large files and a report that can't be synced, on a real file system. A run by a user other than root is only simulated.
 
 Checked at run time, for every change: the file that's discarded has the size and checksum of the one that was examined.
