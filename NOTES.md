@@ -1,7 +1,9 @@
 # Notes
 
 ## Open questions
-None.
+- By the ticket's words, `a.cdr.2.cdr` and `a.cdr.1.rescued` are companions of `a.cdr`. Deleting them would break rules 1, 3 and 4, so they aren't taken for companions. That's so even of an empty billing file, which a delivery may be about to fill. Is that right?
+- The ticket has `a.cdr.2.cdr.ok` both go and stay if only one of `a.cdr` and `a.cdr.2.cdr` is deleted. It's taken to belong to `a.cdr.2.cdr` alone, even if that file is gone. Is that right?
+- `a.cdr.gz`, `a.cdr.bak` and `a.cdr.part` are companions, as the ticket says, and are deleted unread, though they may hold newer lines than `a.cdr` did. Should any such endings be spared?
 
 ## Rules that must always hold
 1. A record that's held, or still within its type's retention period, survives, byte for byte and in order, even if the run crashes or a delivery arrives during it. That's so whoever runs the program. The one exception is a join that isn't recognized, as README.md describes.
@@ -12,10 +14,11 @@ None.
 6. A file that has changed is always examined again. This relies on Linux updating its ctime, which tmpfs may not do for a write through a memory mapping.
 7. A dry run changes nothing, and lists the same "Not finished" lines as the real run would, wherever reading alone can show them.
 8. Every flag about a line names that line: in the file as the run left it, or as it was if the run deleted it.
-9. After a run that exits with 0, each file that it changed has had its row corrected or dropped, if its folder has an inventory.
+9. After a run that exits with 0, each billing file that it changed has had its row corrected or dropped, if its folder has an inventory.
 10. Only this run's policy decides what it removes. A change that an interrupted run had made stands, and one that it had only planned is decided afresh.
 11. A held record counts as kept everywhere. The numbers held are exact at every run, for the same files as the "Records" line.
 12. A run whose policy is refused changes nothing.
+13. A companion is deleted only if its billing file has been, by the same run, and only with `--delete-companions`.
 
 ## Other rules
 - Billing files and inventories have the formats that README.md gives.
@@ -42,7 +45,7 @@ None.
 - In the report, a record type that isn't UTF-8 has each byte outside ASCII written as `\xNN`, and shares a row of removals with one that's really spelled that way. A policy's types and names are written the same way, but are sorted by their own bytes and never share a row. Control characters are shown as U+FFFD. The columns aren't lined up if any type is over 80 bytes long.
 - A flagged file is read and flagged again at every run.
 - A trimmed file or an updated inventory keeps its owner, mode, group and ACL. An owner who isn't in its group can't keep that, so it gets their group, and a mode that gives nobody more access. It gets a new modification time.
-- `.cdr` may be in either case. Other files, including compressed ones, are only counted. Symbolic links below the top are never followed, and a link or a pipe that's named like a billing file is reported as not finished.
+- `.cdr` may be in either case. Other files, including compressed ones, are only counted, unless they're deleted as companions. Symbolic links below the top are never followed, and a link or a pipe that's named like a billing file is reported as not finished.
 - A file that's open for writing is left for a later run. Where Linux won't say whether it is, a billing file or an inventory is never replaced or deleted, however old it is, and is reported as not finished if it needed changing.
 - An interrupted change to such a file is neither kept nor undone. Its whole folder is reported as not finished, until root or the file's owner runs the program on a local disk.
 - Trimming a file or updating an inventory needs a file system that can swap two files in one step. Elsewhere, as on NFS, it's reported as not finished.
@@ -57,3 +60,6 @@ None.
 - Any folder named `.expire` is taken to be the program's. Billing files in it are ignored, and files in it with numbers for names are removed.
 - Runs on the same folder wait for each other.
 - Changes that an earlier run may not have reported are listed apart, at the end of the next real run's report. They appear in both reports if that run was stopped just after printing, or overlapped this one from another level of the tree.
+- A companion may be a delivery that's under way, so it's left and reported as not finished if it's open for writing, or Linux won't say whether it is. It then still counts under "not billing files".
+- A companion with other hard links is deleted, and its other names stay.
+- A companion whose name appears after the run has listed its folder stays, with no line in the report. So does one whose billing file a delivery has already brought back.
