@@ -1,10 +1,14 @@
 // The checksums and markers that senders put beside a billing file, such as a.cdr.md5.
+import io
+import system
 import ./billing
 import ./exchange
+import ./reading
+import ./report { Account }
 
 // Returns the name of the billing file that a file of this name is a companion of. If several fit,
 // as for a.cdr.2.cdr.ok, it's the longest, so that a file that's kept never loses its own.
-pub fn owner_of(name: Str) -> Str? {
+fn owner_of(name: Str) -> Str? {
   // These have records of their own, which may still be within their retention period.
   if billing.is_billing_name(name) or name.ends_with(exchange.rescued_suffix) { return none }
 
@@ -13,4 +17,65 @@ pub fn owner_of(name: Str) -> Str? {
   }
 
   none
+}
+
+// One folder's companions, and what has become of them. Without --delete-companions, it has none.
+pub type Companions {
+  by_owner: Map<Text, List<Text>> = Map(),
+  pub readonly deleted: Set<Text> = Set(),  // In a dry run, these would be.
+  pub readonly problems: List<Text> = [],
+}
+
+pub fn Companions.among(names: [Text]) -> Companions {
+  var by_owner = Map<Text, List<Text>>()
+  for name in names {
+    if owner_of(name) is some(owner) { by_owner.get_or_insert(owner, []).push(name) }
+  }
+
+  Companions { by_owner }
+}
+
+// Reports what `delete` would, as far as reading can show it.
+pub fn Companions.preview(edit self, folder: io.Folder, owner: Str, edit account: Account) {
+  for name in @names_for(owner) {
+    {
+      if @may_delete(folder, name) { @report_deleted(folder, name, edit account) }
+    } catch e {
+      @problems.push(e.unquoted())
+    }
+  }
+}
+
+// Deletes the companions of a billing file that has just been deleted. It doesn't sync the folder.
+pub fn Companions.delete(edit self, folder: io.Folder, owner: Str, edit account: Account) {
+  for name in @names_for(owner) {
+    {
+      // If a delivery has brought the billing file back, they may be the new one's.
+      if @may_delete(folder, name) and folder.stat(owner) is none {
+        folder.remove(name, durable: false)
+        @report_deleted(folder, name, edit account)
+      }
+    } catch e {
+      @problems.push(e.unquoted())
+    }
+  }
+}
+
+// A name that isn't UTF-8 has escapes in its text, which sort differently from its bytes.
+fn Companions.names_for(self, owner: Str) -> List<Text> {
+  names = @by_owner.get(owner) else return []
+  names.sorted_by(name => system.raw_name_bytes(name))
+}
+
+// A file that's being written, such as a.cdr.part, may be the next delivery.
+fn Companions.may_delete(edit self, folder: io.Folder, name: Str) -> Bool {
+  if folder.stat(name)?.kind != :file { return false }
+  obstacle = reading.writer_obstacle(folder.is_open_for_writing(name)) else return true
+  @problems.push("{folder.name_of(name)}: {obstacle}")
+  false
+}
+
+fn Companions.report_deleted(edit self, folder: io.Folder, name: Str, edit account: Account) {
+  @deleted.add(name)
+  account.add_companion(folder.name_of(name))
 }

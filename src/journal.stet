@@ -5,6 +5,7 @@ import bytes { Bytes }
 import file_trees
 import io
 import system { Disk }
+import ./companions { Companions }
 import ./exchange { Change }
 import ./fingerprint { Fingerprint }
 import ./report { Account, Report }
@@ -89,7 +90,12 @@ pub fn Journal.has_room_for(self, folder: io.Folder, size: Int) -> Bool {
 
 // Carries out the planned changes, and reports each. If this fails, the folder mustn't be changed
 // until `recover` has run.
-pub fn Journal.commit(edit self, folder: io.Folder, edit report: Report) {
+pub fn Journal.commit(
+  edit self,
+  folder: io.Folder,
+  edit companions: Companions,
+  edit report: Report,
+) {
   // No file is touched until the drafts are synced, and the journal on the disk lists its change.
   claim before Change.start(change, _) {
     last io.Folder.sync_all(_, synced) returned _
@@ -123,6 +129,9 @@ pub fn Journal.commit(edit self, folder: io.Folder, edit report: Report) {
   for plan in made {
     @changed.add(plan.change.name)
     if plan.account is some(account) { report.account.add(account) }
+    if plan.change.draft is none {
+      companions.delete(folder, plan.change.name, edit report.account)
+    }
   }
 
   discard_spares(folder)

@@ -1,4 +1,5 @@
-// expire TREE (--keep-days N | --keep-months N | --before DATE) [--policy FILE] [--dry-run]
+// expire TREE (--keep-days N | --keep-months N | --before DATE) [--policy FILE]
+//   [--delete-companions] [--dry-run]
 import cli
 import file_details
 import io
@@ -17,11 +18,12 @@ import ./tree
 // Removes old records from the billing files (*.cdr) in a tree, by the dates inside them.
 data Options {
   top: cli.File,
-  keep_days: Period?,    // keep records that are up to N days old
-  keep_months: Period?,  // keep records that are up to N months old
-  before: Date?,         // remove records dated before DATE, such as 2020-01-31
-  policy: cli.File?,     // take cutoffs by record type, and legal holds, from FILE
-  dry_run: Bool,         // print the report, but change nothing
+  keep_days: Period?,       // keep records that are up to N days old
+  keep_months: Period?,     // keep records that are up to N months old
+  before: Date?,            // remove records dated before DATE, such as 2020-01-31
+  policy: cli.File?,        // take cutoffs by record type, and legal holds, from FILE
+  delete_companions: Bool,  // with a billing file, delete those such as a.cdr.md5 beside it
+  dry_run: Bool,            // print the report, but change nothing
 }
 
 Options is cli.Cli {
@@ -82,23 +84,27 @@ fn sync_report() {
   file.sync() catch io.Error { reason: :invalid | :unsupported, .. } {}
 }
 
-fn preview(path: Path, rules: Frozen<Policy>) -> u8 {
+fn preview(path: Path, rules: Frozen<Policy>, deletes_companions: Bool) -> u8 {
   claim never uses files except [files.read, io.Folder.lock]
 
   top = io.Folder.open_to_read(path)
   _lock = top.lock(shared: true)
-  var report = Report { rules, is_dry_run: true }
+  var report = Report { rules, is_dry_run: true, deletes_companions }
   tree.walk(
     top,
     "",
     edit report,
-    (folder, _, edit findings) => sweep.preview(folder, edit findings),
+    (folder, _, edit companions, edit findings) => sweep.preview(
+      folder,
+      edit companions,
+      edit findings,
+    ),
   )
   print(report)
   report.exit_code()
 }
 
-fn enforce(path: Path, rules: Frozen<Policy>) -> u8 {
+fn enforce(path: Path, rules: Frozen<Policy>, deletes_companions: Bool) -> u8 {
   // No removal is forgotten until it has been reported.
   claim before journal.acknowledge(_, _) { io.write_stdout returned _ }
 
@@ -117,9 +123,10 @@ fn enforce(path: Path, rules: Frozen<Policy>) -> u8 {
 
   top = io.Folder.open_to_edit(path)
   _lock = top.lock()
-  var report = Report { rules, is_dry_run: false }, changed = List<(Text, Account)>()
-  tree.walk(top, "", edit report, (folder, below, edit findings) => {
-    changes = sweep.enforce(folder, edit findings)
+  var report = Report { rules, is_dry_run: false, deletes_companions }
+  var changed = List<(Text, Account)>()
+  tree.walk(top, "", edit report, (folder, below, edit companions, edit findings) => {
+    changes = sweep.enforce(folder, edit companions, edit findings)
     if folder.exists(journal.work_folder) { changed.push((below, changes)) }
   })
 
@@ -145,11 +152,15 @@ fn acknowledge(top: io.Folder, below: Str, changes: Account) {
   journal.acknowledge(folder, changes)
 }
 
-fn run(path: Path, rules: Frozen<Policy>, is_dry_run: Bool) -> u8 {
+fn run(path: Path, rules: Frozen<Policy>, deletes_companions: Bool, is_dry_run: Bool) -> u8 {
   claim if is_dry_run { enforce never called }
   claim never uses files except [preview, enforce]
 
-  if is_dry_run { preview(path, rules) } else { enforce(path, rules) }
+  if is_dry_run {
+    preview(path, rules, deletes_companions)
+  } else {
+    enforce(path, rules, deletes_companions)
+  }
 }
 
 fn main() -> u8 {
@@ -164,7 +175,7 @@ fn main() -> u8 {
     }
   }
 
-  run(options.top.path(), Frozen.of(rules), options.dry_run) catch e {
+  run(options.top.path(), Frozen.of(rules), options.delete_companions, options.dry_run) catch e {
     match e {
       io.Error(cause) => io.report(2, "expire: {cause}")
       ReportLost(lost) => io.report(3, "expire: couldn't print the report: {lost.cause}")

@@ -44,13 +44,20 @@ pub fn FileState.will_show_changes(self) -> Bool {
 
 // Returns the reason that the file mustn't be replaced or deleted now, if there is one.
 pub fn FileState.obstacle(self) -> Text? {
-  has_writer = @has_writer else return writer_unknown
-  if has_writer { return "it may still be being written" }
+  if writer_obstacle(@has_writer) is some(obstacle) { return obstacle }
   if @links > 1 {
     return "it has other hard links, which would keep its old contents"
   }
 
   none
+}
+
+pub fn writer_obstacle(has_writer: Bool?) -> Text? {
+  match has_writer {
+    none => writer_unknown
+    some(true) => "it may still be being written"
+    some(false) => none
+  }
 }
 
 pub data Examined { file: io.File, state: FileState, sifted: Sieve, checksum: Checksum }

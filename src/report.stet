@@ -92,6 +92,8 @@ pub fn Account.flag_missing_row(edit self, path: Str) {
   @flags.insert(last + 1, "{path}: no row in its inventory")
 }
 
+pub fn Account.add_companion(edit self, path: Str) { @changes.push("delete {path}: companion") }
+
 pub fn Account.add(edit self, other: Account) {
   claim @kept == old @kept + other.kept and @original == old @original + other.original
   claim @flags == old @flags + other.flags
@@ -128,6 +130,7 @@ fn Account.text(self) -> Text {
 pub data Report {
   rules: Frozen<Policy>,
   is_dry_run: Bool,
+  deletes_companions: Bool,
   account: Account = Account(),
   earlier: Account = Account(),  // Earlier runs made these changes, but didn't report them.
   files_read: Int = 0,

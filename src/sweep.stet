@@ -2,6 +2,7 @@
 import io
 import ./billing
 import ./checksum { Checksum }
+import ./companions { Companions }
 import ./exchange { Change }
 import ./inventory
 import ./journal { Journal, Plan }
@@ -12,7 +13,7 @@ import ./stocktake { Corrections }
 import ./survey { Survey }
 
 // Reports what `enforce` would, as far as reading can show it.
-pub fn preview(folder: io.Folder, edit report: Report) {
+pub fn preview(folder: io.Folder, edit companions: Companions, edit report: Report) {
   claim never uses files except [files.read]
 
   var stale_rows = journal.read_stale_rows(folder)
@@ -20,7 +21,7 @@ pub fn preview(folder: io.Folder, edit report: Report) {
   var files = Survey(folder, report.rules)
   var listed: Set<Text>? = none
   var updates = Map<Text, inventory.Update>()
-  for name in billing_names(folder) {
+  for name in list_files(folder, report, edit companions) {
     found = files.find_expired(folder, name, edit report) else continue
     if updates.is_empty() { listed = stocktake.listed_names(folder) }
     updates[name] = if found.sifted.verdict() is :delete {
@@ -32,6 +33,7 @@ pub fn preview(folder: io.Folder, edit report: Report) {
     var account = Account.of_file(found.file.name, found.sifted, is_dry_run: true)
     if listed is some(names) and not names.has(name) { account.flag_missing_row(found.file.name) }
     report.account.add(account)
+    if found.sifted.verdict() is :delete { companions.preview(folder, name, edit report.account) }
   }
 
   if stale_rows.is_empty() and updates.is_empty() { return }
@@ -42,13 +44,17 @@ pub fn preview(folder: io.Folder, edit report: Report) {
 }
 
 // Returns the changes to acknowledge once the report has been printed.
-pub fn enforce(folder: io.Folder, edit report: Report) -> Account {
+pub fn enforce(folder: io.Folder, edit companions: Companions, edit report: Report) -> Account {
   var changes = journal.recover(folder, edit report), flagged = List<Text>()
-  expire_files(folder, edit changes, edit flagged, edit report) catch e {
+  expire_files(folder, edit changes, edit flagged, edit companions, edit report) catch e {
     match e {
       io.Error(cause) => report.add_failure(cause)
       exchange.Unsettled(change) => report.problems.extend(change.problems(folder))
     }
+  }
+
+  if not companions.deleted.is_empty() {
+    folder.sync() catch e { report.add_failure(e) }
   }
 
   for name in flagged {
@@ -69,25 +75,29 @@ fn expire_files(
   folder: io.Folder,
   edit changes: Journal,
   edit flagged: List<Text>,
+  edit companions: Companions,
   edit report: Report,
 ) {
   var files = Survey(folder, report.rules), trimmed = Map<Text, Summary>()
   var versions = stocktake.versions_of(folder, changes.stale_rows())
-  for name in billing_names(folder) {
+  for name in list_files(folder, report, edit companions) {
     found = files.find_expired(folder, name, edit report) else continue
     if found.sifted.verdict() is :trim { trimmed[name] = found.sifted.kept }
     if not found.sifted.flags.is_empty() { flagged.push(name) }
-    if not changes.has_room_for(folder, found.checksum.size) { changes.commit(folder, edit report) }
+    if not changes.has_room_for(folder, found.checksum.size) {
+      changes.commit(folder, edit companions, edit report)
+    }
+
     {
       if plan_change(folder, name, found, edit changes) is some(draft) { versions[name] = draft }
     } catch e {
       report.add_failure(e)
     }
 
-    if changes.is_batch_full() { changes.commit(folder, edit report) }
+    if changes.is_batch_full() { changes.commit(folder, edit companions, edit report) }
   }
 
-  changes.commit(folder, edit report)
+  changes.commit(folder, edit companions, edit report)
 
   files.save_index(folder)
 
@@ -96,11 +106,15 @@ fn expire_files(
     if trimmed.get(name) is some(summary) { summaries[name] = summary }
   }
 
-  update_inventory(folder, summaries, versions, edit changes, edit report)
+  update_inventory(folder, summaries, versions, edit changes, edit companions, edit report)
 }
 
-fn billing_names(folder: io.Folder) -> List<Text> {
-  folder.list_names().filter(name => billing.is_billing_name(name))
+// Returns the billing files' names. Their companions come from the same listing, so that no file
+// that a delivery adds later is taken for one.
+fn list_files(folder: io.Folder, report: Report, edit companions: Companions) -> List<Text> {
+  names = folder.list_names()
+  if report.deletes_companions { companions = Companions.among(names) }
+  names.filter(name => billing.is_billing_name(name))
 }
 
 // Returns the draft's size, time and identity, which it keeps when it takes the file's place.
@@ -131,12 +145,13 @@ fn update_inventory(
   summaries: Map<Text, Summary>,
   versions: Map<Text, io.Stat?>,
   edit changes: Journal,
+  edit companions: Companions,
   edit report: Report,
 ) {
   stale_rows = changes.stale_rows()
   if stale_rows.is_empty() { return }
   corrections = stocktake.corrections_for(folder, stale_rows, summaries, versions, edit report)
-  if rewrite_inventory(folder, corrections, edit changes, edit report) {
+  if rewrite_inventory(folder, corrections, edit changes, edit companions, edit report) {
     changes.mark_rows_current(folder, corrections.updates.keys())
   }
 }
@@ -147,6 +162,7 @@ fn rewrite_inventory(
   folder: io.Folder,
   corrections: Corrections,
   edit changes: Journal,
+  edit companions: Companions,
   edit report: Report,
 ) -> Bool {
   claim before Journal.plan(_, _) {
@@ -169,6 +185,6 @@ fn rewrite_inventory(
   }
 
   changes.plan(Plan { change, seen: revision.seen, account: none })
-  changes.commit(folder, edit report)
+  changes.commit(folder, edit companions, edit report)
   changes.changed.has(name)
 }

@@ -1,6 +1,7 @@
 // Visits the folders of a tree. It never follows a link.
 import io
 import ./billing
+import ./companions { Companions }
 import ./exchange
 import ./inventory
 import ./journal
@@ -13,19 +14,23 @@ pub fn walk(
   folder: io.Folder,
   path: Str,
   edit report: Report,
-  visit: fn(io.Folder, Str, edit Report) fails io.Error | exchange.Unsettled,
+  visit: fn(io.Folder, Str, edit Companions, edit Report) fails io.Error | exchange.Unsettled,
 ) {
-  visit(folder, path, edit report) catch e {
+  var companions = Companions.among([])
+  visit(folder, path, edit companions, edit report) catch e {
     match e {
       io.Error(cause) => report.add_failure(cause)
       exchange.Unsettled(change) => report.problems.extend(change.problems(folder))
     }
   }
 
+  // These wait until now because a real run meets them later than a dry run does.
+  report.problems.extend(companions.problems)
+
   entries = folder.list() catch e { return report.add_failure(e) }
   for entry in entries {
     name = entry.name
-    if name == journal.work_folder { continue }
+    if name == journal.work_folder or companions.deleted.has(name) { continue }
     if entry.stat.kind is :folder {
       {
         subfolder = folder.subfolder(name)
