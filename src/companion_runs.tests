@@ -1,8 +1,12 @@
 // These tests run the real main with --delete-companions, on a simulated machine.
+import file_details
+import io
 import server/scenarios { CommandResult, read_file, run_command, write_file }
 import ./main
 
 const command = "t --before 2020-01-01 --delete-companions"
+const outdated = "SMS|2019-12-31|1\n"
+const retained = "SMS|2020-01-01|2\n"
 
 fn with_files(files: [(Text, Text)], scene: fn()) {
   scenarios.run(main.main, autostart: false, () => {
@@ -202,5 +206,101 @@ test "a companion needs no inventory row, and keeps any that it has" with scenar
     expect run_command(command) == CommandResult { stdout }
     expect files_left() == ["t/INVENTORY"]
     expect read_file("t/INVENTORY") == "a.cdr.ok|0|0.00||\n"
+  })
+}
+
+test "records survive in files that are named like companions" with scenarios {
+  files: List<(Text, Text)> = [
+    ("t/a.cdr", outdated),
+    ("t/a.cdr.1.rescued", retained),
+    ("t/a.cdr.2.cdr", each("", outdated) + retained),
+    ("t/a.cdr.2.cdr.ok", ""),
+  ]
+
+  with_files(files, () => {
+    expect run_command(command).exit_code == 3
+    expect files_left() == ["t/a.cdr.1.rescued", "t/a.cdr.2.cdr", "t/a.cdr.2.cdr.ok"]
+    expect read_file("t/a.cdr.1.rescued") == retained and read_file("t/a.cdr.2.cdr") == retained
+  })
+}
+
+type Shape = missing | expired | mixed | recent | hard_link | symbolic_link | folder
+
+fn Shape.make(self, path: Str) {
+  if self is :folder { return write_file("{path}/INVENTORY", "") }
+  contents = match self {
+    :mixed => "{outdated}{retained}"
+    :recent => "{retained}"
+    else => "{outdated}"
+  }
+
+  elsewhere = path.replace("/", "-")
+  write_file(if self is :expired | :mixed | :recent { path } else { elsewhere }, contents)
+  scenarios.main_host().edit_disk(disk => with Fs, Disk, FileInfo, FileControl = edit disk {
+    here = io.Folder.open_to_edit(".")
+    match self {
+      :hard_link => file_details.make_hard_link_in(here, elsewhere, path)
+      :symbolic_link => file_details.make_symlink_below(here, path, "notes.txt")
+      else => {}
+    }
+  })
+}
+
+// Each billing file's name starts with the one before it. Both tables are in byte order.
+table Owner | path: Str {
+  outer     | "t/a.cdr"
+  middle    | "t/a.cdr.2.CDR"
+  inner     | "t/a.cdr.2.CDR.cdr"
+}
+
+table Ending | text: Str {
+  capitals   | ".OK"
+  signature  | ".md5.sig"
+  marker     | ".ok"
+}
+
+data Family { shape: Shape, companions: Map<Ending, Shape> }
+
+test "just the regular companions of deleted files go, as a dry run foresees" (
+  families: Map<Owner, Family>,
+) with scenarios {
+  set_time_limit(120s)
+  with_files([("t/notes.txt", "")], () => {
+    var changes = List<Text>(), gone = List<Text>(), others = 1
+    for owner in Owner.all {
+      family = families.get(owner) else continue
+      family.shape.make(owner.path)
+      if family.shape is :mixed { changes.push("  trim {owner.path}: 1 removed, 1 kept") }
+      if family.shape is :expired {
+        changes.push("  delete {owner.path}: 1 removed")
+        gone.push(owner.path)
+      }
+
+      for ending in Ending.all {
+        shape = family.companions.get(ending) else continue
+        path = "{owner.path}{ending.text}"
+        shape.make(path)
+        if shape is :missing | :folder { continue }
+        if family.shape is :expired and shape is not :symbolic_link {
+          changes.push("  delete {path}: companion")
+          gone.push(path)
+        } else {
+          others += 1
+        }
+      }
+    }
+
+    before = files_left()
+    dry = run_command("{command} -n")
+    expect files_left() == before
+
+    real = run_command(command)
+    expect files_left() == before.filter(path => not gone.has(path))
+    expect real.stdout.lines()
+        .filter(line => line.starts_with("  delete") or line.starts_with("  trim"))
+        .join("\n")
+      == changes.join("\n")
+    expect real.stdout.ends_with(" {others} not billing files\n")
+    expect dry.stdout.cut('\n').1 == real.stdout.cut('\n').1 and dry.exit_code == real.exit_code
   })
 }

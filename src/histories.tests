@@ -112,7 +112,8 @@ fn simplified(report: Str) -> Text {
 
 fn run_both(edit tree: Tree, cutoff: Day, is_dry_run: Bool = false) {
   before = all_files()
-  outcome = run_command(command(cutoff, tree.policy) + if is_dry_run { " -n" } else { "" })
+  option = if tree.deletes_companions { " --delete-companions" } else { "" }
+  outcome = run_command(command(cutoff, tree.policy) + option + if is_dry_run { " -n" } else { "" })
   findings = tree.run(cutoff, is_dry_run)
   title = if is_dry_run { "Dry run: would remove" } else { "Removed" }
   expect simplified(outcome.stdout) == "{title} {findings.report(cutoff, tree.policy)}"
@@ -138,6 +139,26 @@ test "runs with a moving cutoff, and deliveries between them, match the model" (
       if not round.is_hurried { scenarios.wait(5s) }
       run_both(edit tree, round.cutoff, is_dry_run: true)
       run_both(edit tree, round.cutoff)
+    }
+  })
+}
+
+data Night { round: Round, markers: Set<Place>, policy: Policy?, deletes_companions: Bool }
+type Nights = List<Night> where it.size <= 4
+
+test "runs with and without --delete-companions match the model" (nights: Nights) with scenarios {
+  set_time_limit(120s)
+  with_empty_tree(() => {
+    var tree = Tree {}
+    for night in nights {
+      for delivery in night.round.deliveries { deliver(edit tree, delivery) }
+      for place in night.markers { write_file(place.marker(), "") }
+      tree.markers.add_all(night.markers)
+      tree.deletes_companions = night.deletes_companions
+      adopt(edit tree, night.policy)
+      if not night.round.is_hurried { scenarios.wait(5s) }
+      run_both(edit tree, night.round.cutoff, is_dry_run: true)
+      run_both(edit tree, night.round.cutoff)
     }
   })
 }

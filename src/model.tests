@@ -12,6 +12,7 @@ pub table Place | folder: Str    | file: Str {
 }
 
 pub fn Place.path(self) -> Text { "{@folder}/{@file}" }
+pub fn Place.marker(self) -> Text { "{@path()}.ok" }
 pub fn Place.inventory(self) -> Text { "{@folder}/INVENTORY" }
 
 pub table Price | text: Str | thousandths: Int {
@@ -152,13 +153,14 @@ pub data Findings {
 
 pub fn Findings.text(self) -> Text {
   trims = @changes.count(change => change.starts_with("trim"))
+  deletions = @changes.count(change => change.ends_with("removed"))
   var tally = List<(Text, Int)>()
   for key, calls in @removed.group_by(call => "2020-01-0{call.day}  {call.kind.name}") {
     tally.push((key, calls.size))
   }
 
   width = tally.map(row => "{row.1}".size).max() else 0
-  "Files: {@kept_files} kept, {trims} trimmed, {@changes.size - trims} deleted\n"
+  "Files: {@kept_files} kept, {trims} trimmed, {deletions} deleted\n"
     + "Records: {@kept + @removed.size} = {@kept} kept + {@removed.size} removed\n"
     + section(
       "Removed by day and type",
@@ -210,7 +212,9 @@ pub data Tree {
   files: Map<Place, List<Line>> = Map(),
   inventories: Map<Text, List<(Place, Text)>> = Map(),
   stale_rows: Set<Place> = Set(),
-  policy: Policy? = none,  // The next run is given this.
+  policy: Policy? = none,       // The next run is given this.
+  markers: Set<Place> = Set(),  // These places have a companion, with or without their file.
+  deletes_companions: Bool = false,
 }
 
 pub fn Tree.row(self, place: Place) -> Text? {
@@ -282,6 +286,11 @@ pub fn Tree.expire(
     }
   )
 
+  if records == 0 and @deletes_companions and @markers.has(place) {
+    findings.changes.push("delete {place.marker()}: companion")
+    if not is_dry_run { _ = @markers.swap_remove(place) }
+  }
+
   if @inventories.get(place.inventory()) is some(rows) and rows.all(row => row.0 != place) {
     findings.flags.push("{place.path()}: no row in its inventory")
   }
@@ -321,6 +330,7 @@ pub fn Tree.idle_files(self, cutoff: Day) -> Int {
 pub fn Tree.contents(self) -> Map<Text, Text> {
   var contents = Map<Text, Text>()
   for place, lines in @files { contents[place.path()] = text_of(lines) }
+  for place in @markers { contents[place.marker()] = "" }
   for path, rows in @inventories { contents[path] = rows.map(row => row.1).join("") }
   contents
 }
