@@ -1,6 +1,7 @@
 // These tests run the real main with --delete-companions, on a simulated machine.
 import file_details
 import io
+import sim
 import server/scenarios { CommandResult, read_file, run_command, write_file }
 import ./main
 
@@ -302,5 +303,93 @@ test "just the regular companions of deleted files go, as a dry run foresees" (
       == changes.join("\n")
     expect real.stdout.ends_with(" {others} not billing files\n")
     expect dry.stdout.cut('\n').1 == real.stdout.cut('\n').1 and dry.exit_code == real.exit_code
+  })
+}
+
+fn with_two_companions(scene: fn()) {
+  with_files([("t/a.cdr", outdated), ("t/a.cdr.md5", ""), ("t/a.cdr.ok", "")], scene)
+}
+
+test "a companion that can't be deleted is listed, and holds nothing else up" with scenarios {
+  findings = """
+      delete t/a.cdr: 1 removed
+      delete t/a.cdr.ok: companion
+
+    Not finished:
+      t/b.cdr: it has other hard links, which would keep its old contents
+      t/a.cdr.md5: can't tell whether it's being written
+
+    Examined: 2 read, 0 unchanged, 1 not billing files
+
+    """
+
+  with_two_companions(() => {
+    Shape.hard_link.make("t/b.cdr")
+    scenarios.main_host().edit_disk(disk => with Fs, Disk, FileInfo, FileControl = edit disk {
+      for name in ["a.cdr", "a.cdr.ok", "b.cdr"] { file_details.chown("t/{name}", 1234, 1234) }
+      Fs.user = 1234
+    })
+
+    for outcome in [run_command("{command} -n"), run_command(command)] {
+      expect outcome.exit_code == 3 and outcome.stdout.ends_with(findings)
+    }
+
+    expect files_left() == ["t/a.cdr.md5"]  // The disk lists b.cdr under its other name.
+  })
+}
+
+test "whatever fails, no companion goes unless its billing file has" with scenarios {
+  set_time_limit(120s)
+  with_two_companions(() => {
+    first = simulate(() => run_command(command))
+    scenarios.power_loss()
+    if first.exit_code == 0 { expect files_left().is_empty() }
+    left = ["t/a.cdr.md5", "t/a.cdr.ok"].filter(path => read_file(path) is not none)
+    if first.stdout.contains("delete t/a.cdr: ") {
+      expect left.all(path => first.stdout.contains("{path}: "))  // as deleted, or as not finished
+    }
+
+    // Nothing has expired for this run, so it only settles what the first one left.
+    second = run_command("t --before 2019-01-01 --delete-companions")
+    expect second.exit_code == 0 and left.all(path => read_file(path) is not none)
+    if read_file("t/a.cdr") is none {
+      expect (first.stdout + second.stdout).contains("delete t/a.cdr: 1 removed")
+    } else {
+      expect left.size == 2
+    }
+  })
+}
+
+test "two runs at once delete and list each companion once" with scenarios {
+  set_time_limit(120s)
+  with_two_companions(() => scenarios.check_concurrent(command, command))
+}
+
+const max_operations = 200
+
+test "a delivery survives, and keeps the companions if it saves their file" with scenarios {
+  set_time_limit(120s)
+  path = each("t/a.cdr", "t/a.cdr.part")
+  operation = each(1..=max_operations)
+  with_two_companions(() => {
+    (outcome, meddled) = sim.pause_at_file_operation(
+      operation,
+      1m,
+      () => run_command(command),
+      _ => {
+        write_file(path, retained)
+        files_left()
+      },
+    )
+
+    if operation == max_operations { expect meddled is none }  // So no operation was left out.
+    present = meddled else return
+    if path == "t/a.cdr" {
+      expect read_file(path) == retained
+      if present.has("t/a.cdr.md5") { expect read_file("t/a.cdr.ok") == "" }
+      if not outcome.stdout.contains("delete t/a.cdr: ") { expect read_file("t/a.cdr.md5") == "" }
+    } else if present.has("t/.expire/journal") {
+      expect read_file(path) == retained  // The folder had been listed by then.
+    }
   })
 }

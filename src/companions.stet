@@ -41,7 +41,7 @@ pub fn Companions.preview(edit self, folder: io.Folder, owner: Str, edit account
     {
       if @may_delete(folder, name) { @report_deleted(folder, name, edit account) }
     } catch e {
-      @problems.push(e.unquoted())
+      @report_failure(folder, name, e)
     }
   }
 }
@@ -56,7 +56,7 @@ pub fn Companions.delete(edit self, folder: io.Folder, owner: Str, edit account:
         @report_deleted(folder, name, edit account)
       }
     } catch e {
-      @problems.push(e.unquoted())
+      @report_failure(folder, name, e)
     }
   }
 }
@@ -78,4 +78,9 @@ fn Companions.may_delete(edit self, folder: io.Folder, name: Str) -> Bool {
 fn Companions.report_deleted(edit self, folder: io.Folder, name: Str, edit account: Account) {
   @deleted.add(name)
   account.add_companion(folder.name_of(name))
+}
+
+// The line names the companion, even if what failed was the look at its billing file.
+fn Companions.report_failure(edit self, folder: io.Folder, name: Str, cause: io.Error) {
+  @problems.push(folder.error(name, cause.reason).unquoted())
 }
