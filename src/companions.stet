@@ -6,9 +6,26 @@ import ./exchange
 import ./reading
 import ./report { Account }
 
+spec fn is_named_after(name: [u8], owner: [u8]) -> Bool {
+  name.size > owner.size + 1 and name[..owner.size] == owner and name[owner.size] == '.'
+}
+
+spec fn belongs_to(name: Str, owner: Str) -> Bool {
+  is_named_after(name, owner)
+    and not name.lower_ascii().ends_with(".cdr")
+    and not name.ends_with(".rescued")
+}
+
 // Returns the name of the billing file that a file of this name is a companion of. If several fit,
 // as for a.cdr.2.cdr.ok, it's the longest, so that a file that's kept never loses its own.
 fn owner_of(name: Str) -> Str? {
+  claim if result is some(owner) { belongs_to(name, owner) }
+  claim if result is some(owner) {
+    every dot in owner.size + 1..name.size - 1 {
+      if name[dot] == '.' { not billing.is_billing_name(name[..dot]) }
+    }
+  }
+
   // These have records of their own, which may still be within their retention period.
   if billing.is_billing_name(name) or name.ends_with(exchange.rescued_suffix) { return none }
 
@@ -25,6 +42,9 @@ pub type Companions {
   pub readonly deleted: Set<Text> = Set(),  // In a dry run, these would be.
   pub readonly problems: List<Text> = [],
 }
+  claim every owner, names in @by_owner {
+    every name in names { belongs_to(name, owner) }
+  }
 
 pub fn Companions.among(names: [Text]) -> Companions {
   var by_owner = Map<Text, List<Text>>()
@@ -48,6 +68,13 @@ pub fn Companions.preview(edit self, folder: io.Folder, owner: Str, edit account
 
 // Deletes the companions of a billing file that has just been deleted. It doesn't sync the folder.
 pub fn Companions.delete(edit self, folder: io.Folder, owner: Str, edit account: Account) {
+  // So no billing file, rescued delivery or file that's being written is lost as a companion.
+  claim before io.Folder.remove(_, removed) {
+    belongs_to(removed, owner) and last io.Folder.is_open_for_writing(path: removed) returned false
+  }
+
+  claim never uses files except [files.read, io.Folder.remove]
+
   for name in @names_for(owner) {
     {
       // If a delivery has brought the billing file back, they may be the new one's.

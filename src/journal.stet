@@ -107,6 +107,13 @@ pub fn Journal.commit(
   // No old file is destroyed until the journal has its removals.
   claim before discard_spares(_) { Change.start never called or Journal.record returned _ }
 
+  // No companion goes until its billing file's deletion stands, and the journal says so.
+  claim before Companions.delete(_, _, owner) {
+    last Journal.record(_, _, recorded) returned _
+      and recorded.any(plan => plan.change.name == owner)
+      and any Change.settle(change) returned true { change.name == owner and change.draft is none }
+  }
+
   if @batch.is_empty() { return }
   var batch = replace(edit @batch, [])
   @draft_bytes = 0

@@ -7,6 +7,7 @@ import system
 import time { Date }
 import unix { FileInfo }
 import zone
+import ./companions { Companions }
 import ./journal
 import ./policy { Policy }
 import ./policy_file
@@ -155,6 +156,7 @@ fn acknowledge(top: io.Folder, below: Str, changes: Account) {
 fn run(path: Path, rules: Frozen<Policy>, deletes_companions: Bool, is_dry_run: Bool) -> u8 {
   claim if is_dry_run { enforce never called }
   claim never uses files except [preview, enforce]
+  claim never uses Companions.delete except [journal.Journal.commit]
 
   if is_dry_run {
     preview(path, rules, deletes_companions)
