@@ -78,6 +78,25 @@ The report's first line ends `, except as FILE says`. These sections come just b
 
 Both list every type or name, in byte order. A held record counts once in the heading, and once under each name that covers it. The counts are for the same files as the "Records" line.
 
+## Companions
+With `--delete-companions`, a run that deletes a billing file also deletes its companions, such as `a.cdr.md5` and `a.cdr.ok`. A companion is a regular file in the same folder whose name is the billing file's whole name, then a dot, then at least one more character. Names match byte for byte.
+
+- Folders and symbolic links are never companions. Nor are billing files, such as `a.cdr.2.cdr`, or deliveries that were set aside, whose names end in `.rescued`.
+- A name that fits several billing files belongs to the longest, whether or not that's there. So `a.cdr.2.cdr.ok` only goes with `a.cdr.2.cdr`.
+- Companions stay if their billing file is kept, is trimmed, couldn't be deleted or was gone before the run.
+
+**Warning: a companion's contents aren't read.** `a.cdr.gz` and `a.cdr.bak` go with `a.cdr`, whatever dates are in them. So does a sender's temporary file, such as `a.cdr.part`, once it's closed. Try `--dry-run` first.
+
+Under "Changes", each gets a line straight after its billing file's, in byte order:
+
+    delete t/a.cdr: 2 removed
+    delete t/a.cdr.md5: companion
+    delete t/a.cdr.ok: companion
+
+A deleted companion isn't counted under "Files", "Records" or "not billing files". It needs no inventory row, and any row that it has stays. One that can't be deleted, or may be open for writing, is listed under "Not finished" with the reason. Its billing file's deletion stands, so it has to be cleared by hand. A dry run gives the same lines and counts, as far as reading can show them.
+
+An interrupted run may leave some companions behind, or leave their deletion unlisted. No later run makes up for that.
+
 ## The files
 A billing file's name ends in `.cdr`. Its lines end in LF or CR LF, in any encoding that extends ASCII.
 
@@ -103,7 +122,7 @@ It keeps its own files in a `.expire` folder beside the billing files.
 - **A journal** lists changes before they're made. After a crash, just run the program again: it finishes the inventories and reports what the interrupted run removed. Don't delete `.expire` in between.
 - **A file is moved aside before it's discarded,** in one step with putting its trimmed version in place. It's then checked for writers and against a checksum, and put back if a delivery got there first.
 
-On one core, trimming a 5 GB file of 80 million records took 18 s and 13 MB of memory. A folder of 100,000 small files took 7 s and 112 MB, and 0.2 s once they were in the index. Trimming 80 million records under holds on 10,000 values took 58 s and 14 MB. Holds on 10,000 values took 1.0 to 1.5 times as long as holds on ten, depending on how many more records they held. HOLD lines that share a value, or have `*`, are tried one by one.
+On one core, trimming a 5 GB file of 80 million records took 18 s and 13 MB of memory. A folder of 100,000 small files took 7 s and 112 MB, and 0.2 s once they were in the index. Deleting 100,000 small files and their 200,000 companions from one folder took 14 s and 163 MB. Trimming 80 million records under holds on 10,000 values took 58 s and 14 MB. Holds on 10,000 values took 1.0 to 1.5 times as long as holds on ten, depending on how many more records they held. HOLD lines that share a value, or have `*`, are tried one by one.
 
 ## What's proved, and what isn't
 Each proof is about one part of the program. Carrying results from one part to the next, and to the disk, is only tested.
@@ -118,12 +137,14 @@ Proved:
 - **The numbers removed.** Each removal is counted under its own day and type, and stays there when files are added up. The kept and removed counts add up to the original count, for each file and for the run. Printing these numbers, and naming a type that isn't UTF-8, is only tested.
 - **Flags.** A line is flagged exactly when it has no readable date, is kept with no readable amount, or states a wrong count or total. The flag has the line's number before and after a trim, and no later line disturbs it. A file's part of the report has all of its flags, and once that part is added to the report, they're in its text and its exit code isn't 0. That each changed or unfinished file's part is added is only tested.
 - **Which files change.** A deletion is planned only for a file in which no record was kept. A billing file isn't picked for a change if it has no record to remove. Neither it nor an inventory is picked if it has other hard links, or unless it's known that nobody has it open for writing. No change starts until its trimmed copy, if any, has been synced and a journal that lists it has been saved.
+- **Companions.** A billing file's companions are deleted only once this run's deletion of it stands and has been recorded in the journal. Each is named with that file's name, a dot and something more, isn't named like a billing file or a rescued delivery, and had no writer when Linux was asked. Of the billing files that a name fits, the longest is chosen. That every companion is found, that only regular files go, that none goes without the option, and their lines in the report, are only tested.
 - **The index.** An entry is used only if the fingerprint matches and its dates show no record that's past its own type's cutoff under this run's policy. That such a file is in fact skipped is only tested. Fingerprints match only if the device, inode, size, mtime and ctime all do. A file that's read gets no entry if it's flagged, is known to be open for writing, or changed in the last two seconds.
 - **The run.** The cutoff is the given date, or exactly the given number of days or months before the date that's taken as today, and is never later than that day. A dry run only reads and locks files, and a real run prints its report before it clears the journals. In between, it syncs its output, unless the system says that there's no way to. That the file which it opens for this is its output is only tested.
 
 Only tested:
 - Reading the options and today's date, finding the files, asking the system about them and streaming them through the sieve.
 - Whole runs. Drawn trees with inventories go through several runs, with a moving cutoff, and with deliveries and changes of policy between them, and the files, the report and the exit code are compared with a model's.
+- Runs with and without `--delete-companions`, against the same model, and on drawn folders of overlapping names, links and folders.
 - That a dry run lists what the real run can't finish, on drawn folders with links, open or unreadable files, other users' files, joined rows and damaged journals.
 - Surviving kills, power cuts, full or failing disks and overlapping runs, on a simulated machine. Deliveries append, overwrite or rename, at each point of a run, and between a crash and the next run. The policy changes then too.
 - Owners, groups, modes, ACLs, links, pipes, open writers, large files and a report that can't be synced, on a real file system. A run by a user other than root is only simulated.
