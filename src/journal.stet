@@ -129,6 +129,9 @@ pub fn Journal.commit(
 
   var made = List<Plan>()
   for plan in batch {
+    // This is what ties a companion's deletion to its billing file's.
+    invariant every done in made { Change.settle(done.change) returned true }
+
     if carry_out(folder, plan, edit report) { made.push(plan) }
   }
 
