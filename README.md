@@ -125,28 +125,36 @@ It keeps its own files in a `.expire` folder beside the billing files.
 On one core, trimming a 5 GB file of 80 million records took 18 s and 13 MB of memory. A folder of 100,000 small files took 7 s and 112 MB, and 0.2 s once they were in the index. Deleting 100,000 small files and their 200,000 companions from one folder took 14 s and 163 MB. Trimming 80 million records under holds on 10,000 values took 58 s and 14 MB. Holds on 10,000 values took 1.0 to 1.5 times as long as holds on ten, depending on how many more records they held. HOLD lines that share a value, or have `*`, are tried one by one.
 
 ## What's proved, and what isn't
-Each proof is about one part of the program. Carrying results from one part to the next, and to the disk, is only tested.
+Each proof is about one step, such as deciding a line's fate or adding up a count. That each step's result reaches the next, and then the right file or the report, is only tested. So no proof covers a whole run, or a crash.
 
 Proved:
-- **Reading a line.** Headers, blank lines, counts and totals are told from records as described above and in NOTES.md. A record's type, date and amount come from its first three fields, and records that are recognized as joined have no date or amount. Turning an amount's digits into a number is only tested.
-- **Keeping records.** Sifting a line drops a record exactly when it's dated before its type's cutoff and no hold covers it. Any other record is added to the end of the output byte for byte.
-- **Reading a policy.** A policy that's accepted has every HOLD line of its file, with that line's name, value and days, and has a cutoff for the type of every KEEP line. That this cutoff is the line's limit, that the policy has nothing more, and which files are refused, are only tested.
-- **The numbers held.** A held record is counted once in all and once for each name that covers it, and stays so when files are added up. Printing each number beside its name is only tested.
-- **Counts and totals.** Such a line gets the exact figure for the records kept since the last line of its kind, and keeps its other bytes.
-- **Inventories.** A file's count, total and range of dates are those of its kept records. An updated row has the figures that it's given, a deleted file's row is dropped, and every other line stays byte for byte. Choosing the rows to update, giving each its own file's figures, and noticing that a row is missing or that a line is several rows run together, are only tested.
-- **The numbers removed.** Each removal is counted under its own day and type, and stays there when files are added up. The kept and removed counts add up to the original count, for each file and for the run. Printing these numbers, and naming a type that isn't UTF-8, is only tested.
-- **Flags.** A line is flagged exactly when it has no readable date, is kept with no readable amount, or states a wrong count or total. The flag has the line's number before and after a trim, and no later line disturbs it. A file's part of the report has all of its flags, and once that part is added to the report, they're in its text and its exit code isn't 0. That each changed or unfinished file's part is added is only tested.
-- **Which files change.** A deletion is planned only for a file in which no record was kept. A billing file isn't picked for a change if it has no record to remove. Neither it nor an inventory is picked if it has other hard links, or unless it's known that nobody has it open for writing. No change starts until its trimmed copy, if any, has been synced and a journal that lists it has been saved.
-- **Companions.** A billing file's companions are deleted only once this run's deletion of it stands and has been recorded in the journal. Each is named with that file's name, a dot and something more, isn't named like a billing file or a rescued delivery, and had no writer when Linux was asked. Of the billing files that a name fits, the longest is chosen. That every companion is found, that only regular files go, that none goes without the option, and their lines in the report, are only tested.
-- **The index.** An entry is used only if the fingerprint matches and its dates show no record that's past its own type's cutoff under this run's policy. That such a file is in fact skipped is only tested. Fingerprints match only if the device, inode, size, mtime and ctime all do. A file that's read gets no entry if it's flagged, is known to be open for writing, or changed in the last two seconds.
-- **The run.** The cutoff is the given date, or exactly the given number of days or months before the date that's taken as today, and is never later than that day. A dry run only reads and locks files, and a real run prints its report before it clears the journals. In between, it syncs its output, unless the system says that there's no way to. That the file which it opens for this is its output is only tested.
+- **Reading a line.** Headers, blank lines, counts and totals are told from records as described above and in NOTES.md. A record's type, date and amount come from its first three fields, and records that are recognized as joined have no date or amount. Whether an amount is readable, and what number it is, are only tested.
+- **Keeping records.** A record is dropped exactly when it's dated before its type's cutoff and no hold covers it. Every other record is passed on byte for byte and in order. A join that isn't recognized counts as one record here, so its second half can still be lost.
+- **Reading a policy.** A policy that's accepted has every HOLD line of its file, with that line's name, value and days. Each type with a KEEP line has its own cutoff. That it's the cutoff which the line asks for, that the policy has nothing more, and which policies are refused, are only tested.
+- **The numbers held.** A held record counts once in the total, and once under each name that covers it. Adding files together keeps those numbers exact.
+- **The numbers removed.** Each removal is counted under its own day and type, and stays there when files are added together. The kept and removed counts add up to the original count, for each file and for the run. Naming a type that isn't UTF-8 is only tested.
+- **Counts and totals.** A count or total line gets the exact figure for the records kept since the last line of its kind, and keeps its other bytes.
+- **Inventories.** The count, total and range of dates that are worked out for a file are those of its kept records. Updating an inventory writes the figures that it's given, drops the rows of files that it's told were deleted, and keeps every other line byte for byte. Choosing the rows, giving each its own file's figures, and noticing missing or joined rows, are only tested.
+- **Flags.** A line is flagged exactly when it has no readable date, is kept with no readable amount, or states a wrong count or total. The flag has the line's number from both before and after a trim. A flag that reaches the report is in its text, and the exit code then isn't 0. That the flags of each changed or unfinished file reach it is only tested.
+- **Which files change.** A billing file is picked for a change only if it has a record to remove, and for deletion only if it has none to keep. It or an inventory is picked only if it was found to have no other hard links and nobody writing it. Its change doesn't start until any new copy has been synced, and a journal that lists the change has been saved. None of this covers companions.
+- **Companions.** A file is deleted as a companion only if all of these hold:
+  - This run has checked that its deletion of the billing file went through. That the check is right, and that the journal has that deletion, are only tested.
+  - Its name is that file's name, a dot and something more, and doesn't end in `.cdr` or `.rescued`.
+  - Linux has just said that nobody has it open for writing.
+
+  Of the billing files that a name fits, the longest is worked out as its owner. That it goes with that one alone, that every companion is found, that only regular files go, and that none goes without the option, are only tested.
+- **Skipping unchanged files.** A file's entry in the index is used only if its device, inode, size, mtime and ctime all match, and the entry's dates show no record past its type's cutoff under this run's policy. A file that's read gets no entry if it's flagged, is known to be open for writing, or changed in the last two seconds. That an entry has its file's true dates, and that unchanged files are in fact skipped, are only tested.
+- **The cutoff.** It's the given date, or exactly the given number of days or months before today, and is never later than today.
+- **A dry run** only reads and locks files.
+- **Clearing the journals.** A real run clears them only after it has written to its output, and then synced it or found that it can't be opened or synced at all. That what it writes is the whole report, and that the file it syncs is its output, are only tested.
 
 Only tested:
-- Reading the options and today's date, finding the files, asking the system about them and streaming them through the sieve.
+- Reading the options and today's date, finding the files, asking the system about them, splitting them into lines and writing their trimmed copies.
+- Printing the report's numbers and its list of changes.
 - Whole runs. Drawn trees with inventories go through several runs, with a moving cutoff, and with deliveries and changes of policy between them, and the files, the report and the exit code are compared with a model's.
 - Runs with and without `--delete-companions`, against the same model, and on drawn folders of overlapping names, links and folders.
 - That a dry run lists what the real run can't finish, on drawn folders with links, open or unreadable files, other users' files, joined rows and damaged journals.
 - Surviving kills, power cuts, full or failing disks and overlapping runs, on a simulated machine. Deliveries append, overwrite or rename, at each point of a run, and between a crash and the next run. The policy changes then too.
 - Owners, groups, modes, ACLs, links, pipes, open writers, large files and a report that can't be synced, on a real file system. A run by a user other than root is only simulated.
 
-Checked at run time, for every change: the file that's discarded has the size and checksum of the one that was examined.
+Checked at run time: a billing file or an inventory is discarded only if it still has the size and checksum that it had when it was read. A companion has no such check, so one that a sender starts to write just as it's deleted is lost.
