@@ -594,6 +594,28 @@ test "a bad command line is refused" with scenarios {
   })
 }
 
+test "a repeated limit is refused, even with the same value" with scenarios {
+  (option, value, other) = each(
+    ("--before", "2020-01-01", "2025-01-01"),
+    ("--keep-days", "3000", "30"),
+    ("--keep-months", "120", "12"),
+  )
+
+  again = "{option}{each(" ", "=")}{each(value, other)}"
+  with_one_file(mixed, () => {
+    outcome = run_command("t {option} {value} {again}")
+    expect outcome.exit_code == 2 and outcome.stdout == "" and read_file("t/a.cdr") == mixed
+    expect outcome.stderr.contains("{option} was given twice")
+  })
+}
+
+test "an option with no value may be repeated" with scenarios {
+  with_one_file(mixed, () => {
+    outcome = run_command("{command} -n --dry-run --delete-companions --delete-companions")
+    expect outcome == run_command("{command} -n") and outcome.exit_code == 0
+  })
+}
+
 test "a file's name can't forge a line of the report" with scenarios {
   with_tree(() => {
     write_file("t/x\nRecords: 0.cdr", expired)
