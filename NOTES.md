@@ -17,7 +17,7 @@
 9. After a run that exits with 0, each billing file that it changed has had its row corrected or dropped, if its folder has an inventory.
 10. Only this run's policy decides what it removes. A change that an interrupted run had made stands, and one that it had only planned is decided afresh.
 11. A held record counts as kept everywhere. The numbers held are exact at every run, for the same files as the "Records" line.
-12. A run whose policy is refused changes nothing.
+12. A run whose options or policy are refused changes nothing.
 13. A companion is deleted only if its billing file has been, by the same run, and only with `--delete-companions`.
 
 ## Other rules

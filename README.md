@@ -24,7 +24,7 @@ The second run prints:
 
     Examined: 1 read, 0 unchanged, 0 not billing files
 
-In place of `--before`, give `--keep-days N` or `--keep-months N`, which count back from today in the local time zone. Records dated on the cutoff itself are kept.
+In place of `--before`, give `--keep-days N` or `--keep-months N`, which count back from today in the local time zone. Records dated on the cutoff itself are kept. A limit that's given twice is refused, even with the same value.
 
 A dry run lists the same "Not finished" lines as the real run would, wherever reading alone can show them, and skips a folder whose journal is damaged. It doesn't foresee a write that's refused or fails, as on a full disk, or the outcome of a change that a crash interrupted.
 

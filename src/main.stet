@@ -49,15 +49,7 @@ fn Options.cutoff(self, today: Date) -> Date fails cli.Error {
   }
 }
 
-// A repeated option takes its last value, which for this one would lift the first file's holds.
-fn is_policy_repeated() -> Bool {
-  words = Env.args()
-  options = words[..words.find_where(word => word == "--") else words.size]
-  options.count(word => word == "--policy" or word.starts_with("--policy=")) > 1
-}
-
 fn Options.rules(self) -> Policy {
-  if is_policy_repeated() { fail cli.invalid("expire", "--policy was given twice") }
   local = zone.local(system.time_zone()) catch e { fail cli.invalid("expire", "{e}") }
   today = local.to_local(Clock.now()).date
   cutoff = @cutoff(today)
@@ -166,7 +158,7 @@ fn run(path: Path, rules: Frozen<Policy>, deletes_companions: Bool, is_dry_run: 
 }
 
 fn main() -> u8 {
-  options = cli.read<Options>("expire") catch e { return cli.report(e) }
+  options = cli.read<Options>("expire", reject_repeats: true) catch e { return cli.report(e) }
   rules = options.rules() catch e {
     return match e {
       cli.Error(mistake) => cli.report(mistake)
