@@ -225,6 +225,87 @@ test "records survive in files that are named like companions" with scenarios {
   })
 }
 
+test "a companion that holds retained or held records stays, and is listed" with scenarios {
+  files: List<(Text, Text)> = [
+    ("p", "HOLD|case-17|4477||\n"),
+    ("t/a.cdr", "SMS|2019-12-31|0.10\n"),
+    ("t/a.cdr.part", "SMS|2024-01-01|2\n"),
+    ("t/a.cdr.bak", "SMS|2019-06-01|1|4477\n"),
+    ("t/a.cdr.md5", "151c06b17b048fa7d5421b8dad95bfad  a.cdr\n"),
+    ("t/a.cdr.ok", ""),
+  ]
+
+  findings = """
+    records dated before 2020-01-01, except as p says
+    Files: 0 kept, 0 trimmed, 1 deleted
+    Records: 1 = 0 kept + 1 removed
+
+    Removed by day and type:
+      2019-12-31  SMS  1
+
+    Changes:
+      delete t/a.cdr: 1 removed
+      delete t/a.cdr.md5: companion
+      delete t/a.cdr.ok: companion
+
+    Not finished:
+      t/a.cdr.bak: it may hold records
+      t/a.cdr.part: it may hold records
+
+    Held past their cutoff: 0
+      case-17: 0
+
+    Examined: 1 read, 0 unchanged, 2 not billing files
+
+    """
+
+  with_files(files, () => {
+    expect run_command("{command} --policy p --dry-run")
+      == CommandResult { exit_code: 3, stdout: "Dry run: would remove {findings}" }
+    expect run_command("{command} --policy p")
+      == CommandResult { exit_code: 3, stdout: "Removed {findings}" }
+    expect files_left() == ["t/a.cdr.bak", "t/a.cdr.part"]
+  })
+}
+
+test "a companion goes only if it's short, plain text with no bar" with scenarios {
+  files: List<(Text, Text)> = [
+    ("t/a.cdr", outdated),
+    ("t/a.cdr.4096", "x".repeat(4095) + "\n"),
+    ("t/a.cdr.4097", "x".repeat(4096) + "\n"),
+    ("t/a.cdr.bin", "\u{1f}packed\n"),
+    ("t/a.cdr.note", "reçu\tok\r\n"),
+    ("t/a.cdr.orig", outdated),
+  ]
+
+  stdout = """
+    Removed records dated before 2020-01-01
+    Files: 0 kept, 0 trimmed, 1 deleted
+    Records: 1 = 0 kept + 1 removed
+
+    Removed by day and type:
+      2019-12-31  SMS  1
+
+    Changes:
+      delete t/a.cdr: 1 removed
+      delete t/a.cdr.4096: companion
+      delete t/a.cdr.note: companion
+
+    Not finished:
+      t/a.cdr.4097: it may hold records
+      t/a.cdr.bin: it may hold records
+      t/a.cdr.orig: it may hold records
+
+    Examined: 1 read, 0 unchanged, 3 not billing files
+
+    """
+
+  with_files(files, () => {
+    expect run_command(command) == CommandResult { exit_code: 3, stdout }
+    expect files_left() == ["t/a.cdr.4097", "t/a.cdr.bin", "t/a.cdr.orig"]
+  })
+}
+
 type Shape = missing | expired | mixed | recent | hard_link | symbolic_link | folder
 
 fn Shape.make(self, path: Str) {
