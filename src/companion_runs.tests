@@ -308,9 +308,10 @@ test "a companion goes only if it's short, plain text with no bar" with scenario
 
 type Shape = missing | expired | mixed | recent | hard_link | symbolic_link | folder
 
-fn Shape.make(self, path: Str) {
+fn Shape.make(self, path: Str, has_records: Bool = true) {
   if self is :folder { return write_file("{path}/INVENTORY", "") }
   contents = match self {
+    _ if not has_records => "ok\n"
     :mixed => "{outdated}{retained}"
     :recent => "{retained}"
     else => "{outdated}"
@@ -341,14 +342,14 @@ table Ending | text: Str {
   marker     | ".ok"
 }
 
-data Family { shape: Shape, companions: Map<Ending, Shape> }
+data Family { shape: Shape, companions: Map<Ending, (Shape, Bool)> }
 
-test "just the regular companions of deleted files go, as a dry run foresees" (
+test "just deleted files' regular companions with no records go, as a dry run foresees" (
   families: Map<Owner, Family>,
 ) with scenarios {
   set_time_limit(120s)
   with_files([("t/notes.txt", "")], () => {
-    var changes = List<Text>(), gone = List<Text>(), others = 1
+    var changes = List<Text>(), gone = List<Text>(), spared = List<Text>(), others = 1
     for owner in Owner.all {
       family = families.get(owner) else continue
       family.shape.make(owner.path)
@@ -359,11 +360,13 @@ test "just the regular companions of deleted files go, as a dry run foresees" (
       }
 
       for ending in Ending.all {
-        shape = family.companions.get(ending) else continue
+        (shape, has_records) = family.companions.get(ending) else continue
         path = "{owner.path}{ending.text}"
-        shape.make(path)
+        shape.make(path, has_records)
         if shape is :missing | :folder { continue }
-        if family.shape is :expired and shape is not :symbolic_link {
+        is_companion = family.shape is :expired and shape is not :symbolic_link
+        if is_companion and has_records { spared.push("  {path}: it may hold records") }
+        if is_companion and not has_records {
           changes.push("  delete {path}: companion")
           gone.push(path)
         } else {
@@ -382,6 +385,8 @@ test "just the regular companions of deleted files go, as a dry run foresees" (
         .filter(line => line.starts_with("  delete") or line.starts_with("  trim"))
         .join("\n")
       == changes.join("\n")
+    expect real.stdout.lines().filter(line => line.ends_with("may hold records")).join("\n")
+      == spared.join("\n")
     expect real.stdout.ends_with(" {others} not billing files\n")
     expect dry.stdout.cut('\n').1 == real.stdout.cut('\n').1 and dry.exit_code == real.exit_code
   })
@@ -465,12 +470,10 @@ test "a delivery survives, and keeps the companions if it saves their file" with
 
     if operation == max_operations { expect meddled is none }  // So no operation was left out.
     present = meddled else return
+    expect read_file(path) == retained
     if path == "t/a.cdr" {
-      expect read_file(path) == retained
       if present.has("t/a.cdr.md5") { expect read_file("t/a.cdr.ok") == "" }
       if not outcome.stdout.contains("delete t/a.cdr: ") { expect read_file("t/a.cdr.md5") == "" }
-    } else if present.has("t/.expire/journal") {
-      expect read_file(path) == retained  // The folder had been listed by then.
     }
   })
 }

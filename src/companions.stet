@@ -16,6 +16,12 @@ spec fn belongs_to(name: Str, owner: Str) -> Bool {
     and not name.ends_with(".rescued")
 }
 
+// A record has bars, and a compressed or wide one is all but sure to have control bytes.
+spec fn is_short_note(contents: [u8]) -> Bool {
+  contents.size <= 4096
+    and every byte in contents { byte != '|' and (byte >= 32 or byte is 9 | 10 | 13) }
+}
+
 // Returns the name of the billing file that a file of this name is a companion of. If several fit,
 // as for a.cdr.2.cdr.ok, it's the longest, so that a file that's kept never loses its own.
 fn owner_of(name: Str) -> Str? {
@@ -71,6 +77,11 @@ pub fn Companions.delete(edit self, folder: io.Folder, owner: Str, edit account:
   // So no billing file, rescued delivery or file that's being written is lost as a companion.
   claim before io.Folder.remove(_, removed) {
     belongs_to(removed, owner) and last io.Folder.is_open_for_writing(path: removed) returned false
+  }
+
+  // Nor is any record, whatever its file is called.
+  claim before io.Folder.remove(_, removed) {
+    last io.Folder.read(path: removed) returned contents and is_short_note(contents)
   }
 
   claim never uses files except [files.read, io.Folder.remove]
