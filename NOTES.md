@@ -1,12 +1,13 @@
 # Notes
 
 ## Open questions
-- By the ticket's words, `a.cdr.2.cdr` and `a.cdr.1.rescued` are companions of `a.cdr`. Deleting them would break rules 1, 3 and 4, so they aren't taken for companions. That's so even of an empty billing file, which a delivery may be about to fill. Is that right?
-- The ticket has `a.cdr.2.cdr.ok` both go and stay if only one of `a.cdr` and `a.cdr.2.cdr` is deleted. It's taken to belong to `a.cdr.2.cdr` alone, even if that file is gone. Is that right?
-- `a.cdr.gz`, `a.cdr.bak` and `a.cdr.part` are companions, as the ticket says, and are deleted unread, though they may hold newer lines than `a.cdr` did. Should any such endings be spared?
+None.
 
 ## Rules that must always hold
-1. A record that's held, or still within its type's retention period, survives, byte for byte and in order, even if the run crashes or a delivery arrives during it. That's so whoever runs the program. The one exception is a join that isn't recognized, as README.md describes.
+1. A record that's held, or still within its type's retention period, survives, byte for byte and in order, even if the run crashes or a delivery arrives during it. That's so whoever runs the program. README.md describes the exceptions:
+   - a join that isn't recognized;
+   - a companion whose records are encoded so that it passes for a short note;
+   - a companion that a sender writes or replaces between its check and its deletion.
 2. After a run, no other record with a readable date remains, except in the files and folders that the report says it couldn't finish. That's so whatever policies earlier runs had.
 3. The kept and removed counts add up to the original count, and every removed record is reported under its day and type. No journal is cleared until that report has been printed, and synced if it's in a file that can be.
 4. A line whose date can't be read, or that's taken for joined records, survives byte for byte and is flagged at every run.
@@ -18,7 +19,7 @@
 10. Only this run's policy decides what it removes. A change that an interrupted run had made stands, and one that it had only planned is decided afresh.
 11. A held record counts as kept everywhere. The numbers held are exact at every run, for the same files as the "Records" line.
 12. A run whose options or policy are refused changes nothing.
-13. A companion is deleted only if its billing file has been, by the same run, and only with `--delete-companions`.
+13. A companion is deleted only if its billing file has been, by the same run, and only with `--delete-companions`. It has at most 4,096 bytes, no `|`, and no byte below 32 except tab, CR and LF.
 
 ## Other rules
 - Billing files and inventories have the formats that README.md gives.
@@ -61,5 +62,6 @@
 - Runs on the same folder wait for each other.
 - Changes that an earlier run may not have reported are listed apart, at the end of the next real run's report. They appear in both reports if that run was stopped just after printing, or overlapped this one from another level of the tree.
 - A companion may be a delivery that's under way, so it's left and reported as not finished if it's open for writing, or Linux won't say whether it is. It then still counts under "not billing files".
+- A companion that can't be read stays, and is reported as not finished with the reason.
 - A companion with other hard links is deleted, and its other names stay.
 - A companion whose name appears after the run has listed its folder stays, with no line in the report. So does one whose billing file a delivery has already brought back.

@@ -85,7 +85,12 @@ With `--delete-companions`, a run that deletes a billing file also deletes its c
 - A name that fits several billing files belongs to the longest, whether or not that's there. So `a.cdr.2.cdr.ok` only goes with `a.cdr.2.cdr`.
 - Companions stay if their billing file is kept, is trimmed, couldn't be deleted or was gone before the run.
 
-**Warning: a companion's contents aren't read.** `a.cdr.gz` and `a.cdr.bak` go with `a.cdr`, whatever dates are in them. So does a sender's temporary file, such as `a.cdr.part`, once it's closed. Try `--dry-run` first.
+A companion is deleted only if it's a short note: at most 4,096 bytes, with no `|`, and no byte below 32 except tab, CR and LF. Any other stays, whatever its dates, and counts under "not billing files". It's listed under "Not finished", as in `t/a.cdr.part: it may hold records`, unless it has a line about writers.
+
+That rule has limits, so try `--dry-run` first:
+- Records that pass for a short note are lost, such as a few in base64 or with commas for bars, or a delivery that was cut short before its first bar.
+- A companion that a sender writes or replaces in the moment between its check and its deletion is lost.
+- A harmless one stays if it's long or binary, as a signature may be. Only the run that deletes its billing file lists it, so any expired records in it stay until it's cleared by hand.
 
 Under "Changes", each gets a line straight after its billing file's, in byte order:
 
@@ -141,8 +146,9 @@ Proved:
   - This run has checked that its deletion of the billing file went through. That the check is right, and that the journal has that deletion, are only tested.
   - Its name is that file's name, a dot and something more, and doesn't end in `.cdr` or `.rescued`.
   - Linux has just said that nobody has it open for writing.
+  - It has just been read, and was a short note.
 
-  Of the billing files that a name fits, the longest is worked out as its owner. That it goes with that one alone, that every companion is found, that only regular files go, and that none goes without the option, are only tested.
+  Of the billing files that a name fits, the longest is worked out as its owner. That it goes with that one alone, that every companion is found, that each one which stays is listed, that only regular files go, and that none goes without the option, are only tested.
 - **Skipping unchanged files.** A file's entry in the index is used only if its device, inode, size, mtime and ctime all match, and the entry's dates show no record past its type's cutoff under this run's policy. A file that's read gets no entry if it's flagged, is known to be open for writing, or changed in the last two seconds. That an entry has its file's true dates, and that unchanged files are in fact skipped, are only tested.
 - **The cutoff.** It's the given date, or exactly the given number of days or months before today, and is never later than today.
 - **A dry run** only reads and locks files.

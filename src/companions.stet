@@ -6,6 +6,8 @@ import ./exchange
 import ./reading
 import ./report { Account }
 
+const max_note_bytes = 4096
+
 spec fn is_named_after(name: [u8], owner: [u8]) -> Bool {
   name.size > owner.size + 1 and name[..owner.size] == owner and name[owner.size] == '.'
 }
@@ -89,7 +91,7 @@ pub fn Companions.delete(edit self, folder: io.Folder, owner: Str, edit account:
   for name in @names_for(owner) {
     {
       // If a delivery has brought the billing file back, they may be the new one's.
-      if @may_delete(folder, name) and folder.stat(owner) is none {
+      if folder.stat(owner) is none and @may_delete(folder, name) {
         folder.remove(name, durable: false)
         @report_deleted(folder, name, edit account)
       }
@@ -108,9 +110,21 @@ fn Companions.names_for(self, owner: Str) -> List<Text> {
 // A file that's being written, such as a.cdr.part, may be the next delivery.
 fn Companions.may_delete(edit self, folder: io.Folder, name: Str) -> Bool {
   if folder.stat(name)?.kind != :file { return false }
-  obstacle = reading.writer_obstacle(folder.is_open_for_writing(name)) else return true
+  obstacle = reading.writer_obstacle(folder.is_open_for_writing(name)) else {
+    if not may_hold_records(folder, name) { return true }
+    "it may hold records"
+  }
+
   @problems.push("{folder.name_of(name)}: {obstacle}")
   false
+}
+
+fn may_hold_records(folder: io.Folder, name: Str) -> Bool {
+  contents = folder.read(name, max_note_bytes) catch io.Error { reason: :too_large, .. } {
+    return true
+  }
+
+  contents.any(byte => byte == '|' or (byte < ' ' and byte is not '\t' | '\r' | '\n'))
 }
 
 fn Companions.report_deleted(edit self, folder: io.Folder, name: Str, edit account: Account) {
