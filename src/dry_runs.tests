@@ -68,6 +68,7 @@ table Target  | path: Str           | contents: Str {
   trimmed     | "t/a.cdr"           | "SMS|2019-12-31|1\nSMS|2020-01-01|2\n"
   deleted     | "t/b.cdr"           | "SMS|2019-12-31|1\n"
   inventory   | "t/INVENTORY"       | "a.cdr|2|3||\nb.cdr|1|1||\n"
+  more_rows   | "t/INVENTORY"       | "a.cdr|2|3||\nb.cdr|1|1||\na.cdr|5|5||\n"
   no_rows     | "t/INVENTORY"       | "c.cdr|2|3||\nd.cdr|1|1||\n"
   journal     | "t/.expire/journal" | "junk\n"
   work_folder | "t/.expire"         | "junk\n"
@@ -143,7 +144,9 @@ fn check_rounds(rounds: Rounds) {
 
       real = run_command(command)
       expect problems_in(dry) == problems_in(real) and dry.exit_code == real.exit_code
-      expect dry.stdout.count("no row") == real.stdout.count("no row")
+      for flag in ["no row", "several rows in"] {
+        expect dry.stdout.count(flag) == real.stdout.count(flag)
+      }
     }
   })
 }

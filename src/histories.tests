@@ -99,7 +99,7 @@ fn simplified(report: Str) -> Text {
     if line.cut_text(": line") is (path, some(flag)) and flag.cut(':') is (place, some(reason)) {
       ends = place.trim_prefix("s").trim().split('-').filter_map(digits => digits.to_int())
       for number in ends[0]..=ends[ends.size - 1] { flags.push("{path}: line {number}:{reason}\n") }
-    } else if line.ends_with(": no row in its inventory") {
+    } else if line.ends_with(" in its inventory") {
       flags.push("{line}\n")
     } else if not line.starts_with("Examined: ") {
       text += flags.sorted_by(flag => flag.cut(':').0).join("") + "{line}\n"
@@ -126,8 +126,16 @@ fn run_both(edit tree: Tree, cutoff: Day, is_dry_run: Bool = false) {
 type Deliveries = List<Delivery> where it.size <= 4
 
 // Only files that have come to rest get into the index.
-data Round { deliveries: Deliveries, is_hurried: Bool, cutoff: Day }
+data Round { deliveries: Deliveries, announced: Set<Place>, is_hurried: Bool, cutoff: Day }
 type Rounds = List<Round> where it.size <= 5
+
+fn Round.send(self, edit tree: Tree) {
+  for delivery in @deliveries { deliver(edit tree, delivery) }
+  for place in @announced {
+    tree.announce(place)
+    write_file(place.inventory(), tree.contents()[place.inventory()])
+  }
+}
 
 test "runs with a moving cutoff, and deliveries between them, match the model" (rounds: Rounds)
     with scenarios {
@@ -135,7 +143,7 @@ test "runs with a moving cutoff, and deliveries between them, match the model" (
   with_empty_tree(() => {
     var tree = Tree {}
     for round in rounds {
-      for delivery in round.deliveries { deliver(edit tree, delivery) }
+      round.send(edit tree)
       if not round.is_hurried { scenarios.wait(5s) }
       run_both(edit tree, round.cutoff, is_dry_run: true)
       run_both(edit tree, round.cutoff)
@@ -151,7 +159,7 @@ test "runs with and without --delete-companions match the model" (nights: Nights
   with_empty_tree(() => {
     var tree = Tree {}
     for night in nights {
-      for delivery in night.round.deliveries { deliver(edit tree, delivery) }
+      night.round.send(edit tree)
       for place in night.markers { write_file(place.marker(), "") }
       tree.markers.add_all(night.markers)
       tree.deletes_companions = night.deletes_companions

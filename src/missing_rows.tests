@@ -107,17 +107,21 @@ table Fate | contents: Str {
 
 const wrong_count = "line 1: the count was 1, but should have been 0"
 
-test "each changed file has its rows corrected or dropped, or else is flagged" (
+test "each changed file has its only row corrected or dropped, or else is flagged" (
   rows: List<(Fate, Spelling)>,
   has_byte_order_mark: Bool,
 ) with scenarios {
   set_time_limit(120s)
   var before = if has_byte_order_mark { "\u{feff}" } else { "" }
-  var after = copy before
+  var after = copy before, counts = Map<Fate, Int>()
+  for fate in Fate.all {
+    counts[fate] = rows.count(row => row.0 == fate and row.1.is_exact)
+  }
+
   for (fate, spelling) in rows {
     line = spelling.line.replace("*", "{fate.name}.cdr")
     before += line
-    if fate is :kept or not spelling.is_exact {
+    if fate is :kept or not spelling.is_exact or counts[fate] > 1 {
       after += line
     } else if fate is :trimmed {
       after += "trimmed.cdr|1|2.00|2020-01-01|2020-01-01"
@@ -131,8 +135,9 @@ test "each changed file has its rows corrected or dropped, or else is flagged" (
       for fate in Fate.all {
         path = "t/{fate.name}.cdr"
         var flags: List<Text> = ["{path}: {wrong_count}"]
-        if fate is not :kept and not rows.any(row => row.0 == fate and row.1.is_exact) {
-          flags.push("{path}: no row in its inventory")
+        if fate is not :kept and counts[fate] != 1 {
+          number = if counts[fate] == 0 { "no row" } else { "several rows" }
+          flags.push("{path}: {number} in its inventory")
         }
 
         expect flags_in(outcome).filter(flag => flag.starts_with(path)) == flags

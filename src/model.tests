@@ -244,6 +244,12 @@ pub fn Tree.deliver(edit self, delivery: Delivery) {
   }
 }
 
+// A sender adds a row for a file that never comes.
+pub fn Tree.announce(edit self, place: Place) {
+  row = "{place.file}|500|90.00|2026-01-01|2026-01-31|box 7\n"
+  @inventories.get_or_insert(place.inventory(), []).push((place, row))
+}
+
 // Applies the limit to one file, and leaves its row for `run`.
 pub fn Tree.expire(
   edit self,
@@ -291,8 +297,15 @@ pub fn Tree.expire(
     if not is_dry_run { _ = @markers.swap_remove(place) }
   }
 
-  if @inventories.get(place.inventory()) is some(rows) and rows.all(row => row.0 != place) {
-    findings.flags.push("{place.path()}: no row in its inventory")
+  if @inventories.get(place.inventory()) is some(rows) {
+    count = rows.count(row => row.0 == place)
+    if count == 0 {
+      findings.flags.push("{place.path()}: no row in its inventory")
+    }
+
+    if count > 1 {
+      findings.flags.push("{place.path()}: several rows in its inventory")
+    }
   }
 
   if is_dry_run { return }
@@ -306,6 +319,7 @@ pub fn Tree.run(edit self, cutoff: Day, is_dry_run: Bool = false) -> Findings {
   for place in replace(edit @stale_rows, Set()) {
     current = @row(place)
     edit rows = @inventories.get(place.inventory()) else continue
+    if rows.count(row => row.0 == place) > 1 { continue }
     at = rows.find_where(row => row.0 == place) else continue
     if current is some(row) { rows[at] = (place, row) } else { _ = rows.remove(at) }
   }

@@ -89,3 +89,14 @@ test "a new delivery's row stays beside a waiting one, if its file is lost or cu
     expect run_command(command).exit_code == 0 and read_file("t/INVENTORY") == old_row + new_row
   })
 }
+
+test "whatever fails, waiting rows that stay are flagged by this run or the next" with scenarios {
+  set_time_limit(120s)
+  with_waiting_row(() => {
+    first = simulate(() => run_command(command))
+    second = run_command(command)
+    expect (first.stdout + second.stdout).contains(flag)
+    expect second.exit_code == if second.stdout.contains(flag) { 1 } else { 0 }
+    expect read_file("t/INVENTORY") == old_row + new_row
+  })
+}
