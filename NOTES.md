@@ -11,7 +11,7 @@ None.
 2. After a run, no other record with a readable date remains, except in the files and folders that the report says it couldn't finish. That's so whatever policies earlier runs had.
 3. The kept and removed counts add up to the original count, and every removed record is reported under its day and type. No journal is cleared until that report has been printed, and synced if it's in a file that can be.
 4. A line whose date can't be read, or that's taken for joined records, survives byte for byte and is flagged at every run.
-5. A rewritten file's count and total lines, and its inventory row, match what's left in it.
+5. A rewritten file's count and total lines, and its inventory row, match what's left in it. If a changed file has several rows, they all stay byte for byte, and it's flagged.
 6. A file that has changed is always examined again. This relies on Linux updating its ctime, which tmpfs may not do for a write through a memory mapping.
 7. A dry run changes nothing, and lists the same "Not finished" lines as the real run would, wherever reading alone can show them.
 8. Every flag about a line names that line: in the file as the run left it, or as it was if the run deleted it.

@@ -120,6 +120,10 @@ A folder's inventory is the file `INVENTORY`, with a row for each billing file:
 
 If a file is trimmed or deleted, and no line's first field is exactly its name, it's flagged with `no row in its inventory`. The change still goes ahead. No row is added, and no other spelling, such as `./a.cdr`, is guessed at.
 
+If it has several rows, they all stay byte for byte, since one may be for another delivery. Its change still goes ahead, and other files' rows are updated. The run that would have updated them flags it with `several rows in its inventory`. That's a later run if the inventory had to wait. They aren't flagged again until the file is next changed, so their figures have to be corrected by hand.
+
+A file's only row is always taken to be its own. So if a sender puts a new delivery's row in place of one that's waiting, or adds it while a file with no row is waiting, that row is still dropped or corrected. A lost or cut-short delivery then leaves no sign.
+
 ## How it works
 It keeps its own files in a `.expire` folder beside the billing files.
 
@@ -139,7 +143,7 @@ Proved:
 - **The numbers held.** A held record counts once in the total, and once under each name that covers it. Adding files together keeps those numbers exact.
 - **The numbers removed.** Each removal is counted under its own day and type, and stays there when files are added together. The kept and removed counts add up to the original count, for each file and for the run. Naming a type that isn't UTF-8 is only tested.
 - **Counts and totals.** A count or total line gets the exact figure for the records kept since the last line of its kind, and keeps its other bytes.
-- **Inventories.** The count, total and range of dates that are worked out for a file are those of its kept records. Updating an inventory writes the figures that it's given, drops the rows of files that it's told were deleted, and keeps every other line byte for byte. Choosing the rows, giving each its own file's figures, and noticing missing or joined rows, are only tested.
+- **Inventories.** The count, total and range of dates that are worked out for a file are those of its kept records. Updating an inventory writes the figures that it's given, drops the rows of files that it's told were deleted, and keeps every other line byte for byte. Choosing the rows, giving each its own file's figures, and noticing missing, repeated or joined rows, are only tested.
 - **Flags.** A line is flagged exactly when it has no readable date, is kept with no readable amount, or states a wrong count or total. The flag has the line's number from both before and after a trim. A flag that reaches the report is in its text, and the exit code then isn't 0. That the flags of each changed or unfinished file reach it is only tested.
 - **Which files change.** A billing file is picked for a change only if it has a record to remove, and for deletion only if it has none to keep. It or an inventory is picked only if it was found to have no other hard links and nobody writing it. Its change doesn't start until any new copy has been synced, and a journal that lists the change has been saved. None of this covers companions.
 - **Companions.** A file is deleted as a companion only if all of these hold:

@@ -79,12 +79,12 @@ pub fn updated(contents: [u8], updates: Map<Text, Update>) -> List<u8> {
   output
 }
 
-// The names whose rows `updated` would find.
-pub fn listed_names(contents: [u8]) -> Set<Text> {
+// The names whose rows `updated` would find, and how many each has.
+pub fn row_counts(contents: [u8]) -> Map<Text, Int> {
   rows = contents.strip_prefix(billing.byte_order_mark) else contents
-  var names = Set<Text>()
-  for line in rows.split('\n') { names.add(name_in(line)) }
-  names
+  var counts = Map<Text, Int>()
+  for line in rows.split('\n') { counts.increment(name_in(line)) }
+  counts
 }
 
 fn name_in(line: [u8]) -> Text {

@@ -8,7 +8,7 @@ import system { Disk }
 import ./companions { Companions }
 import ./exchange { Change }
 import ./fingerprint { Fingerprint }
-import ./report { Account, Report }
+import ./report { Account, Report, RowFault }
 import ./stocktake
 
 pub const work_folder = ".expire"
@@ -150,11 +150,11 @@ pub fn Journal.commit(
 // This comes before the batch is written down, so that a crash can't part a change from its flag.
 fn Journal.flag_missing_rows(edit self, folder: io.Folder, edit batch: [Plan]) {
   if batch.all(plan => plan.account is none) { return }
-  listed = stocktake.listed_names(folder) else return
+  listed = stocktake.row_counts(folder) else return
   for edit plan in batch {
     if listed.has(plan.change.name) { continue }
     edit account = plan.account else continue
-    account.flag_missing_row(folder.name_of(plan.change.name))
+    account.flag_rows([folder.name_of(plan.change.name)], :missing)
     @rowless.add(plan.change.name)
   }
 }
@@ -163,25 +163,46 @@ fn Journal.flag_missing_rows(edit self, folder: io.Folder, edit batch: [Plan]) {
 pub fn Journal.flag_lost_rows(
   edit self,
   folder: io.Folder,
-  listed: Set<Text>,
+  listed: Map<Text, Int>,
   edit report: Report,
 ) {
   lost = @changed.filter(name => not listed.has(name) and not @rowless.has(name))
   if lost.is_empty() { return }
-  var next = @saved
-  for name in lost {
-    report.account.flag_missing_row(folder.name_of(name))
-    next.unreported.flag_missing_row(folder.name_of(name))
-    @rowless.add(name)
-  }
+  @rowless.add_all(lost)
+  @save(folder, Saved {
+    ..@saved,
+    unreported: @flagged(folder, lost.keys(), :missing, edit report),
+  })
+}
 
-  @save(folder, next)
+// Flags these files in the report, and returns what the journal has to keep until that's printed.
+fn Journal.flagged(
+  self,
+  folder: io.Folder,
+  names: [Text],
+  fault: RowFault,
+  edit report: Report,
+) -> Account {
+  paths = names.map(name => folder.name_of(name))
+  report.account.flag_rows(paths, fault)
+  var unreported = @saved.unreported
+  unreported.flag_rows(paths, fault)
+  unreported
 }
 
 pub fn Journal.stale_rows(self) -> List<Text> { @saved.stale_rows.keys() }
 
-pub fn Journal.mark_rows_current(edit self, folder: io.Folder, names: [Text]) {
-  @save(folder, Saved { ..@saved, stale_rows: @saved.stale_rows.difference(Set.of(names)) })
+// These files' rows no longer wait. Those in `repeated` were left as they were, and are flagged.
+pub fn Journal.release_rows(
+  edit self,
+  folder: io.Folder,
+  names: [Text],
+  repeated: [Text],
+  edit report: Report,
+) {
+  unreported = @flagged(folder, repeated, :repeated, edit report)
+  stale_rows = @saved.stale_rows.difference(Set.of(names))
+  @save(folder, Saved { ..@saved, unreported, stale_rows })
 }
 
 // The changes that the journal keeps until `acknowledge` says that they've been reported.

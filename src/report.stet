@@ -11,6 +11,11 @@ import ./tally { Held, Tally }
 
 const max_aligned_kind_bytes = 80
 
+pub table RowFault | text: Str {
+  missing          | "no row in its inventory"
+  repeated         | "several rows in its inventory"
+}
+
 // What became of some files and their records.
 pub type Account {
   kept_files: Int = 0,
@@ -82,14 +87,17 @@ fn flag_lines(path: Str, file: Sieve, was_trimmed: Bool) -> List<Text> {
   file.flags.map(flag => "{path}: {flag.describe(was_trimmed)}")
 }
 
-// The flag goes straight after any others that the file has.
-pub fn Account.flag_missing_row(edit self, path: Str) {
-  claim @flags.has("{path}: no row in its inventory")
+// Each flag goes straight after those about its file's lines, if there are any.
+pub fn Account.flag_rows(edit self, paths: [Text], fault: RowFault) {
+  claim every path in paths { @flags.has("{path}: {fault.text}") }
   claim every flag in old @flags { @flags.has(flag) }
 
-  prefix = "{path}: line"
-  last = @flags.find_last_where(flag => flag.starts_with(prefix)) else (@flags.size - 1)
-  @flags.insert(last + 1, "{path}: no row in its inventory")
+  if paths.is_empty() { return }
+  var places = Map<Text, Int>()
+  for at, flag in @flags { places[flag.cut_last_text(": line").0] = at }
+  var placed = List.filled_by(@flags.size, at => (at, @flags[at]))
+  placed += paths.map(path => (places.get(path) else @flags.size, "{path}: {fault.text}"))
+  @flags = placed.sorted_by(item => item.0).map(item => item.1)
 }
 
 pub fn Account.add_companion(edit self, path: Str) { @changes.push("delete {path}: companion") }
@@ -143,7 +151,7 @@ pub fn Report.add_failure(edit self, failure: io.Error) { @problems.push(failure
 
 pub fn Report.text(self) -> Text {
   claim lists(result, @account.flags) and lists(result, @problems)
-  claim if not @earlier.changes.is_empty() { lists(result, @earlier.flags) }
+  claim if not @earlier.flags.is_empty() { lists(result, @earlier.flags) }
 
   title = if @is_dry_run { "Dry run: would remove" } else { "Removed" }
   var text = "{title} records dated before {@rules.cutoff}{exception(@rules)}\n" + @account.text()
@@ -152,7 +160,7 @@ pub fn Report.text(self) -> Text {
   text += "\nExamined: {@files_read} read, {@files_skipped} unchanged, "
   text += "{@other_files} not billing files\n"
 
-  if not @earlier.changes.is_empty() {
+  if not @earlier.changes.is_empty() or not @earlier.flags.is_empty() {
     text += "\nLeft unreported by an earlier run, and not counted above:\n{@earlier.text()}"
   }
 

@@ -14,6 +14,7 @@ const flag = "Flagged:\n  t/a.cdr: several rows in its inventory\n"
 fn sender() -> u8 {
   file = io.open_to_write("t/INVENTORY")
   file.add(io.read_stdin())
+  file.sync()
   0
 }
 

@@ -9,18 +9,25 @@ import ./sieve { Summary }
 // Changes to some files' rows. `seen` is the version of the inventory that they may be made to.
 pub data Corrections { seen: Fingerprint?, updates: Map<Text, inventory.Update> }
 
-pub data Revision { seen: Fingerprint, before: List<u8>, after: List<u8> }
+pub data Revision {
+  seen: Fingerprint,
+  before: List<u8>,
+  after: List<u8>,
+  row_counts: Map<Text, Int>,
+  repeated: List<Text>,  // These files' rows are left, since one may be for another delivery.
+}
+
 pub type Outcome = no_inventory | has_to_wait | revised(Revision)
 
 // Returns none if the folder has no inventory that may be read. It fails if the disk does, since a
 // change that went ahead then could miss its flag for good.
-pub fn listed_names(folder: io.Folder) -> Set<Text>? {
+pub fn row_counts(folder: io.Folder) -> Map<Text, Int>? {
   file = folder.open(inventory.file_name) catch e {
     if e.reason is :missing | :denied | :link | :is_folder | :not_file { return none }
     fail e
   }
 
-  inventory.listed_names(file.read_all())
+  inventory.row_counts(file.read_all())
 }
 
 pub fn versions_of(folder: io.Folder, names: [Text]) -> Map<Text, io.Stat?> {
@@ -67,7 +74,9 @@ pub fn Corrections.revise(self, folder: io.Folder, edit report: Report) -> Outco
   state = reading.state_of(folder, inventory.file_name, file)
   if @seen != state.fingerprint { fail file.error(:changed) }
   before = file.read_all()
-  after = inventory.updated(before, @updates)
+  counts = inventory.row_counts(before)
+  repeated = Set.of(@updates.keys().filter(name => counts.get(name) is some(count) and count > 1))
+  after = inventory.updated(before, @updates.filter((name, _) => not repeated.has(name)))
 
   // Not knowing who is writing it only matters if it has to be replaced.
   if state.obstacle() is some(obstacle) and (after != before or state.has_writer is not none) {
@@ -80,5 +89,11 @@ pub fn Corrections.revise(self, folder: io.Folder, edit report: Report) -> Outco
     return :has_to_wait
   }
 
-  :revised(Revision { seen: state.fingerprint, before, after })
+  :revised(Revision {
+    seen: state.fingerprint,
+    before,
+    after,
+    row_counts: counts,
+    repeated: repeated.keys().sorted(),
+  })
 }

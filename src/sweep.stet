@@ -19,11 +19,11 @@ pub fn preview(folder: io.Folder, edit companions: Companions, edit report: Repo
   var stale_rows = journal.read_stale_rows(folder)
   versions = stocktake.versions_of(folder, stale_rows)
   var files = Survey(folder, report.rules)
-  var listed: Set<Text>? = none
+  var listed: Map<Text, Int>? = none
   var updates = Map<Text, inventory.Update>()
   for name in list_files(folder, report, edit companions) {
     found = files.find_expired(folder, name, edit report) else continue
-    if updates.is_empty() { listed = stocktake.listed_names(folder) }
+    if updates.is_empty() { listed = stocktake.row_counts(folder) }
     updates[name] = if found.sifted.verdict() is :delete {
       :deleted
     } else {
@@ -31,7 +31,10 @@ pub fn preview(folder: io.Folder, edit companions: Companions, edit report: Repo
     }
 
     var account = Account.of_file(found.file.name, found.sifted, is_dry_run: true)
-    if listed is some(names) and not names.has(name) { account.flag_missing_row(found.file.name) }
+    if listed is some(names) and not names.has(name) {
+      account.flag_rows([found.file.name], :missing)
+    }
+
     report.account.add(account)
     if found.sifted.verdict() is :delete { companions.preview(folder, name, edit report.account) }
   }
@@ -40,7 +43,8 @@ pub fn preview(folder: io.Folder, edit companions: Companions, edit report: Repo
   stale_rows.retain(name => not updates.has(name))
   var corrections = stocktake.corrections_for(folder, stale_rows, files.kept, versions, edit report)
   for name, update in updates { corrections.updates[name] = update }
-  _ = corrections.revise(folder, edit report)
+  :revised(revision) = corrections.revise(folder, edit report) else return
+  report.account.flag_rows(revision.repeated.map(name => folder.name_of(name)), :repeated)
 }
 
 // Returns the changes to acknowledge once the report has been printed.
@@ -151,28 +155,29 @@ fn update_inventory(
   stale_rows = changes.stale_rows()
   if stale_rows.is_empty() { return }
   corrections = stocktake.corrections_for(folder, stale_rows, summaries, versions, edit report)
-  if rewrite_inventory(folder, corrections, edit changes, edit companions, edit report) {
-    changes.mark_rows_current(folder, corrections.updates.keys())
-  }
+  repeated =
+    rewrite_inventory(folder, corrections, edit changes, edit companions, edit report) else return
+  changes.release_rows(folder, corrections.updates.keys(), repeated, edit report)
 }
 
-// Returns whether the inventory, if there is one, now has the corrections. Deliveries add to it
-// too, so it's replaced as carefully as a billing file.
+// Returns the files that had several rows, or none if the corrections have to wait. Deliveries add
+// to the inventory too, so it's replaced as carefully as a billing file.
 fn rewrite_inventory(
   folder: io.Folder,
   corrections: Corrections,
   edit changes: Journal,
   edit companions: Companions,
   edit report: Report,
-) -> Bool {
+) -> List<Text>? {
   claim before Journal.plan(_, _) {
     last reading.state_of returned state and state.has_writer == false and state.links <= 1
   }
 
   outcome = corrections.revise(folder, edit report)
-  :revised(revision) = outcome else return outcome is :no_inventory
-  changes.flag_lost_rows(folder, inventory.listed_names(revision.before), edit report)
-  if revision.after == revision.before { return true }
+  if outcome is :no_inventory { return [] }
+  :revised(revision) = outcome else return none
+  changes.flag_lost_rows(folder, revision.row_counts, edit report)
+  if revision.after == revision.before { return revision.repeated }
 
   name = inventory.file_name
   spare = changes.new_spare(folder)
@@ -186,5 +191,5 @@ fn rewrite_inventory(
 
   changes.plan(Plan { change, seen: revision.seen, account: none })
   changes.commit(folder, edit companions, edit report)
-  changes.changed.has(name)
+  if changes.changed.has(name) { revision.repeated } else { none }
 }
