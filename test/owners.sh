@@ -1,5 +1,6 @@
 #!/bin/sh
-# Checks that a trimmed file and its inventory keep their owner and group on a real file system.
+# Checks that a trimmed file and its inventory keep their owner and group on a real file system,
+# and that `.expire` is its owner's alone.
 set -eu
 
 mkdir t
@@ -19,3 +20,23 @@ chmod g+s t
 echo 'SMS|2020-01-01|2' | cmp - t/a.cdr
 echo 'a.cdr|1|2.00|2020-01-01|2020-01-01' | cmp - t/INVENTORY
 for file in t/a.cdr t/INVENTORY; do [ "$(stat -c '%u %g %a' "$file")" = '1234 5678 640' ]; done
+
+# Another user's .expire stops its own folder, and no other.
+mkdir -m 1777 box
+mkdir box/.expire box/sub
+chown 1000 box/.expire
+printf 'SMS|2019-12-31|1\nSMS|2020-01-01|2\n' | tee mixed box/a.cdr > box/sub/a.cdr
+
+# The index and a waiting row keep the program's own .expire from being removed.
+echo 'SMS|2020-01-01|2' > box/sub/b.cdr
+echo 'a.cdr|2|3||' > box/sub/INVENTORY
+ln box/sub/INVENTORY rows
+sleep 4
+code=0
+(umask 0 && "$PROGRAM" box --before 2020-01-01 > out) || code=$?
+[ "$code" = 3 ]
+grep -qx '  box/.expire: it belongs to another user' out
+cmp mixed box/a.cdr
+cmp box/sub/a.cdr box/sub/b.cdr
+[ -z "$(ls -A box/.expire)" ]
+[ "$(cd box/sub/.expire && stat -c %a . index journal | tr '\n' ' ')" = '755 644 644 ' ]
