@@ -1,5 +1,6 @@
 // These tests run the real main on a `.expire` that someone has planted.
 import file_details
+import sim
 import system { FileTime }
 import server/scenarios { read_file, run_command, write_file }
 import ./checksum
@@ -51,5 +52,116 @@ test "a planted journal can't reach a subfolder's file, whoever owns it" with sc
     }
 
     expect read_file("t/a.cdr") == outdated and read_file("t/sub/a.cdr") is none
+  })
+}
+
+fn files_below(prefix: Str) -> Map<Text, List<u8>> {
+  scenarios.main_host().edit_disk(disk => disk.files.filter((path, _) => path.starts_with(prefix)))
+}
+
+table Name    | text: Str              | is_elsewhere: Bool {
+  billing     | "a.cdr"                | false
+  inventory   | "INVENTORY"            | false
+  spare       | ".expire/1"            | false
+  below       | "sub/b.cdr"            | true
+  new_below   | "sub/c.cdr"            | true
+  spare_below | "sub/.expire/1"        | true
+  roundabout  | ".expire/../sub/b.cdr" | true
+  above       | "../b.cdr"             | true
+  absolute    | "/here/t/sub/b.cdr"    | true
+}
+
+table Contents | text: Str {
+  expired      | "SMS|2019-12-31|1\n"
+  recent       | "VOICE|2026-02-02|2.50\n"
+}
+
+test "a journal that names another folder's file is damaged, and harms nothing there" (
+  name: Name,
+  spare: Name,
+  examined: Contents,
+  draft: Contents?,
+  in_spare: Contents?,
+) with scenarios {
+  set_time_limit(120s)
+  change = Change {
+    name: name.text,
+    spare: spare.text,
+    examined: checksum.of_bytes(examined.text),
+    draft: draft.map(contents => checksum.of_bytes(contents.text)),
+  }
+
+  with_drop_box(() => {
+    plant(change, 0)
+    if in_spare is some(contents) { write_file("t/.expire/1", contents.text) }
+    outcome = run_command(command)
+    expect files_below("t/sub/").keys() == ["t/sub/b.cdr"] and read_file("t/sub/b.cdr") == retained
+    if name.is_elsewhere or spare.is_elsewhere { expect outcome.stdout.contains(damaged) }
+  })
+}
+
+test "a journal with a waiting row for another folder's file is damaged" with scenarios {
+  name = each(Name.all.filter(other => other.is_elsewhere))
+  with_drop_box(() => {
+    write_file("t/.expire/journal", bytes.encode(Saved { stale_rows: Set.of(["{name.text}"]) }))
+    expect run_command(command).stdout.contains(damaged)
+  })
+}
+
+test "a .expire is used only if it's root's, its folder's owner's or this user's" with scenarios {
+  (user, folder_owner, work_owner) = (each(0, 1234), each(0, 1234, 1000), each(0, 1234, 1000, 7))
+  with_drop_box(() => {
+    write_file("t/.expire/1", retained)
+    give("t/.expire", work_owner)
+    give("t", folder_owner)
+    give("t/a.cdr", user)
+    give("t/sub/a.cdr", user)
+    scenarios.main_host().edit_disk(disk => disk.user = user)
+    is_trusted = [0, folder_owner, user].has(work_owner)
+    for outcome in [run_command("{command} -n"), run_command(command)] {
+      expect outcome.exit_code == if is_trusted { 0 } else { 3 }
+      expect outcome.stdout.contains(foreign) == not is_trusted
+    }
+
+    expect (read_file("t/a.cdr") is none) == is_trusted and read_file("t/sub/a.cdr") is none
+    expect (read_file("t/.expire/1") is none) == is_trusted
+  })
+}
+
+const max_operations = 300
+
+test "another user's .expire is left alone, at whatever point of a run it appears" with scenarios {
+  set_time_limit(300s)
+  run_as_written()
+  before: Text = each("", outdated) + retained  // It's only indexed, or else it's trimmed.
+  operation = each(1..=max_operations)
+
+  // This would put their file in its place.
+  change = Change {
+    name: "a.cdr",
+    spare: ".expire/1",
+    examined: checksum.of_bytes(""),
+    draft: checksum.of_bytes(before),
+  }
+
+  scenarios.run(main.main, autostart: false, files: [("t/a.cdr", before)], () => {
+    scenarios.wait(5s)
+    (outcome, meddled) = sim.pause_at_file_operation(
+      operation,
+      1m,
+      () => run_command(command),
+      _ => {
+        // In a drop box, they can't replace one that's there.
+        if scenarios.main_host().edit_disk(disk => disk.is_folder("t/.expire")) { return none }
+        plant(change, 1000)
+        write_file("t/.expire/1", "theirs")
+        some(files_below("t/"))
+      },
+    )
+
+    if operation == max_operations { expect meddled is none }  // So no operation was left out.
+    some(some(planted)) = meddled else return
+    expect files_below("t/") == planted
+    if read_file("t/a.cdr") != retained { expect outcome.stdout.contains(foreign) }
   })
 }
