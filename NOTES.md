@@ -7,7 +7,8 @@ None.
 1. A record that's held, or still within its type's retention period, survives, byte for byte and in order, even if the run crashes or a delivery arrives during it. That's so whoever runs the program. README.md describes the exceptions:
    - a join that isn't recognized;
    - a companion whose records are encoded so that it passes for a short note;
-   - a companion that a sender writes or replaces between its check and its deletion.
+   - a companion that a sender writes or replaces between its check and its deletion;
+   - a file that's harmed through a `.expire` that's trusted, by someone who may write in it or replace it.
 2. After a run, no other record with a readable date remains, except in the files and folders that the report says it couldn't finish. That's so whatever policies earlier runs had.
 3. The kept and removed counts add up to the original count, and every removed record is reported under its day and type. No journal is cleared until that report has been printed, and synced if it's in a file that can be.
 4. A line whose date can't be read, or that's taken for joined records, survives byte for byte and is flagged at every run.
@@ -20,6 +21,7 @@ None.
 11. A held record counts as kept everywhere. The numbers held are exact at every run, for the same files as the "Records" line.
 12. A run whose options or policy are refused changes nothing.
 13. A companion is deleted only if its billing file has been, by the same run, and only with `--delete-companions`. It has at most 4,096 bytes, no `|`, and no byte below 32 except tab, CR and LF.
+14. A `.expire` that isn't root's, its folder's owner's or the running user's is left alone, with that folder's files. No journal acts on another folder's file.
 
 ## Other rules
 - Billing files and inventories have the formats that README.md gives.
@@ -58,7 +60,9 @@ None.
 - The counts in a report leave out the files that couldn't be read or changed. Those that were read still have their lines flagged.
 - If deliveries reach a file both just before and just after it's changed, one version is set aside as `NAME.N.rescued`. Every run reports it until someone merges and removes it.
 - If a power cut interrupts a file's change, and a delivery replaces that file before the next run, the old file's removals are reported only if that run finds it whole in `.expire`.
-- Any folder named `.expire` is taken to be the program's. Billing files in it are ignored, and files in it with numbers for names are removed.
+- A folder that's left alone, for a damaged journal or another user's `.expire`, has none of its billing files counted or flagged.
+- A journal also counts as damaged if it names anything but billing files, the inventory and numbered files in `.expire`.
+- Any folder named `.expire` with a trusted owner is taken to be the program's. Billing files in it are ignored, and files in it with numbers for names are removed.
 - Runs on the same folder wait for each other.
 - Changes that an earlier run may not have reported are listed apart, at the end of the next real run's report. They appear in both reports if that run was stopped just after printing, or overlapped this one from another level of the tree.
 - A companion may be a delivery that's under way, so it's left and reported as not finished if it's open for writing, or Linux won't say whether it is. It then still counts under "not billing files".

@@ -26,7 +26,7 @@ The second run prints:
 
 In place of `--before`, give `--keep-days N` or `--keep-months N`, which count back from today in the local time zone. Records dated on the cutoff itself are kept. A limit that's given twice is refused, even with the same value.
 
-A dry run lists the same "Not finished" lines as the real run would, wherever reading alone can show them, and skips a folder whose journal is damaged. It doesn't foresee a write that's refused or fails, as on a full disk, or the outcome of a change that a crash interrupted.
+A dry run lists the same "Not finished" lines as the real run would, wherever reading alone can show them, and skips a folder whose journal is damaged or whose `.expire` is another user's. It doesn't foresee a write that's refused or fails, as on a full disk, or the outcome of a change that a crash interrupted.
 
 Run it as root or as the files' owner, on a local disk, since otherwise Linux won't say whether a sender has a file open. Each file that needed changing is then left alone, and listed under "Not finished" with `can't tell whether it's being written`. So such a run, or any run on NFS, may remove nothing.
 
@@ -131,6 +131,13 @@ It keeps its own files in a `.expire` folder beside the billing files.
 - **A journal** lists changes before they're made. After a crash, just run the program again: it finishes the inventories and reports what the interrupted run removed. Don't delete `.expire` in between.
 - **A file is moved aside before it's discarded,** in one step with putting its trimmed version in place. It's then checked for writers and against a checksum, and put back if a delivery got there first.
 
+A `.expire` is trusted only if it belongs to root, its folder's owner or whoever runs the program. Any other is left alone, with that folder's files, and listed under "Not finished" as `t/.expire: it belongs to another user`. Subfolders are still done. Only its owner may write in one that the program makes. Whoever owns it, a journal that names another folder's file counts as damaged.
+
+Those rules have limits:
+- A folder's owner can still harm that folder's files through its `.expire`. So can anyone who may write in a folder that isn't sticky, since they can replace it during a run. Both could delete those files anyway.
+- The mode of a `.expire` that's already there isn't checked or changed. If an older version made it under a umask such as 002, run `chmod -R go-w` on it.
+- Anyone who can add files to a folder can hold up its expiry by making a `.expire`. So does a run by one sender in a shared folder. Each run lists it until it's removed, or given to root if you trust what's in it.
+
 On one core, trimming a 5 GB file of 80 million records took 18 s and 13 MB of memory. A folder of 100,000 small files took 7 s and 112 MB, and 0.2 s once they were in the index. Deleting 100,000 small files and their 200,000 companions from one folder took 14 s and 163 MB. Trimming 80 million records under holds on 10,000 values took 58 s and 14 MB. Holds on 10,000 values took 1.0 to 1.5 times as long as holds on ten, depending on how many more records they held. HOLD lines that share a value, or have `*`, are tried one by one.
 
 ## What's proved, and what isn't
@@ -164,6 +171,7 @@ Only tested:
 - Whole runs. Drawn trees with inventories go through several runs, with a moving cutoff, and with deliveries and changes of policy between them, and the files, the report and the exit code are compared with a model's.
 - Runs with and without `--delete-companions`, against the same model, and on drawn folders of overlapping names, links and folders.
 - That a dry run lists what the real run can't finish, on drawn folders with links, open or unreadable files, other users' files, joined rows and damaged journals.
+- Planted journals, and another user's `.expire` appearing at each point of a run.
 - Surviving kills, power cuts, full or failing disks and overlapping runs, on a simulated machine. Deliveries append, overwrite or rename, at each point of a run, and between a crash and the next run. The policy changes then too.
 - Owners, groups, modes, ACLs, links, pipes, open writers, large files and a report that can't be synced, on a real file system. A run by a user other than root is only simulated.
 

@@ -2,8 +2,11 @@
 import file_details
 import io
 import sim
+import unix { FakeProcess, Process }
 import server/scenarios { CommandResult, read_file, run_command, write_file }
 import ./main
+
+with Process = FakeProcess.new()
 
 const command = "t --before 2020-01-01 --delete-companions"
 const outdated = "SMS|2019-12-31|1\n"
@@ -415,6 +418,8 @@ test "a companion that can't be deleted is listed, and holds nothing else up" wi
       for name in ["a.cdr", "a.cdr.ok", "b.cdr"] { file_details.chown("t/{name}", 1234, 1234) }
       Fs.user = 1234
     })
+
+    Process.own_user = 1234
 
     for outcome in [run_command("{command} -n"), run_command(command)] {
       expect outcome.exit_code == 3 and outcome.stdout.ends_with(findings)

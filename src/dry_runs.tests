@@ -1,8 +1,11 @@
 // These tests compare what a dry run foresees with what the real run then can't finish.
 import file_details
 import io
+import unix { FakeProcess, Process }
 import server/scenarios { CommandResult, run_command }
 import ./main
+
+with Process = FakeProcess.new()
 
 const command = "t --before 2020-01-01"
 const mixed = "SMS|2019-12-31|1\nSMS|2020-01-01|2\nCOUNT|2\nTOTAL|3\n"
@@ -121,6 +124,7 @@ fn Target.put_in(self, state: State) {
   process = scenarios.start_command("{@name} {state.name}", program: "meddler")
   expect process.wait_for_exit(5s) == if state is :open { none } else { some(0) }
   scenarios.main_host().edit_disk(disk => disk.user = 1234)
+  Process.own_user = 1234
 }
 
 fn problems_in(outcome: CommandResult) -> Text? {

@@ -5,10 +5,10 @@ import io
 import time { Date }
 import xxh
 import ./fingerprint { Fingerprint }
-import ./journal
 import ./policy { Policy }
 import ./retention
 import ./sieve { Summary }
+import ./work_folder
 
 const index_path = ".expire/index"
 
@@ -61,15 +61,21 @@ fn Index.may_have_expired(self, entry: Entry, rules: Policy) -> Bool {
 // An index that can't be read, for whatever reason, is as good as an empty one, since all of the
 // files are then examined.
 pub fn load(folder: io.Folder) -> Index {
-  contents = folder.read(index_path) catch _ { return Index {} }
+  contents = {
+    if not work_folder.exists(folder) { return Index {} }
+    folder.read(index_path)
+  } catch _ {
+    return Index {}
+  }
+
   decode(contents) else Index {}
 }
 
 // The checksum stands in for a sync: what a power cut garbles is ignored.
 pub fn Index.save(self, folder: io.Folder) {
+  work_folder.make(folder, durable: false)
   if @files.is_empty() { return folder.remove(index_path) }
-  folder.make_folders(journal.work_folder, durable: false)
-  folder.save(index_path, @encode(), durable: false)
+  folder.save(index_path, @encode(), work_folder.file_mode, durable: false)
 }
 
 fn Index.encode(self) -> List<u8> {

@@ -5,13 +5,15 @@ import bytes { Bytes }
 import file_trees
 import io
 import system { Disk }
+import ./billing
 import ./companions { Companions }
 import ./exchange { Change }
 import ./fingerprint { Fingerprint }
+import ./inventory
 import ./report { Account, Report, RowFault }
 import ./stocktake
+import ./work_folder
 
-pub const work_folder = ".expire"
 const journal_path = ".expire/journal"
 
 // Changes share their syncs, until their drafts take up this much of the disk.
@@ -69,9 +71,9 @@ pub fn read_stale_rows(folder: io.Folder) -> List<Text> {
 
 // Returns a free name for a change's spare.
 pub fn Journal.new_spare(edit self, folder: io.Folder) -> Text {
-  if @spares == 0 { folder.make_folders(work_folder) }
+  if @spares == 0 { work_folder.make(folder) }
   @spares += 1
-  "{work_folder}/{@spares}"
+  "{work_folder.name}/{@spares}"
 }
 
 pub fn Journal.plan(edit self, take plan: Plan) {
@@ -210,14 +212,18 @@ pub fn Journal.unreported(self) -> Account { @saved.unreported }
 
 // Drops the journal, unless it holds anything more than what was reported.
 pub fn acknowledge(folder: io.Folder, reported: Account) {
+  if not work_folder.exists(folder) { return }
   if load(folder) is some(saved) {
     if saved.unreported != reported { return }
     rest = Saved { ..saved, unreported: Account() }
-    if rest != Saved {} { return folder.save(journal_path, bytes.encode(rest)) }
+    if rest != Saved {} {
+      return folder.save(journal_path, bytes.encode(rest), work_folder.file_mode)
+    }
+
     folder.remove(journal_path)
   }
 
-  _ = folder.remove_folder_if_empty(work_folder)
+  _ = folder.remove_folder_if_empty(work_folder.name)
 }
 
 fn carry_out(folder: io.Folder, plan: Plan, edit report: Report) -> Bool {
@@ -234,7 +240,7 @@ fn carry_out(folder: io.Folder, plan: Plan, edit report: Report) -> Bool {
 
 // Ends the pending changes, of which these were made.
 fn Journal.record(edit self, folder: io.Folder, made: [Plan]) {
-  folder.sync(work_folder)
+  folder.sync(work_folder.name)
   folder.sync()
 
   var next = Saved { ..@saved, pending: [] }
@@ -255,23 +261,42 @@ fn Journal.save(edit self, folder: io.Folder, take next: Saved) {
       and durable
   }
 
-  folder.save(journal_path, bytes.encode(next))
+  folder.save(journal_path, bytes.encode(next), work_folder.file_mode)
   @saved = next
 }
 
 fn load(folder: io.Folder) -> Saved? {
+  if not work_folder.exists(folder) { return none }
   contents = folder.read(journal_path) catch io.Error { reason: :missing, .. } { return none }
-  bytes.try_decode<Saved>(contents) else fail folder.error("{journal_path} (damaged)", :other)
+  if bytes.try_decode<Saved>(contents) is some(saved) and saved.names_only_own_files() {
+    return saved
+  }
+
+  fail folder.error("{journal_path} (damaged)", :other)
+}
+
+fn Saved.names_only_own_files(self) -> Bool {
+  @pending.all(plan => is_own_file(plan.change.name) and is_spare(plan.change.spare))
+    and @stale_rows.all(name => is_own_file(name))
+}
+
+fn is_own_file(name: Str) -> Bool {
+  (billing.is_billing_name(name) or name == inventory.file_name) and not name.has('/')
+}
+
+fn is_spare(path: Str) -> Bool {
+  path.strip_prefix("{work_folder.name}/") is some(number) and number.to_u64() is not none
 }
 
 fn list_spares(folder: io.Folder) -> List<Text> {
-  names = folder.list_names(work_folder) catch io.Error { reason: :missing, .. } { return [] }
+  if not work_folder.exists(folder) { return [] }
+  names = folder.list_names(work_folder.name)
   names.filter(name => name.to_u64() is not none or file_trees.is_unfinished(name))
 }
 
 // This is what destroys the old files, so no change that has started may be pending.
 fn discard_spares(folder: io.Folder) {
   spares = list_spares(folder)
-  for name in spares { folder.remove("{work_folder}/{name}", durable: false) }
-  if not spares.is_empty() { folder.sync(work_folder) }
+  for name in spares { folder.remove("{work_folder.name}/{name}", durable: false) }
+  if not spares.is_empty() { folder.sync(work_folder.name) }
 }

@@ -2,9 +2,12 @@
 import file_details
 import sim
 import system { FileTime }
+import unix { FakeProcess, Process }
 import server/scenarios { read_file, run_command, write_file }
 import ./checksum
 import ./main
+
+with Process = FakeProcess.new()
 
 const command = "t --before 2020-01-01"
 const outdated = "SMS|2019-12-31|1\n"
@@ -117,6 +120,7 @@ test "a .expire is used only if it's root's, its folder's owner's or this user's
     give("t/a.cdr", user)
     give("t/sub/a.cdr", user)
     scenarios.main_host().edit_disk(disk => disk.user = user)
+    Process.own_user = user
     is_trusted = [0, folder_owner, user].has(work_owner)
     for outcome in [run_command("{command} -n"), run_command(command)] {
       expect outcome.exit_code == if is_trusted { 0 } else { 3 }

@@ -15,6 +15,7 @@ import ./report { Account, Report }
 import ./retention { Limit, Period }
 import ./sweep
 import ./tree
+import ./work_folder
 
 // Removes old records from the billing files (*.cdr) in a tree, by the dates inside them.
 data Options {
@@ -120,7 +121,7 @@ fn enforce(path: Path, rules: Frozen<Policy>, deletes_companions: Bool) -> u8 {
   var changed = List<(Text, Account)>()
   tree.walk(top, "", edit report, (folder, below, edit companions, edit findings) => {
     changes = sweep.enforce(folder, edit companions, edit findings)
-    if folder.exists(journal.work_folder) { changed.push((below, changes)) }
+    if work_folder.exists(folder) { changed.push((below, changes)) }
   })
 
   print(report)

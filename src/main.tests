@@ -1,7 +1,10 @@
 // These tests run the real main on a simulated machine.
 import file_details
 import sim
+import unix { FakeProcess, Process }
 import server/scenarios { CommandResult, read_file, run_command, write_file }
+
+with Process = FakeProcess.new()
 
 const command = "t --before 2020-01-01"
 const expired = "HDR|old\nSMS|2019-12-31|0.10\nDATA|2018-05-05|3\nCOUNT|2\nTOTAL|3.10\n"
@@ -413,6 +416,7 @@ fn access_after_run(before: Access, user: Int, group: Int, is_refused: Bool = fa
       Fs.group = group
     })
 
+    Process.own_user = user
     scenarios.wait(2h)
     outcome = run_command(command)
     if is_refused {

@@ -11,6 +11,7 @@ import ./report { Account, Report }
 import ./sieve { Summary }
 import ./stocktake { Corrections }
 import ./survey { Survey }
+import ./work_folder
 
 // Reports what `enforce` would, as far as reading can show it.
 pub fn preview(folder: io.Folder, edit companions: Companions, edit report: Report) {
@@ -54,6 +55,7 @@ pub fn enforce(folder: io.Folder, edit companions: Companions, edit report: Repo
     match e {
       io.Error(cause) => report.add_failure(cause)
       exchange.Unsettled(change) => report.problems.extend(change.problems(folder))
+      work_folder.Foreign(stranger) => fail stranger
     }
   }
 
@@ -94,7 +96,7 @@ fn expire_files(
 
     {
       if plan_change(folder, name, found, edit changes) is some(draft) { versions[name] = draft }
-    } catch e {
+    } catch io.Error(e) {
       report.add_failure(e)
     }
 

@@ -4,8 +4,8 @@ import ./billing
 import ./companions { Companions }
 import ./exchange
 import ./inventory
-import ./journal
 import ./report { Report }
+import ./work_folder
 
 // Calls `visit` with each folder and its path from the top of the tree. A failure is reported, and
 // the walk goes on. The caller locks `folder`. Each one below it is locked here, since another run
@@ -14,13 +14,19 @@ pub fn walk(
   folder: io.Folder,
   path: Str,
   edit report: Report,
-  visit: fn(io.Folder, Str, edit Companions, edit Report) fails io.Error | exchange.Unsettled,
+  visit: fn(
+    io.Folder,
+    Str,
+    edit Companions,
+    edit Report,
+  ) fails io.Error | exchange.Unsettled | work_folder.Foreign,
 ) {
   var companions = Companions.among([])
   visit(folder, path, edit companions, edit report) catch e {
     match e {
       io.Error(cause) => report.add_failure(cause)
       exchange.Unsettled(change) => report.problems.extend(change.problems(folder))
+      work_folder.Foreign(stranger) => report.problems.push(stranger.text())
     }
   }
 
@@ -30,7 +36,7 @@ pub fn walk(
   entries = folder.list() catch e { return report.add_failure(e) }
   for entry in entries {
     name = entry.name
-    if name == journal.work_folder or companions.deleted.has(name) { continue }
+    if name == work_folder.name or companions.deleted.has(name) { continue }
     if entry.stat.kind is :folder {
       {
         subfolder = folder.subfolder(name)

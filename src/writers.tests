@@ -1,8 +1,11 @@
 // These tests run the real main as various users, beside a sender that has a file open.
 import file_details
 import io
+import unix { FakeProcess, Process }
 import server/scenarios { HostProcess, read_file, run_command }
 import ./main
+
+with Process = FakeProcess.new()
 
 const command = "t --before 2020-01-01"
 const outdated = "SMS|2019-12-31|1\n"
@@ -47,7 +50,10 @@ fn Target.give_to(self, user: User) {
   })
 }
 
-fn User.log_in(self) { scenarios.main_host().edit_disk(disk => disk.user = @id) }
+fn User.log_in(self) {
+  scenarios.main_host().edit_disk(disk => disk.user = @id)
+  Process.own_user = @id
+}
 
 fn with_owned_tree(scene: fn()) {
   scenarios.run(main.main, autostart: false, other_programs: _ => sender(), () => {
