@@ -28,3 +28,32 @@ test "a file whose trimmed copy doesn't fit is listed under its own name" with s
     expect problems_in(run_command(command)) == ["t/a.cdr: the disk is full"]
   })
 }
+
+const max_calls = 600
+
+test "whichever call fails, a change that it stops is listed under its own name" with scenarios {
+  set_time_limit(300s)
+  run_as_written()
+  calls = each(0..=max_calls)
+  files: List<(Text, Text)> = [
+    ("t/a.cdr", outdated + retained),
+    ("t/b.cdr", outdated),
+    ("t/INVENTORY", "a.cdr|2|3||\nb.cdr|1|1||\n"),
+  ]
+
+  with_files(files, () => {
+    scenarios.main_host().edit_disk(disk => disk.failing_calls = [calls])
+    outcome = run_command(command)
+    if calls == max_calls {  // So no call was left out.
+      expect scenarios.main_host().edit_disk(disk => disk.failing_calls.size) == 1
+    }
+
+    problems = problems_in(outcome)
+    expect not problems.any(line => line.cut_text(".expire/").1?.get(0)?.is_digit() == true)
+    if not outcome.stdout.contains("Examined: 2 read") { return }
+    for path in ["t/a.cdr", "t/b.cdr"] {
+      is_changed = ["trim", "delete"].any(verb => outcome.stdout.contains("{verb} {path}: "))
+      expect problems.count(line => line.starts_with("{path}: ")) == 1 or is_changed
+    }
+  })
+}
