@@ -52,6 +52,7 @@ None.
 - A file that's open for writing is left for a later run. Where Linux won't say whether it is, a billing file or an inventory is never replaced or deleted, however old it is, and is reported as not finished if it needed changing.
 - An interrupted change to such a file is neither kept nor undone. Its whole folder is reported as not finished, until root or the file's owner runs the program on a local disk.
 - Trimming a file or updating an inventory needs a file system that can swap two files in one step. Elsewhere, as on NFS, it's reported as not finished.
+- Whatever stops a file's change is listed under that file's name. A failure that stops its whole folder has a line of its own too, which is usually for `.expire` or the journal.
 - Trimming a file needs room for its trimmed copy, and every change, even a deletion, needs a little for the journal. What there's no room for is reported as not finished.
 - If a delivery changes or brings back a file before the run has updated its inventory row, the row is left for the next run, and the file is reported as not finished. What was removed from it is still counted.
 - A changed file's missing row is flagged with that change, even after a crash, and not at later runs. That includes a row that a delivery takes away before the run has corrected it, unless the inventory is then reported as not finished.

@@ -4,7 +4,7 @@
 import bytes { Bytes }
 import file_trees
 import io
-import system { Disk }
+import system { Disk, FsError }
 import ./billing
 import ./companions { Companions }
 import ./exchange { Change }
@@ -52,7 +52,12 @@ pub fn recover(folder: io.Folder, edit report: Report) -> Journal {
 
   var journal = Journal { saved }, made = List<Plan>()
   for plan in saved.pending {
-    if plan.change.settle(folder) { made.push(plan) }
+    stands = plan.change.settle(folder) catch io.Error(e) {
+      report.add_failure(folder.error(plan.change.name, e.reason))
+      fail work_folder.error(folder, e)
+    }
+
+    if stands { made.push(plan) }
   }
 
   journal.record(folder, made)
@@ -81,6 +86,8 @@ pub fn Journal.plan(edit self, take plan: Plan) {
   @batch.push(plan)
 }
 
+pub fn Journal.planned(self) -> List<Text> { @batch.map(plan => plan.change.name) }
+
 pub fn Journal.is_batch_full(self) -> Bool { @draft_bytes >= batch_bytes }
 
 // Whether a draft of this size would leave room to write the batch down. A disk that doesn't say
@@ -90,14 +97,14 @@ pub fn Journal.has_room_for(self, folder: io.Folder, size: Int) -> Bool {
   free - size >= (@batch.size + 1) * entry_bytes
 }
 
-// Carries out the planned changes, and reports each. If this fails, the folder mustn't be changed
-// until `recover` has run.
+// Carries out the planned changes, reports those that were made, and returns why each other wasn't.
+// If this fails, the folder mustn't be changed until `recover` has run.
 pub fn Journal.commit(
   edit self,
   folder: io.Folder,
   edit companions: Companions,
   edit report: Report,
-) {
+) -> Map<Text, FsError> {
   // No file is touched until the drafts are synced, and the journal on the disk lists its change.
   claim before Change.start(change, _) {
     last io.Folder.sync_all(_, synced) returned _
@@ -116,12 +123,13 @@ pub fn Journal.commit(
       and any Change.settle(change) returned true { change.name == owner and change.draft is none }
   }
 
-  if @batch.is_empty() { return }
+  var refusals = Map<Text, FsError>()
+  if @batch.is_empty() { return refusals }
   var batch = replace(edit @batch, [])
   @draft_bytes = 0
   drafts = batch.filter(plan => plan.change.draft is not none).map(plan => plan.change.spare)
   {
-    folder.sync_all(drafts)
+    folder.sync_all(drafts) catch e { fail work_folder.error(folder, e) }
     @flag_missing_rows(folder, edit batch)
     @save(folder, Saved { ..@saved, pending: batch })
   } catch e {
@@ -134,7 +142,8 @@ pub fn Journal.commit(
     // This is what ties a companion's deletion to its billing file's.
     invariant every done in made { Change.settle(done.change) returned true }
 
-    if carry_out(folder, plan, edit report) { made.push(plan) }
+    refusal = carry_out(folder, plan) catch io.Error(e) { fail work_folder.error(folder, e) }
+    if refusal is some(reason) { refusals[plan.change.name] = reason } else { made.push(plan) }
   }
 
   @record(folder, made)
@@ -147,6 +156,7 @@ pub fn Journal.commit(
   }
 
   discard_spares(folder)
+  refusals
 }
 
 // This comes before the batch is written down, so that a crash can't part a change from its flag.
@@ -226,16 +236,16 @@ pub fn acknowledge(folder: io.Folder, reported: Account) {
   _ = folder.remove_folder_if_empty(work_folder.name)
 }
 
-fn carry_out(folder: io.Folder, plan: Plan, edit report: Report) -> Bool {
+// Returns none if the change was made, and otherwise why it wasn't.
+fn carry_out(folder: io.Folder, plan: Plan) -> FsError? {
   change = plan.change
-  var refusal = folder.error(change.name, :changed)
+  var refusal = FsError.changed
   if fingerprint.of_name(folder, change.name) == plan.seen {
-    change.start(folder) catch e { refusal = e }
-    if change.settle(folder) { return true }
+    change.start(folder) catch e { refusal = e.reason }
+    if change.settle(folder) { return none }
   }
 
-  report.add_failure(refusal)
-  false
+  refusal
 }
 
 // Ends the pending changes, of which these were made.
@@ -297,6 +307,11 @@ fn list_spares(folder: io.Folder) -> List<Text> {
 // This is what destroys the old files, so no change that has started may be pending.
 fn discard_spares(folder: io.Folder) {
   spares = list_spares(folder)
-  for name in spares { folder.remove("{work_folder.name}/{name}", durable: false) }
+  for name in spares {
+    folder.remove("{work_folder.name}/{name}", durable: false) catch e {
+      fail work_folder.error(folder, e)
+    }
+  }
+
   if not spares.is_empty() { folder.sync(work_folder.name) }
 }

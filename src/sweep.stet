@@ -91,19 +91,19 @@ fn expire_files(
     if found.sifted.verdict() is :trim { trimmed[name] = found.sifted.kept }
     if not found.sifted.flags.is_empty() { flagged.push(name) }
     if not changes.has_room_for(folder, found.checksum.size) {
-      changes.commit(folder, edit companions, edit report)
+      commit(folder, edit changes, edit companions, edit report)
     }
 
     {
       if plan_change(folder, name, found, edit changes) is some(draft) { versions[name] = draft }
     } catch io.Error(e) {
-      report.add_failure(e)
+      report.add_failure(folder.error(name, e.reason))
     }
 
-    if changes.is_batch_full() { changes.commit(folder, edit companions, edit report) }
+    if changes.is_batch_full() { commit(folder, edit changes, edit companions, edit report) }
   }
 
-  changes.commit(folder, edit companions, edit report)
+  commit(folder, edit changes, edit companions, edit report)
 
   files.save_index(folder)
 
@@ -113,6 +113,25 @@ fn expire_files(
   }
 
   update_inventory(folder, summaries, versions, edit changes, edit companions, edit report)
+}
+
+// Carries out the planned changes, and lists each one that isn't made under its own file's name.
+fn commit(
+  folder: io.Folder,
+  edit changes: Journal,
+  edit companions: Companions,
+  edit report: Report,
+) {
+  planned = changes.planned()
+  refusals = changes.commit(folder, edit companions, edit report) catch io.Error(e) {
+    for name in planned {
+      if not changes.changed.has(name) { report.add_failure(folder.error(name, e.reason)) }
+    }
+
+    fail e
+  }
+
+  for name, reason in refusals { report.add_failure(folder.error(name, reason)) }
 }
 
 // Returns the billing files' names. Their companions come from the same listing, so that no file
@@ -183,7 +202,10 @@ fn rewrite_inventory(
 
   name = inventory.file_name
   spare = changes.new_spare(folder)
-  folder.stage(name, revision.after, at: spare, durable: false)
+  folder.stage(name, revision.after, at: spare, durable: false) catch e {
+    fail folder.error(name, e.reason)
+  }
+
   change = Change {
     name,
     spare,
@@ -192,6 +214,6 @@ fn rewrite_inventory(
   }
 
   changes.plan(Plan { change, seen: revision.seen, account: none })
-  changes.commit(folder, edit companions, edit report)
+  commit(folder, edit changes, edit companions, edit report)
   if changes.changed.has(name) { revision.repeated } else { none }
 }

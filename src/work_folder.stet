@@ -31,3 +31,6 @@ pub fn make(folder: io.Folder, durable: Bool = true) {
   folder.make_folders(name, folder_mode, durable)
   if not exists(folder) { fail folder.error(name, :missing) }
 }
+
+// The same failure, of the whole folder. A spare's number would mean nothing in a report.
+pub fn error(folder: io.Folder, cause: io.Error) -> io.Error { folder.error(name, cause.reason) }
