@@ -1,5 +1,6 @@
 // These tests run the real main on a disk that's short of room, or that refuses a call.
 import server/scenarios { CommandResult, read_file, run_command, write_file }
+import ./helpers
 import ./main
 
 const command = "t --before 2020-01-01"
@@ -26,6 +27,37 @@ test "a file whose trimmed copy doesn't fit is listed under its own name" with s
   with_files([("t/a.cdr", outdated + retained.repeat(1000))], () => {
     set_free_bytes(5000)
     expect problems_in(run_command(command)) == ["t/a.cdr: the disk is full"]
+  })
+}
+
+// Three expired records for each day, so that a file's removals take a lot of room in the journal.
+fn outdated_days(days: Int) -> Text {
+  var text = ""
+  for day in 0..days {
+    date = helpers.day("2019-01-01").plus_days(day) else panic("that's within the calendar")
+    for kind in ["SMS", "VOICE", "DATA"] { text += "{kind}|{date}|1\n" }
+  }
+
+  text
+}
+
+test "a folder is cleared even if the disk can't hold a journal of all its files" with scenarios {
+  set_time_limit(120s)
+  year = outdated_days(365)
+  with_files(List.filled_by(20, number => ("t/{number}.cdr", year)), () => {
+    set_free_bytes(100_000)
+    outcome = run_command(command)
+    expect outcome.exit_code == 0 and outcome.stdout.contains("0 kept + 21900 removed")
+  })
+}
+
+test "a trim that needs the room of a later deletion is made by the same run" with scenarios {
+  kept = retained.repeat(1000)
+  with_files([("t/a.cdr", outdated + kept), ("t/b.cdr", outdated.repeat(1000))], () => {
+    set_free_bytes(5000)
+    outcome = run_command(command)
+    expect outcome.exit_code == 0 and outcome.stdout.contains("Examined: 2 read")
+    expect read_file("t/a.cdr") == kept
   })
 }
 
