@@ -1,4 +1,5 @@
 // These tests run the real main on a disk that's short of room, or that refuses a call.
+import sim
 import server/scenarios { CommandResult, read_file, run_command, write_file }
 import ./helpers
 import ./main
@@ -58,6 +59,94 @@ test "a trim that needs the room of a later deletion is made by the same run" wi
     outcome = run_command(command)
     expect outcome.exit_code == 0 and outcome.stdout.contains("Examined: 2 read")
     expect read_file("t/a.cdr") == kept
+  })
+}
+
+// A file with no records to keep is deleted.
+data Shape { expired_days: u8, kept_lines: u8 }
+type Shapes = List<Shape> where it.size <= 8
+
+fn Shape.kept(self) -> Text { retained.repeat(Int(@kept_lines) * 4) }
+fn Shape.contents(self) -> Text { outdated_days(Int(@expired_days) + 1) + @kept() }
+
+fn Shape.change(self, path: Str) -> Text {
+  removed = "{path}: {3 * (Int(@expired_days) + 1)} removed"
+  if @kept_lines == 0 {
+    "  delete {removed}\n"
+  } else {
+    "  trim {removed}, {Int(@kept_lines) * 4} kept\n"
+  }
+}
+
+// Checks that the file is whole, either as it was or as it should be.
+fn Shape.is_changed(self, path: Str) -> Bool {
+  if read_file(path) == @contents() { return false }
+  expect read_file(path) == if @kept_lines == 0 { none } else { some(@kept()) }
+  true
+}
+
+fn with_shapes(shapes: [Shape], free: Int, scene: fn()) {
+  with_files(List.filled_by(shapes.size, at => ("t/{at}.cdr", shapes[at].contents())), () => {
+    write_file("t/notes.txt", "")
+    set_free_bytes(free)
+    scene()
+  })
+}
+
+test "a change is made and reported, unless it doesn't fit by itself" (shapes: Shapes, room: u8)
+    with scenarios {
+  set_time_limit(120s)
+  with_shapes(shapes, Int(room) * each(8, 200), () => {
+    outcome = run_command(command)
+    free = scenarios.main_host().edit_disk(disk => disk.free_bytes)
+    var left = List<Text>(), most_days = 0
+    for at, shape in shapes {
+      is_changed = shape.is_changed("t/{at}.cdr")
+      expect outcome.stdout.count(shape.change("t/{at}.cdr")) == if is_changed { 1 } else { 0 }
+      if is_changed { most_days = max(most_days, Int(shape.expired_days) + 1) }
+      if not is_changed { left.push("t/{at}.cdr: the disk is full") }
+    }
+
+    // There are two copies of the journal, and a day's removals take under 45 bytes in each.
+    for at, shape in shapes {
+      if shape.is_changed("t/{at}.cdr") { continue }
+      journals = 45 * 2 * (most_days + Int(shape.expired_days) + 1) + 150 * shapes.size + 400
+      expect shape.kept().size + journals > free
+    }
+
+    expect problems_in(outcome) == left and outcome.exit_code == if left.is_empty() { 0 } else { 3 }
+    expect outcome.stdout.contains("Examined: {shapes.size} read")
+    expect not scenarios.main_host().edit_disk(disk => disk.is_folder("t/.expire"))
+  })
+}
+
+test "after a crash on a nearly full disk, the next run finishes and reports" with scenarios {
+  set_time_limit(300s)
+  shapes = [1, 0, 1].map(kept_lines => Shape { expired_days: 20, kept_lines: u8(kept_lines) })
+  with_shapes(shapes, 2000, () => {
+    first = simulate(() => run_command(command))
+    for at, shape in shapes { _ = shape.is_changed("t/{at}.cdr") }
+    second = run_command(command)
+    expect second.exit_code == 0
+    for at, shape in shapes {
+      expect shape.is_changed("t/{at}.cdr")
+      expect (first.stdout + second.stdout).contains(shape.change("t/{at}.cdr"))
+    }
+  })
+}
+
+test "a change is reported even if others fill the disk once it has started" with scenarios {
+  set_time_limit(300s)
+  run_as_written()
+  operation = each(1..=max_calls)
+  shapes = [1, 0].map(kept_lines => Shape { expired_days: 0, kept_lines: u8(kept_lines) })
+  with_shapes(shapes, 1_000_000, () => {
+    (outcome, meddled) =
+      sim.pause_at_file_operation(operation, 1m, () => run_command(command), _ => set_free_bytes(0))
+    if operation == max_calls { expect meddled is none }  // So no operation was left out.
+    for at, shape in shapes {
+      expect shape.is_changed("t/{at}.cdr") == outcome.stdout.contains(shape.change("t/{at}.cdr"))
+    }
   })
 }
 
