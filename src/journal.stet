@@ -16,6 +16,10 @@ import ./work_folder
 
 const journal_path = ".expire/journal"
 
+// The journal as it will be once a batch has been made. It's written before any file is touched, so
+// that a full disk can't keep a change from being recorded. Other spares are numbered from 1.
+const next_path = ".expire/0"
+
 // Changes share their syncs, until their drafts take up this much of the disk.
 const batch_bytes = 256 << 20
 
@@ -128,13 +132,16 @@ pub fn Journal.commit(
   var batch = replace(edit @batch, [])
   @draft_bytes = 0
   drafts = batch.filter(plan => plan.change.draft is not none).map(plan => plan.change.spare)
-  {
+  next = {
     folder.sync_all(drafts) catch e { fail work_folder.error(folder, e) }
     @flag_missing_rows(folder, edit batch)
     @save(folder, Saved { ..@saved, pending: batch })
+    @stage_next(folder) catch e { fail work_folder.error(folder, e) }
   } catch e {
     discard_spares(folder)  // They're all still drafts, and may be what has filled the disk.
-    fail e
+    if e.reason is not :full { fail e }
+    if not @saved.pending.is_empty() { @record(folder, []) }
+    return Map.of(batch, plan => (plan.change.name, FsError.full))
   }
 
   var made = List<Plan>()
@@ -146,7 +153,7 @@ pub fn Journal.commit(
     if refusal is some(reason) { refusals[plan.change.name] = reason } else { made.push(plan) }
   }
 
-  @record(folder, made)
+  @record(folder, made, if refusals.is_empty() { next } else { none })
   for plan in made {
     @changed.add(plan.change.name)
     if plan.account is some(account) { report.account.add(account) }
@@ -248,19 +255,43 @@ fn carry_out(folder: io.Folder, plan: Plan) -> FsError? {
   refusal
 }
 
-// Ends the pending changes, of which these were made.
-fn Journal.record(edit self, folder: io.Folder, made: [Plan]) {
-  folder.sync(work_folder.name)
-  folder.sync()
-
-  var next = Saved { ..@saved, pending: [] }
+// What the journal becomes if these are the pending changes that were made.
+fn Saved.after(self, made: [Plan]) -> Saved {
+  var next = Saved { unreported: @unreported, stale_rows: @stale_rows }
   for plan in made {
     account = plan.account else continue
     next.unreported.add(account)
     next.stale_rows.add(plan.change.name)
   }
 
-  @save(folder, next)
+  next
+}
+
+fn Journal.stage_next(self, folder: io.Folder) -> Saved {
+  next = @saved.after(@saved.pending)
+  folder.stage(journal_path, bytes.encode(next), at: next_path, durable: false)
+  folder.sync(next_path)
+  next
+}
+
+// Ends the pending changes, of which these were made. `staged` is what's at `next_path`, if that's
+// how they turned out. Otherwise that file only gives up its room.
+fn Journal.record(edit self, folder: io.Folder, made: [Plan], take staged: Saved? = none) {
+  folder.sync(work_folder.name)
+  folder.sync()
+  if @saved.pending.is_empty() { return }
+
+  if take staged is some(next) {
+    folder.rename(next_path, journal_path) catch e { fail work_folder.error(folder, e) }
+    @saved = next
+    return
+  }
+
+  folder.remove(next_path, durable: false) catch e { fail work_folder.error(folder, e) }
+  next = @saved.after(made)
+  if next != Saved {} { return @save(folder, next) }
+  folder.remove(journal_path)  // There may never have been room for a second one.
+  @saved = next
 }
 
 fn Journal.save(edit self, folder: io.Folder, take next: Saved) {
