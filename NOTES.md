@@ -22,6 +22,7 @@ None.
 12. A run whose options or policy are refused changes nothing.
 13. A companion is deleted only if its billing file has been, by the same run, and only with `--delete-companions`. It has at most 4,096 bytes, no `|`, and no byte below 32 except tab, CR and LF.
 14. A `.expire` that isn't root's, its folder's owner's or the running user's is left alone, with that folder's files. No journal acts on another folder's file.
+15. A change is left for lack of room only if it doesn't fit by itself, beside the run's journals. No change starts until there's room to record it.
 
 ## Other rules
 - Billing files and inventories have the formats that README.md gives.
@@ -53,7 +54,7 @@ None.
 - An interrupted change to such a file is neither kept nor undone. Its whole folder is reported as not finished, until root or the file's owner runs the program on a local disk.
 - Trimming a file or updating an inventory needs a file system that can swap two files in one step. Elsewhere, as on NFS, it's reported as not finished.
 - Whatever stops a file's change is listed under that file's name. A failure that stops its whole folder has a line of its own too, which is usually for `.expire` or the journal.
-- Trimming a file needs room for its trimmed copy, and every change, even a deletion, needs a little for the journal. What there's no room for is reported as not finished.
+- A change that only fits once later ones in its folder have freed room is made after them, and is listed there. The dry run's order then differs.
 - If a delivery changes or brings back a file before the run has updated its inventory row, the row is left for the next run, and the file is reported as not finished. What was removed from it is still counted.
 - A changed file's missing row is flagged with that change, even after a crash, and not at later runs. That includes a row that a delivery takes away before the run has corrected it, unless the inventory is then reported as not finished.
 - An inventory that's a symbolic link, isn't a regular file or may not be read gives no such flag, then or later, and is reported as not finished. If the disk fails to read one, its folder's changes wait for a later run, so that no flag is missed.

@@ -138,6 +138,11 @@ Those rules have limits:
 - The mode of a `.expire` that's already there isn't checked or changed. If an older version made it under a umask such as 002, run `chmod -R go-w` on it.
 - Anyone who can add files to a folder can hold up its expiry by making a `.expire`. So does a run by one sender in a shared folder. Each run lists it until it's removed, or given to root if you trust what's in it.
 
+On a nearly full disk, under a quota or with few inodes left, changes are made in smaller batches. One that still doesn't fit is tried again after the rest of its folder, and then listed under "Not finished", as in `t/a.cdr: the disk is full`. The limits are:
+- A trim needs room for its trimmed copy, and an inventory for its new one. Every change, even a deletion, needs room for `.expire` and two copies of the journal. So a disk with no room at all can't be cleared.
+- A journal grows by about 70 bytes for each changed file, and stays until the report is printed. So changes that free little may take several runs. So may a change that needs the room which a later folder frees.
+- A run finds out what fits by trying it, so it may fill the disk for a moment.
+
 On one core, trimming a 5 GB file of 80 million records took 18 s and 13 MB of memory. A folder of 100,000 small files took 7 s and 112 MB, and 0.2 s once they were in the index. Deleting 100,000 small files and their 200,000 companions from one folder took 14 s and 163 MB. Trimming 80 million records under holds on 10,000 values took 58 s and 14 MB. Holds on 10,000 values took 1.0 to 1.5 times as long as holds on ten, depending on how many more records they held. HOLD lines that share a value, or have `*`, are tried one by one.
 
 ## What's proved, and what isn't
@@ -173,6 +178,7 @@ Only tested:
 - That a dry run lists what the real run can't finish, on drawn folders with links, open or unreadable files, other users' files, joined rows and damaged journals.
 - Planted journals, and another user's `.expire` appearing at each point of a run.
 - Surviving kills, power cuts, full or failing disks and overlapping runs, on a simulated machine. Deliveries append, overwrite or rename, at each point of a run, and between a crash and the next run. The policy changes then too.
+- That a change is left only if it doesn't fit by itself, on drawn folders and free space. Quotas and a shortage of inodes are faked by a tracer, and no disk is really filled.
 - Owners, groups, modes, ACLs, links, pipes, open writers, large files and a report that can't be synced, on a real file system. A run by a user other than root is only simulated.
 
 Checked at run time: a billing file or an inventory is discarded only if it still has the size and checksum that it had when it was read. A companion has no such check, so one that a sender starts to write just as it's deleted is lost.

@@ -4,7 +4,7 @@
 import bytes { Bytes }
 import file_trees
 import io
-import system { Disk, FsError }
+import system { FsError }
 import ./billing
 import ./companions { Companions }
 import ./exchange { Change }
@@ -23,9 +23,6 @@ const next_path = ".expire/0"
 // Changes share their syncs, until their drafts take up this much of the disk.
 const batch_bytes = 256 << 20
 
-// This is roughly what a change needs in the journal.
-const entry_bytes = 4096
-
 // `seen` is the file's fingerprint from before it was read. `account` is what to report, and is
 // none for a change to the inventory.
 pub data Plan { change: Change, seen: Fingerprint, account: Account? }
@@ -38,6 +35,13 @@ data Saved {
 
 Saved is Bytes { is_saved = true }
 
+// The room that one change takes, in bytes. A deletion has no draft, not even an empty one.
+data Need { draft: Int, entry: Int }
+
+fn Plan.need(self) -> Need {
+  Need { draft: @change.draft?.size else -1, entry: bytes.encode(Saved { pending: [self] }).size }
+}
+
 pub type Journal {
   pub readonly changed: Set<Text> = Set(),  // This run has changed and reported these files.
   rowless: Set<Text> = Set(),  // This run has flagged these for having no inventory row.
@@ -45,6 +49,7 @@ pub type Journal {
   batch: List<Plan> = [],
   draft_bytes: Int = 0,
   spares: Int = 0,
+  too_much: List<Need> = [],  // Each failed to fit by itself, and nothing has been changed since.
 }
 
 // Settles whatever an earlier run left pending, and adds what that run didn't report to `report`.
@@ -92,14 +97,9 @@ pub fn Journal.plan(edit self, take plan: Plan) {
 
 pub fn Journal.planned(self) -> List<Text> { @batch.map(plan => plan.change.name) }
 
-pub fn Journal.is_batch_full(self) -> Bool { @draft_bytes >= batch_bytes }
+pub fn Journal.batch_size(self) -> Int { @batch.size }
 
-// Whether a draft of this size would leave room to write the batch down. A disk that doesn't say
-// is taken to have room.
-pub fn Journal.has_room_for(self, folder: io.Folder, size: Int) -> Bool {
-  :ok(free) = Disk.free_space(folder.handle) else return true
-  free - size >= (@batch.size + 1) * entry_bytes
-}
+pub fn Journal.is_batch_full(self) -> Bool { @draft_bytes >= batch_bytes }
 
 // Carries out the planned changes, reports those that were made, and returns why each other wasn't.
 // If this fails, the folder mustn't be changed until `recover` has run.
@@ -133,6 +133,7 @@ pub fn Journal.commit(
   @draft_bytes = 0
   drafts = batch.filter(plan => plan.change.draft is not none).map(plan => plan.change.spare)
   next = {
+    if @is_hopeless(batch) { fail folder.error(journal_path, :full) }
     folder.sync_all(drafts) catch e { fail work_folder.error(folder, e) }
     @flag_missing_rows(folder, edit batch)
     @save(folder, Saved { ..@saved, pending: batch })
@@ -141,6 +142,7 @@ pub fn Journal.commit(
     discard_spares(folder)  // They're all still drafts, and may be what has filled the disk.
     if e.reason is not :full { fail e }
     if not @saved.pending.is_empty() { @record(folder, []) }
+    if batch is [only] and not @is_hopeless(batch) { @too_much.push(only.need()) }
     return Map.of(batch, plan => (plan.change.name, FsError.full))
   }
 
@@ -154,6 +156,7 @@ pub fn Journal.commit(
   }
 
   @record(folder, made, if refusals.is_empty() { next } else { none })
+  @too_much.clear()
   for plan in made {
     @changed.add(plan.change.name)
     if plan.account is some(account) { report.account.add(account) }
@@ -166,11 +169,19 @@ pub fn Journal.commit(
   refusals
 }
 
+// Without this, a large folder on a full disk would write its whole journal again for every file.
+fn Journal.is_hopeless(self, batch: [Plan]) -> Bool {
+  [only] = batch else return false
+  need = only.need()
+  @too_much.any(known => known.draft <= need.draft and known.entry <= need.entry)
+}
+
 // This comes before the batch is written down, so that a crash can't part a change from its flag.
 fn Journal.flag_missing_rows(edit self, folder: io.Folder, edit batch: [Plan]) {
   if batch.all(plan => plan.account is none) { return }
   listed = stocktake.row_counts(folder) else return
   for edit plan in batch {
+    _ = @rowless.swap_remove(plan.change.name)  // It may have been in a batch that didn't fit.
     if listed.has(plan.change.name) { continue }
     edit account = plan.account else continue
     account.flag_rows([folder.name_of(plan.change.name)], :missing)

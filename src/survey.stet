@@ -12,6 +12,7 @@ pub type Survey {
   pub readonly kept: Map<Text, Summary> = Map(),
   old_index: Index,
   new_index: Index,
+  expired: Set<Text> = Set(),  // These are read again if their batch doesn't fit.
 }
 
 pub fn Survey.new(folder: io.Folder, rules: Policy) -> Survey {
@@ -44,12 +45,13 @@ pub fn Survey.find_expired(
     return none
   }
 
-  report.files_read += 1
+  if not @expired.has(name) { report.files_read += 1 }
   if found.sifted.verdict() is :keep {
     @keep(name, found, edit report)
     return none
   }
 
+  @expired.add(name)
   obstacle = found.state.obstacle() else return found
   report.problems.push("{found.file.name}: {obstacle}")
   report.account.add(Account.of_unfinished_file(found.file.name, found.sifted))

@@ -1,5 +1,6 @@
 // Applies the age limit to one folder.
 import io
+import ./backlog { Backlog }
 import ./billing
 import ./checksum { Checksum }
 import ./companions { Companions }
@@ -50,7 +51,7 @@ pub fn preview(folder: io.Folder, edit companions: Companions, edit report: Repo
 
 // Returns the changes to acknowledge once the report has been printed.
 pub fn enforce(folder: io.Folder, edit companions: Companions, edit report: Report) -> Account {
-  var changes = journal.recover(folder, edit report), flagged = List<Text>()
+  var changes = journal.recover(folder, edit report), flagged = Set<Text>()
   expire_files(folder, edit changes, edit flagged, edit companions, edit report) catch e {
     match e {
       io.Error(cause) => report.add_failure(cause)
@@ -80,31 +81,42 @@ fn flag_unfinished(folder: io.Folder, name: Str, edit report: Report) {
 fn expire_files(
   folder: io.Folder,
   edit changes: Journal,
-  edit flagged: List<Text>,
+  edit flagged: Set<Text>,
   edit companions: Companions,
   edit report: Report,
 ) {
   var files = Survey(folder, report.rules), trimmed = Map<Text, Summary>()
   var versions = stocktake.versions_of(folder, changes.stale_rows())
-  for name in list_files(folder, report, edit companions) {
-    found = files.find_expired(folder, name, edit report) else continue
-    if found.sifted.verdict() is :trim { trimmed[name] = found.sifted.kept }
-    if not found.sifted.flags.is_empty() { flagged.push(name) }
-    if not changes.has_room_for(folder, found.checksum.size) {
-      commit(folder, edit changes, edit companions, edit report)
+  var backlog = Backlog(list_files(folder, report, edit companions))
+  loop {
+    while changes.batch_size() < backlog.batch_limit and not changes.is_batch_full() {
+      name = backlog.next() else break
+      found = files.find_expired(folder, name, edit report) else {
+        _ = flagged.swap_remove(name)  // If this was a second look, it has reported the flags.
+        continue
+      }
+
+      if found.sifted.verdict() is :trim { trimmed[name] = found.sifted.kept }
+      if not found.sifted.flags.is_empty() { flagged.add(name) }
+      {
+        if plan_change(folder, name, found, edit changes) is some(draft) { versions[name] = draft }
+      } catch io.Error(e) {
+        if e.reason is :full {
+          backlog.put_back([name], changes.batch_size() + 1)
+        } else {
+          report.add_failure(folder.error(name, e.reason))
+        }
+      }
     }
 
-    {
-      if plan_change(folder, name, found, edit changes) is some(draft) { versions[name] = draft }
-    } catch io.Error(e) {
-      report.add_failure(folder.error(name, e.reason))
-    }
-
-    if changes.is_batch_full() { commit(folder, edit changes, edit companions, edit report) }
+    size = changes.batch_size()
+    if size == 0 { break }
+    crowded_out = commit(folder, edit changes, edit companions, edit report)
+    if crowded_out.size < size { backlog.note_progress(size) }
+    if not crowded_out.is_empty() { backlog.put_back(crowded_out, size) }
   }
 
-  commit(folder, edit changes, edit companions, edit report)
-
+  for name in backlog.misfits { report.add_failure(folder.error(name, :full)) }
   files.save_index(folder)
 
   var summaries = copy files.kept
@@ -116,12 +128,13 @@ fn expire_files(
 }
 
 // Carries out the planned changes, and lists each one that isn't made under its own file's name.
+// Those that had no room are returned instead.
 fn commit(
   folder: io.Folder,
   edit changes: Journal,
   edit companions: Companions,
   edit report: Report,
-) {
+) -> List<Text> {
   planned = changes.planned()
   refusals = changes.commit(folder, edit companions, edit report) catch io.Error(e) {
     for name in planned {
@@ -131,7 +144,11 @@ fn commit(
     fail e
   }
 
-  for name, reason in refusals { report.add_failure(folder.error(name, reason)) }
+  for name, reason in refusals {
+    if reason is not :full { report.add_failure(folder.error(name, reason)) }
+  }
+
+  refusals.filter((_, reason) => reason is :full).keys()
 }
 
 // Returns the billing files' names. Their companions come from the same listing, so that no file
@@ -214,6 +231,7 @@ fn rewrite_inventory(
   }
 
   changes.plan(Plan { change, seen: revision.seen, account: none })
-  commit(folder, edit changes, edit companions, edit report)
+  crowded_out = commit(folder, edit changes, edit companions, edit report)
+  if not crowded_out.is_empty() { fail folder.error(name, :full) }
   if changes.changed.has(name) { revision.repeated } else { none }
 }
