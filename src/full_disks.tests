@@ -150,6 +150,30 @@ test "a change is reported even if others fill the disk once it has started" wit
   })
 }
 
+// Returns what two runs in a row list. Only files that have come to rest get into an index.
+fn problems_beside_kept_files(free: Int, is_indexed: Bool) -> List<List<Text>> {
+  var files: List<(Text, Text)> = [("t/INVENTORY", "a.cdr|1|1||\n" + "lost.cdr|1|1||\n".repeat(40))]
+  for number in 0..10 { files.push(("t/kept{number}.cdr", retained)) }
+  var problems = List<List<Text>>()
+  with_files(
+    files + [("t/a.cdr", outdated), ("t/sub/b.cdr", outdated + retained.repeat(40))],
+    () => {
+      if is_indexed { scenarios.wait(5s) }
+      set_free_bytes(free)
+      for _ in 0..2 { problems.push(problems_in(run_command(command))) }
+    },
+  )
+
+  problems
+}
+
+test "an index never takes the room that a change needs" with scenarios {
+  set_time_limit(120s)
+  free = 50 * each(0..40)
+  expect problems_beside_kept_files(free, is_indexed: true)
+    == problems_beside_kept_files(free, is_indexed: false)
+}
+
 const max_calls = 600
 
 test "whichever call fails, a change that it stops is listed under its own name" with scenarios {
