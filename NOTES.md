@@ -54,6 +54,7 @@ None.
 - An interrupted change to such a file is neither kept nor undone. Its whole folder is reported as not finished, until root or the file's owner runs the program on a local disk.
 - Trimming a file or updating an inventory needs a file system that can swap two files in one step. Elsewhere, as on NFS, it's reported as not finished.
 - Whatever stops a file's change is listed under that file's name. A failure that stops its whole folder has a line of its own too, which is usually for `.expire` or the journal.
+- An index that gains files is saved only at the end of a run, and not at all if anything was left for lack of room. The next run then reads those files again.
 - A change that only fits once later ones in its folder have freed room is made after them, and is listed there. The dry run's order then differs.
 - If a delivery changes or brings back a file before the run has updated its inventory row, the row is left for the next run, and the file is reported as not finished. What was removed from it is still counted.
 - A changed file's missing row is flagged with that change, even after a crash, and not at later runs. That includes a row that a delivery takes away before the run has corrected it, unless the inventory is then reported as not finished.

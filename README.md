@@ -141,6 +141,7 @@ Those rules have limits:
 On a nearly full disk, under a quota or with few inodes left, changes are made in smaller batches. One that still doesn't fit is tried again after the rest of its folder, and then listed under "Not finished", as in `t/a.cdr: the disk is full`. The limits are:
 - A trim needs room for its trimmed copy, and an inventory for its new one. Every change, even a deletion, needs room for `.expire` and two copies of the journal. So a disk with no room at all can't be cleared.
 - A journal grows by about 70 bytes for each changed file, and stays until the report is printed. So changes that free little may take several runs. So may a change that needs the room which a later folder frees.
+- An index grows only after a run's changes, and only if they all had room. But one that's already there isn't removed to make room. Any `.expire/index` may be deleted by hand.
 - A run finds out what fits by trying it, so it may fill the disk for a moment.
 
 On one core, trimming a 5 GB file of 80 million records took 18 s and 13 MB of memory. A folder of 100,000 small files took 7 s and 112 MB, and 0.2 s once they were in the index. Deleting 100,000 small files and their 200,000 companions from one folder took 14 s and 163 MB. Trimming 80 million records under holds on 10,000 values took 58 s and 14 MB. Holds on 10,000 values took 1.0 to 1.5 times as long as holds on ten, depending on how many more records they held. HOLD lines that share a value, or have `*`, are tried one by one.

@@ -71,14 +71,17 @@ pub fn load(folder: io.Folder) -> Index {
   decode(contents) else Index {}
 }
 
-// The checksum stands in for a sync: what a power cut garbles is ignored.
-pub fn Index.save(self, folder: io.Folder) {
+// Takes what `encode` returned. Its checksum stands in for a sync: what a power cut garbles is
+// ignored.
+pub fn save(folder: io.Folder, encoded: [u8]) {
   work_folder.make(folder, durable: false)
-  if @files.is_empty() { return folder.remove(index_path) }
-  folder.save(index_path, @encode(), work_folder.file_mode, durable: false)
+  if encoded.is_empty() { return folder.remove(index_path) }
+  folder.save(index_path, encoded, work_folder.file_mode, durable: false)
 }
 
-fn Index.encode(self) -> List<u8> {
+// An index of no files has no bytes.
+pub fn Index.encode(self) -> List<u8> {
+  if @files.is_empty() { return [] }
   body = bytes.encode(self)
   concat([xxh.xxh64(body, reading_version).le_bytes(), body])
 }

@@ -8,6 +8,7 @@ import time { Date }
 import unix { FileInfo }
 import zone
 import ./companions { Companions }
+import ./index
 import ./journal
 import ./policy { Policy }
 import ./policy_file
@@ -118,10 +119,11 @@ fn enforce(path: Path, rules: Frozen<Policy>, deletes_companions: Bool) -> u8 {
   top = io.Folder.open_to_edit(path)
   _lock = top.lock()
   var report = Report { rules, is_dry_run: false, deletes_companions }
-  var changed = List<(Text, Account)>()
+  var changed = List<(Text, Account)>(), indexes = List<(Text, List<u8>)>()
   tree.walk(top, "", edit report, (folder, below, edit companions, edit findings) => {
-    changes = sweep.enforce(folder, edit companions, edit findings)
-    if work_folder.exists(folder) { changed.push((below, changes)) }
+    rest = sweep.enforce(folder, edit companions, edit findings)
+    if work_folder.exists(folder) { changed.push((below, rest.to_acknowledge)) }
+    if rest.index_to_save is some(encoded) { indexes.push((below, encoded)) }
   })
 
   print(report)
@@ -131,19 +133,27 @@ fn enforce(path: Path, rules: Frozen<Policy>, deletes_companions: Bool) -> u8 {
 
   var exit_code = report.exit_code()
   for (below, changes) in changed {
-    acknowledge(top, below, changes) catch e {
+    revisit(top, below, folder => journal.acknowledge(folder, changes)) catch e {
       exit_code = io.report(3, "expire: the next run may report some of these changes again: {e}")
+    }
+  }
+
+  // The next run will need what room there is.
+  if report.ran_out_of_room { return exit_code }
+  for (below, encoded) in indexes {
+    revisit(top, below, folder => index.save(folder, encoded)) catch e {
+      Log.line("expire: couldn't save an index: {e}")
     }
   }
 
   exit_code
 }
 
-fn acknowledge(top: io.Folder, below: Str, changes: Account) {
-  if below.is_empty() { return journal.acknowledge(top, changes) }
+fn revisit(top: io.Folder, below: Str, visit: fn(io.Folder) fails io.Error | work_folder.Foreign) {
+  if below.is_empty() { return visit(top) }
   folder = top.subfolder(below)
   _lock = folder.lock()
-  journal.acknowledge(folder, changes)
+  visit(folder)
 }
 
 fn run(path: Path, rules: Frozen<Policy>, deletes_companions: Bool, is_dry_run: Bool) -> u8 {

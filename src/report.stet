@@ -145,9 +145,13 @@ pub data Report {
   files_skipped: Int = 0,     // The index vouched for these.
   other_files: Int = 0,       // These aren't billing files.
   problems: List<Text> = [],  // Expired records may remain in these places.
+  ran_out_of_room: Bool = false,
 }
 
-pub fn Report.add_failure(edit self, failure: io.Error) { @problems.push(failure.unquoted()) }
+pub fn Report.add_failure(edit self, failure: io.Error) {
+  @problems.push(failure.unquoted())
+  if failure.reason is :full { @ran_out_of_room = true }
+}
 
 pub fn Report.text(self) -> Text {
   claim lists(result, @account.flags) and lists(result, @problems)

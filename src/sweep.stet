@@ -49,10 +49,20 @@ pub fn preview(folder: io.Folder, edit companions: Companions, edit report: Repo
   report.account.flag_rows(revision.repeated.map(name => folder.name_of(name)), :repeated)
 }
 
-// Returns the changes to acknowledge once the report has been printed.
-pub fn enforce(folder: io.Folder, edit companions: Companions, edit report: Report) -> Account {
+// What's left to do in a folder once the report has been printed.
+pub data Remainder { to_acknowledge: Account, index_to_save: List<u8>? }
+
+pub fn enforce(folder: io.Folder, edit companions: Companions, edit report: Report) -> Remainder {
   var changes = journal.recover(folder, edit report), flagged = Set<Text>()
-  expire_files(folder, edit changes, edit flagged, edit companions, edit report) catch e {
+  var index_to_save: List<u8>? = none
+  expire_files(
+    folder,
+    edit changes,
+    edit flagged,
+    edit index_to_save,
+    edit companions,
+    edit report,
+  ) catch e {
     match e {
       io.Error(cause) => report.add_failure(cause)
       exchange.Unsettled(change) => report.problems.extend(change.problems(folder))
@@ -68,7 +78,7 @@ pub fn enforce(folder: io.Folder, edit companions: Companions, edit report: Repo
     if not changes.changed.has(name) { flag_unfinished(folder, name, edit report) }
   }
 
-  changes.unreported()
+  Remainder { to_acknowledge: changes.unreported(), index_to_save }
 }
 
 // The file is read again, since a delivery or a half-finished change may have moved its lines.
@@ -82,6 +92,7 @@ fn expire_files(
   folder: io.Folder,
   edit changes: Journal,
   edit flagged: Set<Text>,
+  edit index_to_save: List<u8>?,
   edit companions: Companions,
   edit report: Report,
 ) {
@@ -117,7 +128,7 @@ fn expire_files(
   }
 
   for name in backlog.misfits { report.add_failure(folder.error(name, :full)) }
-  files.save_index(folder)
+  index_to_save = files.save_index(folder)
 
   var summaries = copy files.kept
   for name in changes.changed {
