@@ -150,6 +150,25 @@ test "a change is reported even if others fill the disk once it has started" wit
   })
 }
 
+test "a change that doesn't fit holds up no smaller one" with scenarios {
+  // Either its removals or its draft leave no room for the journal.
+  large = each(outdated_days(100), outdated + retained.repeat(110))
+  with_files([("t/a.cdr", large), ("t/b.cdr", outdated_days(2) + retained)], () => {
+    set_free_bytes(2000)
+    expect problems_in(run_command(command)) == ["t/a.cdr: the disk is full"]
+    expect read_file("t/a.cdr") == large and read_file("t/b.cdr") == retained
+  })
+}
+
+test "a disk with no room isn't tried again for every file" with scenarios {
+  with_files(List.filled_by(200, number => ("t/{100 + number}.cdr", outdated)), () => {
+    set_free_bytes(0)
+    before = scenarios.main_host().edit_disk(disk => disk.changes_tried)
+    expect problems_in(run_command(command)).size == 200
+    expect scenarios.main_host().edit_disk(disk => disk.changes_tried) - before < 100
+  })
+}
+
 // Returns what two runs in a row list. Only files that have come to rest get into an index.
 fn problems_beside_kept_files(free: Int, is_indexed: Bool) -> List<List<Text>> {
   var files: List<(Text, Text)> = [("t/INVENTORY", "a.cdr|1|1||\n" + "lost.cdr|1|1||\n".repeat(40))]
