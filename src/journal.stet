@@ -293,7 +293,11 @@ fn Journal.record(edit self, folder: io.Folder, made: [Plan], take staged: Saved
   if @saved.pending.is_empty() { return }
 
   if take staged is some(next) {
-    folder.rename(next_path, journal_path) catch e { fail work_folder.error(folder, e) }
+    folder.rename(next_path, journal_path, durable: false) catch e {
+      fail work_folder.error(folder, e)
+    }
+
+    folder.sync(work_folder.name)  // A durable rename would sync it once for each name.
     @saved = next
     return
   }
