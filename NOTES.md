@@ -1,14 +1,18 @@
 # Notes
 
 ## Open questions
-None.
+- Only a `.expire`'s owner is checked, as the ticket says. One that an older version made under a umask such as 002 stays open to others, and is trusted. Should a run refuse it, or tighten its mode?
+- A file's only row is taken to be its own, so a new delivery's row is still lost if it replaced one that was waiting. Should a row that changed while it waited be left and flagged too?
 
 ## Rules that must always hold
 1. A record that's held, or still within its type's retention period, survives, byte for byte and in order, even if the run crashes or a delivery arrives during it. That's so whoever runs the program. README.md describes the exceptions:
    - a join that isn't recognized;
-   - a companion whose records are encoded so that it passes for a short note;
+   - a damaged line that has lost the type or the value that protected it;
+   - a hold or a period that's added after a run has read its policy, even if that run is then interrupted;
+   - a companion whose records pass for a short note;
    - a companion that a sender writes or replaces between its check and its deletion;
-   - a file that's harmed through a `.expire` that's trusted, by someone who may write in it or replace it.
+   - a file that's harmed through a `.expire` that's trusted, by someone who may write in it or replace it;
+   - a file with a number for its name in a trusted `.expire`.
 2. After a run, no other record with a readable date remains, except in the files and folders that the report says it couldn't finish. That's so whatever policies earlier runs had.
 3. The kept and removed counts add up to the original count, and every removed record is reported under its day and type. No journal is cleared until that report has been printed, and synced if it's in a file that can be.
 4. A line whose date can't be read, or that's taken for joined records, survives byte for byte and is flagged at every run.

@@ -48,14 +48,14 @@ If a real run's output is a regular file, as with `> report.txt`, that file is s
     KEEP|SMS|from 2020-01-01
     HOLD|case-17|447700900123|2019-01-01|2019-12-31
 
-**Warning: only this run's policy applies.** If a hold is lifted, a period is shortened or `--policy` is left out, the next run removes what has then expired, for good, even from files that haven't changed. So give `--policy` to every run, and try each edit with `--dry-run`. A new hold doesn't undo a change that an interrupted run had already made.
+**Warning: only this run's policy applies.** If a hold is lifted, a period is shortened or `--policy` is left out, the next run removes what has then expired, for good, even from files that haven't changed. So give `--policy` to every run, and try each edit with `--dry-run`. A run reads its policy once, before it waits for any other run. A new hold doesn't undo a change that an interrupted run had already made.
 
 - **`KEEP|TYPE|LIMIT`** gives that type its own cutoff, worked out as for `--keep-days`, `--keep-months` or `--before`. One of those options is still required, and sets the cutoff for every other type. A type's may be earlier or later than that.
 - **`HOLD|NAME|VALUE|FIRST DAY|LAST DAY`** covers each record, of any type, that's dated within those days inclusive and has VALUE as a whole field after its third. An empty day leaves that end open. The VALUE `*` covers every record of those days. Several lines may share a NAME.
 
 A covered record that's past its cutoff is *held*. It counts as kept in counts, totals, inventory rows and flags. Holding isn't itself a flag or unfinished work, and a line with an unreadable date never counts as held.
 
-Spaces and tabs around a policy's fields are ignored, as are those around a record's type or field when matching. Otherwise matching is byte for byte. The policy may have CR LF endings and a byte-order mark.
+Spaces and tabs around a policy's fields are ignored, as are those around a record's type or field when matching. Otherwise matching is byte for byte, so a line that's cut short or padded with rubbish can lose its hold or its type's period, with no flag. The policy may have CR LF endings and a byte-order mark.
 
 The run changes nothing and exits with 2 if `--policy` is given twice, or its file is unreadable or has no bytes. It does the same, giving the line's number and the reason, at the first line that has:
 - another keyword, or too few or too many fields;
@@ -135,16 +135,19 @@ A `.expire` is trusted only if it belongs to root, its folder's owner or whoever
 
 Those rules have limits:
 - A folder's owner can still harm that folder's files through its `.expire`. So can anyone who may write in a folder that isn't sticky, since they can replace it during a run. Both could delete those files anyway.
+- Files with numbers for names are removed from a trusted `.expire`, so keep nothing of your own there.
 - The mode of a `.expire` that's already there isn't checked or changed. If an older version made it under a umask such as 002, run `chmod -R go-w` on it.
 - Anyone who can add files to a folder can hold up its expiry by making a `.expire`. So does a run by one sender in a shared folder. Each run lists it until it's removed, or given to root if you trust what's in it.
 
 On a nearly full disk, under a quota or with few inodes left, changes are made in smaller batches. One that still doesn't fit is tried again after the rest of its folder, and then listed under "Not finished", as in `t/a.cdr: the disk is full`. The limits are:
 - A trim needs room for its trimmed copy, and an inventory for its new one. Every change, even a deletion, needs room for `.expire` and two copies of the journal. So a disk with no room at all can't be cleared.
-- A journal grows by about 70 bytes for each changed file, and stays until the report is printed. So changes that free little may take several runs. So may a change that needs the room which a later folder frees.
+- A journal grows by a line for each changed file, and stays until the report is printed. So changes that free little may take several runs. So may a change that needs the room which a later folder frees.
 - An index grows only after a run's changes, and only if they all had room. But one that's already there isn't removed to make room. Any `.expire/index` may be deleted by hand.
 - A run finds out what fits by trying it, so it may fill the disk for a moment.
 
-On one core, trimming a 5 GB file of 80 million records took 18 s and 13 MB of memory. A folder of 100,000 small files took 7 s and 112 MB, and 0.2 s once they were in the index. Deleting 100,000 small files and their 200,000 companions from one folder took 14 s and 163 MB. Trimming 80 million records under holds on 10,000 values took 58 s and 14 MB. Holds on 10,000 values took 1.0 to 1.5 times as long as holds on ten, depending on how many more records they held. HOLD lines that share a value, or have `*`, are tried one by one.
+On one core, trimming a 5 GB file of 80 million records took 18 s and 13 MB of memory. Trimming 80 million records under holds on 10,000 values took 58 s and 14 MB. Holds on 10,000 values took 1.0 to 1.5 times as long as holds on ten, depending on how many more records they held. HOLD lines that share a value, or have `*`, are tried one by one.
+
+On a slower disk, trimming a folder of 100,000 small files took 24 s and 210 MB, and a run took 0.7 s once they were in the index. Deleting 100,000 small files and their 200,000 companions from one folder took 34 s and 190 MB. An index that has grown is held in memory until the run ends, at about 80 bytes for each of its files.
 
 ## What's proved, and what isn't
 Each proof is about one step, such as deciding a line's fate or adding up a count. That each step's result reaches the next, and then the right file or the report, is only tested. So no proof covers a whole run, or a crash.
@@ -182,4 +185,4 @@ Only tested:
 - That a change is left only if it doesn't fit by itself, on drawn folders and free space. Quotas and a shortage of inodes are faked by a tracer, and no disk is really filled.
 - Owners, groups, modes, ACLs, links, pipes, open writers, large files and a report that can't be synced, on a real file system. A run by a user other than root is only simulated.
 
-Checked at run time: a billing file or an inventory is discarded only if it still has the size and checksum that it had when it was read. A companion has no such check, so one that a sender starts to write just as it's deleted is lost.
+Checked at run time: a billing file or an inventory is discarded only if it still has the size and checksum that it had when it was read. A companion has no such check, so one that a sender starts to write between its own check and its deletion is lost.
