@@ -160,6 +160,15 @@ test "a change that doesn't fit holds up no smaller one" with scenarios {
   })
 }
 
+test "files that are left are listed in order, whichever was found not to fit first"
+    with scenarios {
+  shapes = [1, 0, 0].map(kept_lines => Shape { expired_days: 0, kept_lines: u8(kept_lines) })
+  with_shapes(shapes, 344, () => {
+    expect problems_in(run_command(command))
+      == ["t/0.cdr: the disk is full", "t/2.cdr: the disk is full"]
+  })
+}
+
 test "a disk with no room isn't tried again for every file" with scenarios {
   with_files(List.filled_by(200, number => ("t/{100 + number}.cdr", outdated)), () => {
     set_free_bytes(0)

@@ -286,7 +286,7 @@ fn Journal.stage_next(self, folder: io.Folder) -> Saved {
 }
 
 // Ends the pending changes, of which these were made. `staged` is what's at `next_path`, if that's
-// how they turned out. Otherwise that file only gives up its room.
+// how they turned out.
 fn Journal.record(edit self, folder: io.Folder, made: [Plan], take staged: Saved? = none) {
   folder.sync(work_folder.name)
   folder.sync()
@@ -302,7 +302,12 @@ fn Journal.record(edit self, folder: io.Folder, made: [Plan], take staged: Saved
     return
   }
 
-  folder.remove(next_path, durable: false) catch e { fail work_folder.error(folder, e) }
+  // These give up their room first. A pending change with no spare counts as never made.
+  old_files = Set.of(made.map(plan => plan.change.spare))
+  for name in list_spares(folder) {
+    if not old_files.has("{work_folder.name}/{name}") { discard_spare(folder, name) }
+  }
+
   next = @saved.after(made)
   if next != Saved {} { return @save(folder, next) }
   folder.remove(journal_path)  // There may never have been room for a second one.
@@ -353,11 +358,12 @@ fn list_spares(folder: io.Folder) -> List<Text> {
 // This is what destroys the old files, so no change that has started may be pending.
 fn discard_spares(folder: io.Folder) {
   spares = list_spares(folder)
-  for name in spares {
-    folder.remove("{work_folder.name}/{name}", durable: false) catch e {
-      fail work_folder.error(folder, e)
-    }
-  }
-
+  for name in spares { discard_spare(folder, name) }
   if not spares.is_empty() { folder.sync(work_folder.name) }
+}
+
+fn discard_spare(folder: io.Folder, name: Str) {
+  folder.remove("{work_folder.name}/{name}", durable: false) catch e {
+    fail work_folder.error(folder, e)
+  }
 }

@@ -127,7 +127,7 @@ fn expire_files(
     if not crowded_out.is_empty() { backlog.put_back(crowded_out, size) }
   }
 
-  for name in backlog.misfits { report.add_failure(folder.error(name, :full)) }
+  for name in backlog.misfits.sorted() { report.add_failure(folder.error(name, :full)) }
   index_to_save = files.save_index(folder)
 
   var summaries = copy files.kept
