@@ -1,9 +1,5 @@
 # Notes
 
-## Open questions
-- Only a `.expire`'s owner is checked, as the ticket says. One that an older version made under a umask such as 002 stays open to others, and is trusted. Should a run refuse it, or tighten its mode?
-- A file's only row is taken to be its own, so a new delivery's row is still lost if it replaced one that was waiting. Should a row that changed while it waited be left and flagged too?
-
 ## Rules that must always hold
 1. A record that's held, or still within its type's retention period, survives, byte for byte and in order, even if the run crashes or a delivery arrives during it. That's so whoever runs the program. README.md describes the exceptions:
    - a join that isn't recognized;
@@ -52,7 +48,7 @@
 - A rewritten total has two decimal places, or more if it needs them. A rewritten count has no leading zeros.
 - In the report, a record type that isn't UTF-8 has each byte outside ASCII written as `\xNN`, and shares a row of removals with one that's really spelled that way. A policy's types and names are written the same way, but are sorted by their own bytes and never share a row. Control characters are shown as U+FFFD. The columns aren't lined up if any type is over 80 bytes long.
 - A flagged file is read and flagged again at every run.
-- A trimmed file or an updated inventory keeps its owner, mode, group and ACL. An owner who isn't in its group can't keep that, so it gets their group, and a mode that gives nobody more access. It gets a new modification time.
+- A trimmed file or an updated inventory keeps its owner, group, permissions and ACL, but loses its set-ID and sticky bits. An owner who isn't in its group can't keep that, so it gets their group, and a mode that gives nobody more access. It gets a new modification time.
 - `.cdr` may be in either case. Other files, including compressed ones, are only counted, unless they're deleted as companions. Symbolic links below the top are never followed, and a link or a pipe that's named like a billing file is reported as not finished.
 - A file that's open for writing is left for a later run. Where Linux won't say whether it is, a billing file or an inventory is never replaced or deleted, however old it is, and is reported as not finished if it needed changing.
 - An interrupted change to such a file is neither kept nor undone. Its whole folder is reported as not finished, until root or the file's owner runs the program on a local disk.
