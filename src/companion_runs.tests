@@ -4,23 +4,14 @@ import io
 import sim
 import unix { FakeProcess, Process }
 import server/scenarios { CommandResult, read_file, run_command, write_file }
-import ./main
+import ./helpers { all_files, command, outdated, retained, with_files }
 
 with Process = FakeProcess.new()
 
-const command = "t --before 2020-01-01 --delete-companions"
-const outdated = "SMS|2019-12-31|1\n"
-const retained = "SMS|2020-01-01|2\n"
-
-fn with_files(files: [(Text, Text)], scene: fn()) {
-  scenarios.run(main.main, autostart: false, () => {
-    for (path, contents) in files { write_file(path, contents) }
-    scene()
-  })
-}
+const companion_command = "{command} --delete-companions"
 
 fn files_left() -> List<Text> {
-  paths = scenarios.main_host().edit_disk(disk => disk.files.keys())
+  paths = all_files().keys()
   paths.filter(path => path.starts_with("t/") and not path.ends_with("/.expire/index")).sorted()
 }
 
@@ -62,10 +53,10 @@ test "a deleted file's companions go with it, and a trimmed file's stay" with sc
     """
 
   with_files(files, () => {
-    expect run_command("{command} --dry-run")
+    expect run_command("{companion_command} --dry-run")
       == CommandResult { stdout: "Dry run: would remove {findings}" }
-    expect run_command(command) == CommandResult { stdout: "Removed {findings}" }
-    expect run_command("t --before 2020-01-01") == CommandResult { stdout: later }
+    expect run_command(companion_command) == CommandResult { stdout: "Removed {findings}" }
+    expect run_command(command) == CommandResult { stdout: later }
     expect files_left() == ["t/b.cdr", "t/b.cdr.ok"]
   })
 }
@@ -101,8 +92,8 @@ test "companions stay without the option, and once their billing file is gone" w
     """
 
   with_files(files, () => {
-    expect run_command("t --before 2020-01-01") == CommandResult { stdout: first }
-    expect run_command(command) == CommandResult { stdout: later }
+    expect run_command(command) == CommandResult { stdout: first }
+    expect run_command(companion_command) == CommandResult { stdout: later }
     expect files_left() == ["t/a.cdr.md5"]
   })
 }
@@ -139,7 +130,7 @@ test "a companion's name and folder match its billing file's exactly" with scena
     """
 
   with_files(files, () => {
-    expect run_command(command) == CommandResult { stdout }
+    expect run_command(companion_command) == CommandResult { stdout }
     expect files_left() == [
       "t/A.CDR.ok", "t/a.cdr.", "t/a.cdr.d/note.txt", "t/a.cdr_ok", "t/a.ok", "t/ba.cdr.ok",
       "t/sub/a.cdr.ok",
@@ -176,7 +167,7 @@ test "a file that a policy keeps also keeps its companions" with scenarios {
     """
 
   with_files(files, () => {
-    expect run_command("{command} --policy p") == CommandResult { stdout }
+    expect run_command("{companion_command} --policy p") == CommandResult { stdout }
     expect files_left() == ["t/a.cdr", "t/a.cdr.ok"]
   })
 }
@@ -207,7 +198,7 @@ test "a companion needs no inventory row, and keeps any that it has" with scenar
     """
 
   with_files(files, () => {
-    expect run_command(command) == CommandResult { stdout }
+    expect run_command(companion_command) == CommandResult { stdout }
     expect files_left() == ["t/INVENTORY"]
     expect read_file("t/INVENTORY") == "a.cdr.ok|0|0.00||\n"
   })
@@ -222,7 +213,7 @@ test "records survive in files that are named like companions" with scenarios {
   ]
 
   with_files(files, () => {
-    expect run_command(command).exit_code == 3
+    expect run_command(companion_command).exit_code == 3
     expect files_left() == ["t/a.cdr.1.rescued", "t/a.cdr.2.cdr", "t/a.cdr.2.cdr.ok"]
     expect read_file("t/a.cdr.1.rescued") == retained and read_file("t/a.cdr.2.cdr") == retained
   })
@@ -263,9 +254,9 @@ test "a companion that holds retained or held records stays, and is listed" with
     """
 
   with_files(files, () => {
-    expect run_command("{command} --policy p --dry-run")
+    expect run_command("{companion_command} --policy p --dry-run")
       == CommandResult { exit_code: 3, stdout: "Dry run: would remove {findings}" }
-    expect run_command("{command} --policy p")
+    expect run_command("{companion_command} --policy p")
       == CommandResult { exit_code: 3, stdout: "Removed {findings}" }
     expect files_left() == ["t/a.cdr.bak", "t/a.cdr.part"]
   })
@@ -304,7 +295,7 @@ test "a companion goes only if it's short, plain text with no bar" with scenario
     """
 
   with_files(files, () => {
-    expect run_command(command) == CommandResult { exit_code: 3, stdout }
+    expect run_command(companion_command) == CommandResult { exit_code: 3, stdout }
     expect files_left() == ["t/a.cdr.4097", "t/a.cdr.bin", "t/a.cdr.orig"]
   })
 }
@@ -379,10 +370,10 @@ test "just deleted files' regular companions with no records go, as a dry run fo
     }
 
     before = files_left()
-    dry = run_command("{command} -n")
+    dry = run_command("{companion_command} -n")
     expect files_left() == before
 
-    real = run_command(command)
+    real = run_command(companion_command)
     expect files_left() == before.filter(path => not gone.has(path))
     expect real.stdout.lines()
         .filter(line => line.starts_with("  delete") or line.starts_with("  trim"))
@@ -421,7 +412,7 @@ test "a companion that can't be deleted is listed, and holds nothing else up" wi
 
     Process.own_user = 1234
 
-    for outcome in [run_command("{command} -n"), run_command(command)] {
+    for outcome in [run_command("{companion_command} -n"), run_command(companion_command)] {
       expect outcome.exit_code == 3 and outcome.stdout.ends_with(findings)
     }
 
@@ -432,7 +423,7 @@ test "a companion that can't be deleted is listed, and holds nothing else up" wi
 test "whatever fails, no companion goes unless its billing file has" with scenarios {
   set_time_limit(120s)
   with_two_companions(() => {
-    first = simulate(() => run_command(command))
+    first = simulate(() => run_command(companion_command))
     scenarios.power_loss()
     if first.exit_code == 0 { expect files_left().is_empty() }
     left = ["t/a.cdr.md5", "t/a.cdr.ok"].filter(path => read_file(path) is not none)
@@ -453,7 +444,7 @@ test "whatever fails, no companion goes unless its billing file has" with scenar
 
 test "two runs at once delete and list each companion once" with scenarios {
   set_time_limit(120s)
-  with_two_companions(() => scenarios.check_concurrent(command, command))
+  with_two_companions(() => scenarios.check_concurrent(companion_command, companion_command))
 }
 
 const max_operations = 200
@@ -466,7 +457,7 @@ test "a delivery survives, and keeps the companions if it saves their file" with
     (outcome, meddled) = sim.pause_at_file_operation(
       operation,
       1m,
-      () => run_command(command),
+      () => run_command(companion_command),
       _ => {
         write_file(path, retained)
         files_left()

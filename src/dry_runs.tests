@@ -3,17 +3,11 @@ import file_details
 import io
 import unix { FakeProcess, Process }
 import server/scenarios { CommandResult, run_command }
-import ./main
+import ./helpers { all_files, command, mixed, problems_in, with_files }
 
 with Process = FakeProcess.new()
 
-const command = "t --before 2020-01-01"
-const mixed = "SMS|2019-12-31|1\nSMS|2020-01-01|2\nCOUNT|2\nTOTAL|3\n"
 const other_row = "b.cdr|1|1.00|2021-01-01|2021-01-01\n"
-
-fn with_files(files: [(Str, [u8])], scene: fn()) {
-  scenarios.run(main.main, autostart: false, files: files, other_programs: _ => meddler(), scene)
-}
 
 const one_trimmed = """
   records dated before 2020-01-01
@@ -127,32 +121,29 @@ fn Target.put_in(self, state: State) {
   Process.own_user = 1234
 }
 
-fn problems_in(outcome: CommandResult) -> Text? {
-  rest = try outcome.stdout.cut_text("\nNot finished:\n").1
-  "{rest.cut_text("\n\n").0}"
-}
-
-fn all_files() -> Map<Text, List<u8>> { scenarios.main_host().edit_disk(disk => copy disk.files) }
-
 type Mishaps = List<(Target, State)> where it.size <= 3
 type Rounds = List<Mishaps> where it.size <= 4
 
 fn check_rounds(rounds: Rounds) {
-  with_files([("t/notes.txt", "")], () => {
-    for target in [Target.trimmed, :deleted, :inventory] { target.put_in(:plain) }
-    for mishaps in rounds {
-      for (target, state) in mishaps { target.put_in(state) }
-      before = all_files()
-      dry = run_command("{command} -n")
-      expect all_files() == before
+  with_files(
+    [("t/notes.txt", "")],
+    _ => meddler(),
+    () => {
+      for target in [Target.trimmed, :deleted, :inventory] { target.put_in(:plain) }
+      for mishaps in rounds {
+        for (target, state) in mishaps { target.put_in(state) }
+        before = all_files()
+        dry = run_command("{command} -n")
+        expect all_files() == before
 
-      real = run_command(command)
-      expect problems_in(dry) == problems_in(real) and dry.exit_code == real.exit_code
-      for flag in ["no row", "several rows in"] {
-        expect dry.stdout.count(flag) == real.stdout.count(flag)
+        real = run_command(command)
+        expect problems_in(dry) == problems_in(real) and dry.exit_code == real.exit_code
+        for flag in ["no row", "several rows in"] {
+          expect dry.stdout.count(flag) == real.stdout.count(flag)
+        }
       }
-    }
-  })
+    },
+  )
 }
 
 test "a dry run changes nothing, and lists just what the real run can't finish" (rounds: Rounds)

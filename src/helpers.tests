@@ -1,5 +1,17 @@
+// What several files of tests need. Most of it is for running the real main on a simulated machine.
 import time { Date }
+import server/scenarios { CommandResult }
+import ./main
 import ./policy { Policy }
+
+pub const command = "t --before 2020-01-01"
+
+// The last record that `command` removes, and the first that it keeps.
+pub const outdated = "SMS|2019-12-31|1\n"
+pub const retained = "SMS|2020-01-01|2\n"
+
+// A file that `command` trims.
+pub const mixed = "{outdated}{retained}COUNT|2\nTOTAL|3\n"
 
 pub fn day(text: Str) -> Date { Date.parse(text) else panic("that should be a date") }
 
@@ -7,4 +19,36 @@ pub fn policy_of(cutoff: Str, cutoffs: [(Str, Str)] = []) -> Policy {
   var rules = Policy(day(cutoff))
   for (kind, first_kept) in cutoffs { rules.set_cutoff(kind, day(first_kept)) }
   rules
+}
+
+// Runs the scene on a machine that has the program, and these paths with these contents.
+pub fn with_files(
+  files: [(Text, Text)],
+  other_programs: concurrent fn(Str) -> u8 = scenarios.no_other_programs,
+  scene: fn(),
+) {
+  scenarios.run(
+    main.main,
+    autostart: false,
+    files: files.map(file => (file.0[..], file.1.bytes)),
+    other_programs: other_programs,
+    scene,
+  )
+}
+
+pub fn all_files() -> Map<Text, List<u8>> {
+  scenarios.main_host().edit_disk(disk => copy disk.files)
+}
+
+pub fn set_free_bytes(free: Int) {
+  scenarios.main_host().edit_disk(disk => disk.free_bytes = free)
+}
+
+pub fn problems_in(outcome: CommandResult) -> List<Text> { lines_under("Not finished", outcome) }
+
+pub fn flags_in(outcome: CommandResult) -> List<Text> { lines_under("Flagged", outcome) }
+
+fn lines_under(title: Str, outcome: CommandResult) -> List<Text> {
+  rest = outcome.stdout.cut_text("\n{title}:\n").1 else return []
+  rest.cut_text("\n\n").0.lines().map(line => "{line.trim_prefix("  ")}")
 }

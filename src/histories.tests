@@ -3,10 +3,10 @@ import file_details
 import io
 import sim
 import server/scenarios { read_file, run_command, write_file }
-import ./main
+import ./helpers { all_files, with_files }
 import ./model { Day, Call, Delivery, Findings, Method, Place, Policy, Tree }
 
-fn command(cutoff: Day, policy: Policy? = none) -> Text {
+fn command_for(cutoff: Day, policy: Policy? = none) -> Text {
   "t --before 2020-01-0{cutoff}" + if policy is none { "" } else { " --policy p.txt" }
 }
 
@@ -47,11 +47,9 @@ fn link() -> u8 {
 }
 
 fn with_empty_tree(scene: fn()) {
-  scenarios.run(
-    main.main,
-    autostart: false,
-    files: [("t/notes.txt", "")],
-    other_programs: name => match name {
+  with_files(
+    [("t/notes.txt", "")],
+    name => match name {
       "sync" => sync()
       "link" => link()
       else => sender()
@@ -75,8 +73,6 @@ fn deliver(edit tree: Tree, delivery: Delivery) {
     write_file(place.inventory(), others.map(line => "{line}\n").join("") + row)
   }
 }
-
-fn all_files() -> Map<Text, List<u8>> { scenarios.main_host().edit_disk(disk => copy disk.files) }
 
 // A journal or a spare copy that was left behind would show here.
 fn expect_on_disk(tree: Tree, rescued: Map<Text, Text> = Map()) {
@@ -113,7 +109,8 @@ fn simplified(report: Str) -> Text {
 fn run_both(edit tree: Tree, cutoff: Day, is_dry_run: Bool = false) {
   before = all_files()
   option = if tree.deletes_companions { " --delete-companions" } else { "" }
-  outcome = run_command(command(cutoff, tree.policy) + option + if is_dry_run { " -n" } else { "" })
+  outcome =
+    run_command(command_for(cutoff, tree.policy) + option + if is_dry_run { " -n" } else { "" })
   findings = tree.run(cutoff, is_dry_run)
   title = if is_dry_run { "Dry run: would remove" } else { "Removed" }
   expect simplified(outcome.stdout) == "{title} {findings.report(cutoff, tree.policy)}"
@@ -192,7 +189,7 @@ test "only a run's own policy applies, and while it lasts, idle files are skippe
 
       run_both(edit tree, era.next_cutoff, is_dry_run: true)
       idle = tree.idle_files(era.next_cutoff)
-      expect run_command("{command(era.next_cutoff, era.policy)} -n").stdout
+      expect run_command("{command_for(era.next_cutoff, era.policy)} -n").stdout
         .contains("Examined: {tree.files.size - idle} read, {idle} unchanged")
     }
   })
@@ -237,7 +234,7 @@ fn expect_reported(tree: Tree, cutoff: Day, made: Findings, crashed: Str, earlie
 fn check_crash(first: [Delivery], cutoff: Day, late: [Delivery], next_cutoff: Day) {
   with_empty_tree(() => {
     original = planted(first)
-    crashed = simulate(() => run_command(command(cutoff)))
+    crashed = simulate(() => run_command(command_for(cutoff)))
     check_recovery(original, cutoff, crashed.stdout, late, next_cutoff)
   })
 }
@@ -285,7 +282,7 @@ fn check_recovery(
   }
 
   adopt(edit tree, next_policy)
-  next = run_command(command(next_cutoff, next_policy))
+  next = run_command(command_for(next_cutoff, next_policy))
   problems =
     rescued.keys().sorted().map(path => "{path}: a delivery was set aside, and needs merging")
   expected = tree.run(next_cutoff).report(next_cutoff, next_policy, problems)
@@ -343,7 +340,7 @@ fn check_policy_change(first: [Delivery], cutoff: Day, policy: Policy?, next_pol
   with_empty_tree(() => {
     var original = planted(first)
     adopt(edit original, policy)
-    crashed = simulate(() => run_command(command(cutoff, policy)))
+    crashed = simulate(() => run_command(command_for(cutoff, policy)))
     check_recovery(original, cutoff, crashed.stdout, [], cutoff, next_policy)
   })
 }
@@ -367,14 +364,14 @@ test "what's appended after a kill survives a later power cut" with scenarios {
   set_time_limit(300s)
   with_empty_tree(() => {
     _ = planted(two_files())
-    _ = simulate(() => run_command(command(3)))
+    _ = simulate(() => run_command(command_for(3)))
     late = "sms|2020-01-05|1\n"
     paths = two_files().map(first => first.place.path())
     for path in paths {
       expect run_command("append {path}", late, program: "sender").exit_code == 0
     }
 
-    expect run_command(command(3)).exit_code == 1
+    expect run_command(command_for(3)).exit_code == 1
     for path in paths {
       expect read_file(path) is some(text) and text.ends_with(late)
     }
@@ -397,7 +394,7 @@ test "a delivery may replace a file that a power cut left under both names" with
     for syncs in 0..max_operations {
       if read_file("t/a.cdr") != original.contents().get("t/a.cdr") { break }
       scenarios.main_host().edit_disk(disk => disk.syncs_before_failure = syncs)
-      expect run_command(command(3)).exit_code == 3
+      expect run_command(command_for(3)).exit_code == 3
     }
 
     scenarios.main_host().edit_disk(disk => disk.syncs_before_failure = none)
@@ -421,7 +418,7 @@ test "a delivery and its row survive, at whatever point of a run they arrive" wi
     (outcome, meddled) = sim.pause_at_file_operation(
       operation,
       1m,
-      () => run_command(command(3)),
+      () => run_command(command_for(3)),
       _ => {
         var tree = before
         made = catch_up(edit tree, 3)
@@ -454,7 +451,7 @@ test "a run that exits with 0 leaves no work in its journal, whenever a delivery
     (outcome, meddled) = sim.pause_at_file_operation(
       operation,
       1m,
-      () => run_command(command(3)),
+      () => run_command(command_for(3)),
       _ => run_command("append t/a.cdr", late, program: "sender"),
     )
 
@@ -474,11 +471,11 @@ test "an old record that's appended while its file is being indexed is found nex
   with_empty_tree(() => {
     before = planted([Delivery { place: :top, calls: [Call { day: 5 }] }])
     scenarios.wait(5s)
-    if is_indexed { _ = run_command(command(3)) }
+    if is_indexed { _ = run_command(command_for(3)) }
     (_, meddled) = sim.pause_at_file_operation(
       operation,
       1m,
-      () => run_command(command(3)),
+      () => run_command(command_for(3)),
       _ => {
         var tree = before
         deliver(edit tree, Delivery { place: :top, calls: [Call { day: 1 }] })
@@ -488,7 +485,7 @@ test "an old record that's appended while its file is being indexed is found nex
     )
 
     if operation == 60 {
-      expect meddled is none and run_command(command(3)).stdout.contains("0 read, 1 unchanged")
+      expect meddled is none and run_command(command_for(3)).stdout.contains("0 read, 1 unchanged")
     }
 
     var tree = meddled else return

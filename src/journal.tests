@@ -5,23 +5,15 @@ import system { FileTime }
 import unix { FakeProcess, Process }
 import server/scenarios { read_file, run_command, write_file }
 import ./checksum
-import ./main
+import ./helpers { all_files, command, outdated, retained, with_files }
 
 with Process = FakeProcess.new()
 
-const command = "t --before 2020-01-01"
-const outdated = "SMS|2019-12-31|1\n"
-const retained = "VOICE|2026-02-02|2.50\n"
 const foreign = "Not finished:\n  t/.expire: it belongs to another user\n\n"
 const damaged = "Not finished:\n  t/.expire/journal (damaged): the system reported an error\n\n"
 
 fn with_drop_box(scene: fn()) {
-  files: List<(Str, [u8])> = [
-    ("t/a.cdr", outdated),
-    ("t/sub/a.cdr", outdated),
-    ("t/sub/b.cdr", retained),
-  ]
-  scenarios.run(main.main, autostart: false, files: files, scene)
+  with_files([("t/a.cdr", outdated), ("t/sub/a.cdr", outdated), ("t/sub/b.cdr", retained)], scene)
 }
 
 fn give(path: Path, user: Int) {
@@ -59,7 +51,7 @@ test "a planted journal can't reach a subfolder's file, whoever owns it" with sc
 }
 
 fn files_below(prefix: Str) -> Map<Text, List<u8>> {
-  scenarios.main_host().edit_disk(disk => disk.files.filter((path, _) => path.starts_with(prefix)))
+  all_files().filter((path, _) => path.starts_with(prefix))
 }
 
 table Name    | text: Str              | is_elsewhere: Bool {
@@ -75,8 +67,8 @@ table Name    | text: Str              | is_elsewhere: Bool {
 }
 
 table Contents | text: Str {
-  expired      | "SMS|2019-12-31|1\n"
-  recent       | "VOICE|2026-02-02|2.50\n"
+  expired      | outdated
+  recent       | retained
 }
 
 test "a journal that names another folder's file is damaged, and harms nothing there" (
@@ -148,7 +140,7 @@ test "another user's .expire is left alone, at whatever point of a run it appear
     draft: checksum.of_bytes(before),
   }
 
-  scenarios.run(main.main, autostart: false, files: [("t/a.cdr", before)], () => {
+  with_files([("t/a.cdr", before)], () => {
     scenarios.wait(5s)
     (outcome, meddled) = sim.pause_at_file_operation(
       operation,

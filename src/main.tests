@@ -3,17 +3,17 @@ import file_details
 import sim
 import unix { FakeProcess, Process }
 import server/scenarios { CommandResult, read_file, run_command, write_file }
+import ./helpers { all_files, command, outdated, set_free_bytes, with_files }
 
 with Process = FakeProcess.new()
 
-const command = "t --before 2020-01-01"
 const expired = "HDR|old\nSMS|2019-12-31|0.10\nDATA|2018-05-05|3\nCOUNT|2\nTOTAL|3.10\n"
 const recent = "HDR|new\nSMS|2020-01-01|0.10\nCOUNT|1\nTOTAL|0.1"
 
-const mixed = "HDR|mix\nVOICE|2024-02-02|2.50\nSMS|2019-12-31|0.10\nSMS|2020-01-01|0.25\n"
+const before_trim = "HDR|mix\nVOICE|2024-02-02|2.50\nSMS|2019-12-31|0.10\nSMS|2020-01-01|0.25\n"
   + "COUNT|3\nTOTAL|2.85\n"
 
-const trimmed = "HDR|mix\nVOICE|2024-02-02|2.50\nSMS|2020-01-01|0.25\nCOUNT|2\nTOTAL|2.75\n"
+const after_trim = "HDR|mix\nVOICE|2024-02-02|2.50\nSMS|2020-01-01|0.25\nCOUNT|2\nTOTAL|2.75\n"
 
 const old_inventory = "2026.cdr|2|3.10|2018-05-05|2019-12-31\nlost.cdr|1|1||\n"
   + "mixed.cdr|3|2.85|2019-12-31|2024-02-02\n"
@@ -21,27 +21,21 @@ const old_inventory = "2026.cdr|2|3.10|2018-05-05|2019-12-31\nlost.cdr|1|1||\n"
 const new_inventory = "lost.cdr|1|1||\nmixed.cdr|2|2.75|2020-01-01|2024-02-02\n"
 
 fn with_tree(scene: fn()) {
-  scenarios.run(
-    main,
-    autostart: false,
-    files: [
+  with_files(
+    [
       ("t/2001.cdr", recent),
       ("t/notes.txt", expired),
       ("t/north/2026.cdr", expired),
-      ("t/north/mixed.cdr", mixed),
+      ("t/north/mixed.cdr", before_trim),
       ("t/north/INVENTORY", old_inventory),
     ],
     scene,
   )
 }
 
-fn with_one_file(contents: Str, scene: fn()) {
-  scenarios.run(main, autostart: false, files: [("t/a.cdr", contents)], scene)
-}
+fn with_one_file(contents: Str, scene: fn()) { with_files([("t/a.cdr", contents)], scene) }
 
-fn files_containing(text: Str) -> Int {
-  scenarios.main_host().edit_disk(disk => disk.files.count((_, bytes) => bytes.contains(text)))
-}
+fn files_containing(text: Str) -> Int { all_files().count((_, bytes) => bytes.contains(text)) }
 
 const findings = """
   records dated before 2020-01-01
@@ -64,7 +58,8 @@ test "a dry run reports what would go, and changes nothing" with scenarios {
   with_tree(() => {
     expect run_command("{command} -n")
       == CommandResult { stdout: "Dry run: would remove {findings}" }
-    expect read_file("t/north/2026.cdr") == expired and read_file("t/north/mixed.cdr") == mixed
+    expect read_file("t/north/2026.cdr") == expired
+      and read_file("t/north/mixed.cdr") == before_trim
   })
 }
 
@@ -72,7 +67,7 @@ test "files are kept, deleted or trimmed by the dates inside them" with scenario
   with_tree(() => {
     expect run_command(command) == CommandResult { stdout: "Removed {findings}" }
     expect read_file("t/2001.cdr") == recent and read_file("t/notes.txt") == expired
-    expect read_file("t/north/2026.cdr") is none and read_file("t/north/mixed.cdr") == trimmed
+    expect read_file("t/north/2026.cdr") is none and read_file("t/north/mixed.cdr") == after_trim
     expect read_file("t/north/INVENTORY") == new_inventory and read_file("t/INVENTORY") is none
     expect files_containing("|2019-12-31|") == 1  // That's notes.txt, so no spare copy is left.
 
@@ -352,10 +347,6 @@ test "every flag names its line, as the run left it or found it" (
   })
 }
 
-fn set_free_bytes(free: Int) {
-  scenarios.main_host().edit_disk(disk => disk.free_bytes = free)
-}
-
 test "a folder is trimmed even if the disk can't hold all of its drafts at once" with scenarios {
   with_one_file(recent, () => {
     for number in 0..30 {
@@ -376,7 +367,6 @@ test "room for one draft is enough, and a run that changes nothing takes none" (
 ) with scenarios {
   set_time_limit(120s)
   drafts = sizes.map(size => "SMS|2020-01-01|1|{"x".repeat(Int(size) * 64)}\n")
-  outdated = file_of([:outdated])
   enough = (drafts.map(draft => draft.size).max() else 0) + 4096
   free = each(enough, Int(free_blocks) * 64)
   with_one_file("", () => {
@@ -401,8 +391,10 @@ data Access { user: Int, group: Int, mode: Int }
 // Has this user try to rewrite a billing file or an inventory that starts with the given access.
 // The folder's other files are their own.
 fn access_after_run(before: Access, user: Int, group: Int, is_refused: Bool = false) -> Access {
-  (path, original, rewritten): (Path, Text, Text) =
-    each(("t/north/mixed.cdr", mixed, trimmed), ("t/north/INVENTORY", old_inventory, new_inventory))
+  (path, original, rewritten): (Path, Text, Text) = each(
+    ("t/north/mixed.cdr", before_trim, after_trim),
+    ("t/north/INVENTORY", old_inventory, new_inventory),
+  )
   var after = before
   with_tree(() => {
     scenarios.main_host().edit_disk(disk => with Fs, Disk, FileInfo, FileControl = edit disk {
@@ -542,10 +534,10 @@ test "however its rows end, an inventory is corrected, or else left and reported
 
 test "a delivery that was set aside is kept, and reported at every run" with scenarios {
   with_tree(() => {
-    write_file("t/north/mixed.cdr.1.rescued", mixed)
+    write_file("t/north/mixed.cdr.1.rescued", before_trim)
     for _ in 0..2 {
       outcome = run_command(command)
-      expect outcome.exit_code == 3 and read_file("t/north/mixed.cdr.1.rescued") == mixed
+      expect outcome.exit_code == 3 and read_file("t/north/mixed.cdr.1.rescued") == before_trim
       expect outcome.stdout.contains("t/north/mixed.cdr.1.rescued: a delivery was set aside")
     }
   })
@@ -559,7 +551,7 @@ test "a damaged journal stops its own folder, and no other" with scenarios {
     outcome = run_command(command)
     expect outcome.exit_code == 3 and outcome.stdout.contains("t/.expire/journal (damaged)")
     expect read_file("t/old.cdr") == expired and read_file("t/.expire/1") == recent
-    expect read_file("t/north/mixed.cdr") == trimmed
+    expect read_file("t/north/mixed.cdr") == after_trim
   })
 }
 
@@ -594,7 +586,7 @@ test "a bad command line is refused" with scenarios {
 
     outcome = run_command(arguments)
     expect outcome.exit_code == 2 and outcome.stderr.contains(message)
-    expect read_file("t/north/mixed.cdr") == mixed
+    expect read_file("t/north/mixed.cdr") == before_trim
   })
 }
 
@@ -606,15 +598,15 @@ test "a repeated limit is refused, even with the same value" with scenarios {
   )
 
   again = "{option}{each(" ", "=")}{each(value, other)}"
-  with_one_file(mixed, () => {
+  with_one_file(before_trim, () => {
     outcome = run_command("t {option} {value} {again}")
-    expect outcome.exit_code == 2 and outcome.stdout == "" and read_file("t/a.cdr") == mixed
+    expect outcome.exit_code == 2 and outcome.stdout == "" and read_file("t/a.cdr") == before_trim
     expect outcome.stderr.contains("{option} was given twice")
   })
 }
 
 test "an option with no value may be repeated" with scenarios {
-  with_one_file(mixed, () => {
+  with_one_file(before_trim, () => {
     outcome = run_command("{command} -n --dry-run --delete-companions --delete-companions")
     expect outcome == run_command("{command} -n") and outcome.exit_code == 0
   })
@@ -629,7 +621,7 @@ test "a file's name can't forge a line of the report" with scenarios {
 
 fn expect_finished() {
   expect read_file("t/2001.cdr") == recent and read_file("t/north/2026.cdr") is none
-  expect read_file("t/north/mixed.cdr") == trimmed
+  expect read_file("t/north/mixed.cdr") == after_trim
   expect read_file("t/north/INVENTORY") == new_inventory
   expect files_containing("|2019-12-31|") == 1
 }
@@ -639,7 +631,8 @@ test "whatever fails, no record is lost, and the next run finishes and reports" 
   with_tree(() => {
     first = simulate(() => run_command(command))
     expect read_file("t/2001.cdr") == recent
-    expect read_file("t/north/mixed.cdr") == mixed or read_file("t/north/mixed.cdr") == trimmed
+    expect read_file("t/north/mixed.cdr") == before_trim
+      or read_file("t/north/mixed.cdr") == after_trim
     if first.exit_code == 0 { expect_finished() }
 
     second = run_command(command)
@@ -687,7 +680,7 @@ test "a delivery survives, at whatever point of a run it arrives" with scenarios
   set_time_limit(120s)
   late = "SMS|2025-05-05|9.00\n"
   (path, before) = each(
-    ("t/north/mixed.cdr", mixed[..]),
+    ("t/north/mixed.cdr", before_trim[..]),
     ("t/north/2026.cdr", expired[..]),
     ("t/north/INVENTORY", old_inventory[..]),
   )

@@ -1,14 +1,7 @@
 // These tests run the real main on files that their folder's inventory may not list.
 import sim
 import server/scenarios { CommandResult, read_file, run_command, write_file }
-import ./main
-
-const command = "t --before 2020-01-01"
-const mixed = "SMS|2019-12-31|1\nSMS|2020-01-01|2\nCOUNT|2\nTOTAL|3\n"
-
-fn with_files(files: [(Str, [u8])], scene: fn()) {
-  scenarios.run(main.main, autostart: false, files: files, scene)
-}
+import ./helpers { command, flags_in, mixed, with_files }
 
 test "a trimmed file whose row spells it another way is flagged once" with scenarios {
   rows = "./a.cdr|2|3.00|2019-12-31|2020-01-01\n"
@@ -81,11 +74,6 @@ test "a dry run flags a changed file with no row, after its other flags" with sc
       expect run_command("{command} --dry-run") == CommandResult { exit_code: 1, stdout }
     },
   )
-}
-
-fn flags_in(outcome: CommandResult) -> List<Text> {
-  rest = outcome.stdout.cut_text("\nFlagged:\n").1 else return []
-  rest.cut_text("\n\n").0.lines().map(line => "{line.trim()}")
 }
 
 // A line of an inventory, with a * for the file's name.

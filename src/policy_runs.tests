@@ -2,16 +2,9 @@
 import file_details
 import time
 import server/scenarios { CommandResult, read_file, run_command, write_file }
-import ./main
+import ./helpers { command, with_files }
 
-const command = "t --before 2020-01-01 --policy p.txt"
-
-fn with_files(files: [(Text, Text)], scene: fn()) {
-  scenarios.run(main.main, autostart: false, () => {
-    for (path, contents) in files { write_file(path, contents) }
-    scene()
-  })
-}
+const policy_command = "{command} --policy p.txt"
 
 test "each type expires at its own cutoff" with scenarios {
   files: List<(Text, Text)> = [
@@ -55,7 +48,7 @@ test "each type expires at its own cutoff" with scenarios {
     """
 
   with_files(files, () => {
-    expect run_command(command) == CommandResult { stdout }
+    expect run_command(policy_command) == CommandResult { stdout }
     expect read_file("t/a.cdr")
       == "VOICE|2015-01-01|2\nDATA|2021-01-01|8\nSMS|2020-01-01|32\nCOUNT|3\nTOTAL|42.00\n"
     expect read_file("t/b.cdr") is none and read_file("t/c.cdr") == "VOICE|2016-06-01|1\n"
@@ -124,11 +117,11 @@ test "held records count as kept, until their hold is lifted" with scenarios {
     """
 
   with_files(files, () => {
-    expect run_command(command) == CommandResult { stdout: first }
+    expect run_command(policy_command) == CommandResult { stdout: first }
     expect read_file("t/a.cdr")
       == "SMS|2019-03-01|2|4477\nVOICE|2019-03-31T23:59:59|4|5500|4477\nCOUNT|2\nTOTAL|6.00\n"
     expect read_file("t/INVENTORY") == "a.cdr|2|6.00|2019-03-01|2019-03-31\n"
-    expect run_command("{command} --dry-run") == CommandResult { stdout: second }
+    expect run_command("{policy_command} --dry-run") == CommandResult { stdout: second }
     expect run_command("t --before 2020-01-01 --policy lifted.txt")
       == CommandResult { stdout: lifted }
     expect read_file("t/a.cdr") is none and read_file("t/INVENTORY") == ""
@@ -173,7 +166,7 @@ test "a held record counts once in all, and once under each name" with scenarios
     """
 
   with_files(files, () => {
-    expect run_command("{command} --dry-run") == CommandResult { stdout }
+    expect run_command("{policy_command} --dry-run") == CommandResult { stdout }
   })
 }
 
@@ -279,7 +272,7 @@ test "the numbers held leave out a file that couldn't be changed" with scenarios
       Fs.supports_swaps = has_link
     })
 
-    outcome = run_command(command)
+    outcome = run_command(policy_command)
     expect outcome.exit_code == 3 and outcome.stdout.contains("Records: 1 = 1 kept + 0 removed")
     (_, some(rest)) = outcome.stdout.cut_text("Not finished:\n  t/a.cdr: ") else panic("finished")
     expect rest.lines()[1..5].join("\n") == "\nHeld past their cutoff: 1\n  a: 1\n"

@@ -2,10 +2,7 @@
 import file_details
 import io
 import server/scenarios { read_file, run_command }
-import ./main
-
-const command = "t --before 2020-01-01"
-const outdated = "SMS|2019-12-31|1\n"
+import ./helpers { command, outdated, with_files }
 
 // A simulated program's output never reaches a file, so these unsynced bytes stand for it.
 const report = "the report"
@@ -18,11 +15,9 @@ fn redirect() -> u8 {
 }
 
 fn with_redirected_output(scene: fn()) {
-  scenarios.run(
-    main.main,
-    autostart: false,
-    files: [("t/a.cdr", outdated), ("t/north/a.cdr", outdated)],
-    other_programs: _ => redirect(),
+  with_files(
+    [("t/a.cdr", outdated), ("t/north/a.cdr", outdated)],
+    _ => redirect(),
     () => {
       expect run_command("", program: "shell").exit_code == 0
       scene()

@@ -1,11 +1,8 @@
 // These tests run the real main on files that their folder's inventory lists more than once.
 import io
 import server/scenarios { CommandResult, read_file, run_command, write_file }
-import ./main
+import ./helpers { command, mixed, outdated, with_files }
 
-const command = "t --before 2020-01-01"
-const outdated = "SMS|2019-12-31|1\n"
-const mixed = "SMS|2019-12-31|1\nSMS|2024-01-01|2\n"
 const old_row = "a.cdr|1|1.00|2019-12-31|2019-12-31\n"
 const new_row = "a.cdr|500|90.00|2026-01-01|2026-01-31\n"
 const flag = "Flagged:\n  t/a.cdr: several rows in its inventory\n"
@@ -18,12 +15,8 @@ fn sender() -> u8 {
   0
 }
 
-fn with_files(files: [(Str, [u8])], scene: fn()) {
-  scenarios.run(main.main, autostart: false, files: files, other_programs: _ => sender(), scene)
-}
-
 test "a changed file's several rows all stay, and are flagged once" with scenarios {
-  rows = "{old_row}b.cdr|1|1.00||\nc.cdr|2|3.00|2019-12-31|2024-01-01\nb.cdr|1|2.00||\n{new_row}"
+  rows = "{old_row}b.cdr|1|1.00||\nc.cdr|2|3.00|2019-12-31|2020-01-01\nb.cdr|1|2.00||\n{new_row}"
   findings = """
     records dated before 2020-01-01
     Files: 0 kept, 2 trimmed, 1 deleted
@@ -61,21 +54,25 @@ test "a changed file's several rows all stay, and are flagged once" with scenari
     expect run_command(command) == CommandResult { exit_code: 1, stdout: "Removed {findings}" }
     expect run_command(command) == CommandResult { stdout: later }
     expect read_file("t/INVENTORY")
-      == rows.replace("c.cdr|2|3.00|2019-12-31", "c.cdr|1|2.00|2024-01-01")
+      == rows.replace("c.cdr|2|3.00|2019-12-31", "c.cdr|1|2.00|2020-01-01")
   })
 }
 
 // A run deletes a.cdr while a sender has the inventory open. The sender then adds a row for it.
 fn with_waiting_row(scene: fn()) {
-  with_files([("t/a.cdr", outdated), ("t/INVENTORY", old_row)], () => {
-    delivery = scenarios.start_command("", program: "sender")
-    scenarios.wait(1s)
-    expect run_command(command).exit_code == 3 and read_file("t/a.cdr") is none
-    delivery.type_text(new_row)
-    delivery.close_input()
-    expect delivery.wait_for_exit(1m) == 0
-    scene()
-  })
+  with_files(
+    [("t/a.cdr", outdated), ("t/INVENTORY", old_row)],
+    _ => sender(),
+    () => {
+      delivery = scenarios.start_command("", program: "sender")
+      scenarios.wait(1s)
+      expect run_command(command).exit_code == 3 and read_file("t/a.cdr") is none
+      delivery.type_text(new_row)
+      delivery.close_input()
+      expect delivery.wait_for_exit(1m) == 0
+      scene()
+    },
+  )
 }
 
 test "a new delivery's row stays beside a waiting one, if its file is lost or cut short"

@@ -3,13 +3,10 @@ import file_details
 import io
 import unix { FakeProcess, Process }
 import server/scenarios { HostProcess, read_file, run_command }
-import ./main
+import ./helpers { command, outdated, retained, with_files }
 
 with Process = FakeProcess.new()
 
-const command = "t --before 2020-01-01"
-const outdated = "SMS|2019-12-31|1\n"
-const retained = "SMS|2020-01-01|2\n"
 const late = "SMS|2025-05-05|9\n"
 
 table Target | path: Str     | contents: Str {
@@ -56,14 +53,14 @@ fn User.log_in(self) {
 }
 
 fn with_owned_tree(scene: fn()) {
-  scenarios.run(main.main, autostart: false, other_programs: _ => sender(), () => {
-    for target in Target.all {
-      scenarios.write_file(target.path, target.contents)
-      target.give_to(:owner)
-    }
-
-    scene()
-  })
+  with_files(
+    Target.all.map(target => (target.path, target.contents)),
+    _ => sender(),
+    () => {
+      for target in Target.all { target.give_to(:owner) }
+      scene()
+    },
+  )
 }
 
 test "a stranger's run leaves an old file that a sender has just opened" with scenarios {
