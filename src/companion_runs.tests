@@ -1,10 +1,9 @@
 // These tests run the real main with --delete-companions, on a simulated machine.
 import file_details
 import io
-import sim
 import unix { FakeProcess, Process }
 import server/scenarios { CommandResult, read_file, run_command, write_file }
-import ./helpers { all_files, command, outdated, retained, with_files }
+import ./helpers { all_files, command, outdated, retained, run_with_meddling, with_files }
 
 with Process = FakeProcess.new()
 
@@ -447,24 +446,15 @@ test "two runs at once delete and list each companion once" with scenarios {
   with_two_companions(() => scenarios.check_concurrent(companion_command, companion_command))
 }
 
-const max_operations = 200
-
 test "a delivery survives, and keeps the companions if it saves their file" with scenarios {
   set_time_limit(120s)
   path = each("t/a.cdr", "t/a.cdr.part")
-  operation = each(1..=max_operations)
   with_two_companions(() => {
-    (outcome, meddled) = sim.pause_at_file_operation(
-      operation,
-      1m,
-      () => run_command(companion_command),
-      _ => {
-        write_file(path, retained)
-        files_left()
-      },
-    )
+    (outcome, meddled) = run_with_meddling(companion_command, max_operations: 200, () => {
+      write_file(path, retained)
+      files_left()
+    })
 
-    if operation == max_operations { expect meddled is none }  // So no operation was left out.
     present = meddled else return
     expect read_file(path) == retained
     if path == "t/a.cdr" {

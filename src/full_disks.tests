@@ -1,7 +1,8 @@
 // These tests run the real main on a disk that's short of room, or that refuses a call.
-import sim
 import server/scenarios { CommandResult, read_file, run_command, write_file }
-import ./helpers { command, day, outdated, problems_in, retained, set_free_bytes, with_files }
+import ./helpers {
+  command, day, outdated, problems_in, retained, run_with_meddling, set_free_bytes, with_files,
+}
 
 test "a file whose trimmed copy doesn't fit is listed under its own name" with scenarios {
   with_files([("t/a.cdr", outdated + retained.repeat(1000))], () => {
@@ -117,12 +118,9 @@ test "after a crash on a nearly full disk, the next run finishes and reports" wi
 test "a change is reported even if others fill the disk once it has started" with scenarios {
   set_time_limit(300s)
   run_as_written()
-  operation = each(1..=max_calls)
   shapes = [1, 0].map(kept_lines => Shape { expired_days: 0, kept_lines: u8(kept_lines) })
   with_shapes(shapes, 1_000_000, () => {
-    (outcome, meddled) =
-      sim.pause_at_file_operation(operation, 1m, () => run_command(command), _ => set_free_bytes(0))
-    if operation == max_calls { expect meddled is none }  // So no operation was left out.
+    (outcome, _) = run_with_meddling(command, max_operations: 600, () => set_free_bytes(0))
     for at, shape in shapes {
       expect shape.is_changed("t/{at}.cdr") == outcome.stdout.contains(shape.change("t/{at}.cdr"))
     }

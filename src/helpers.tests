@@ -1,6 +1,7 @@
 // What several files of tests need. Most of it is for running the real main on a simulated machine.
+import sim
 import time { Date }
-import server/scenarios { CommandResult }
+import server/scenarios { CommandResult, run_command }
 import ./main
 import ./policy { Policy }
 
@@ -51,4 +52,18 @@ pub fn flags_in(outcome: CommandResult) -> List<Text> { lines_under("Flagged", o
 fn lines_under(title: Str, outcome: CommandResult) -> List<Text> {
   rest = outcome.stdout.cut_text("\n{title}:\n").1 else return []
   rest.cut_text("\n\n").0.lines().map(line => "{line.trim_prefix("  ")}")
+}
+
+// Runs the program, and calls `meddle` just before one of its file operations, trying each in turn.
+// What `meddle` returns is none if the run ended first. `max_operations` is more than a run makes.
+pub fn run_with_meddling<T>(
+  arguments: Str,
+  max_operations: Int,
+  meddle: concurrent fn() -> T,
+) -> (CommandResult, T?) {
+  operation = each(1..=max_operations)
+  (outcome, meddled) =
+    sim.pause_at_file_operation(operation, 1m, () => run_command(arguments), _ => meddle())
+  if operation == max_operations { expect meddled is none }  // So no operation was left out.
+  (outcome, meddled)
 }

@@ -1,9 +1,8 @@
 // These tests take the real main and the model through the same deliveries and runs.
 import file_details
 import io
-import sim
 import server/scenarios { read_file, run_command, write_file }
-import ./helpers { all_files, with_files }
+import ./helpers { all_files, run_with_meddling, with_files }
 import ./model { Day, Call, Delivery, Findings, Method, Place, Policy, Tree }
 
 fn command_for(cutoff: Day, policy: Policy? = none) -> Text {
@@ -378,8 +377,6 @@ test "what's appended after a kill survives a later power cut" with scenarios {
   })
 }
 
-const max_operations = 300
-
 // A simulated power cut seldom leaves a file under both names, so this does it by hand.
 test "a delivery may replace a file that a power cut left under both names" with scenarios {
   set_time_limit(300s)
@@ -391,7 +388,7 @@ test "a delivery may replace a file that a power cut left under both names" with
     original = planted([Delivery { place: :top, calls: [Call { day: 1 }, Call { day: newest }] }])
 
     // Each try gets one sync further, until the first to fail is the one after the change.
-    for syncs in 0..max_operations {
+    for syncs in 0..300 {
       if read_file("t/a.cdr") != original.contents().get("t/a.cdr") { break }
       scenarios.main_host().edit_disk(disk => disk.syncs_before_failure = syncs)
       expect run_command(command_for(3)).exit_code == 3
@@ -412,22 +409,15 @@ test "a delivery and its row survive, at whatever point of a run they arrive" wi
     calls: [Call { day: 5 }],
   }
 
-  operation = each(1..=max_operations)
   with_empty_tree(() => {
     before = planted(two_files())
-    (outcome, meddled) = sim.pause_at_file_operation(
-      operation,
-      1m,
-      () => run_command(command_for(3)),
-      _ => {
-        var tree = before
-        made = catch_up(edit tree, 3)
-        deliver(edit tree, late)
-        (tree, made)
-      },
-    )
+    (outcome, meddled) = run_with_meddling(command_for(3), max_operations: 300, () => {
+      var tree = before
+      made = catch_up(edit tree, 3)
+      deliver(edit tree, late)
+      (tree, made)
+    })
 
-    if operation == max_operations { expect meddled is none }  // So no operation was left out.
     (delivered, made_before) = meddled else return
     var tree = copy delivered
     changes = made_before.changes + catch_up(edit tree, 3).changes
@@ -445,17 +435,15 @@ test "a run that exits with 0 leaves no work in its journal, whenever a delivery
   run_as_written()
   newest: Day = each(2, 3)  // The file is deleted, or else trimmed.
   late = "sms|2020-01-0{each(1, 5)}|1\n"
-  operation = each(1..=max_operations)
   with_empty_tree(() => {
     _ = planted([Delivery { place: :top, calls: [Call { day: 1 }, Call { day: newest }] }])
-    (outcome, meddled) = sim.pause_at_file_operation(
-      operation,
-      1m,
-      () => run_command(command_for(3)),
-      _ => run_command("append t/a.cdr", late, program: "sender"),
+    (outcome, meddled) = run_with_meddling(
+      command_for(3),
+      max_operations: 300,
+      () => run_command("append t/a.cdr", late, program: "sender"),
     )
 
-    if operation == max_operations { expect meddled is none and outcome.exit_code == 0 }
+    if meddled is none { expect outcome.exit_code == 0 }
     if read_file("t/.expire/journal") is not none {
       expect outcome.exit_code == 3 and outcome.stdout.contains("Not finished:\n  t/a.cdr: ")
     }
@@ -467,25 +455,19 @@ test "an old record that's appended while its file is being indexed is found nex
   set_time_limit(300s)
   run_as_written()
   is_indexed = each(false, true)
-  operation = each(1..=60)
   with_empty_tree(() => {
     before = planted([Delivery { place: :top, calls: [Call { day: 5 }] }])
     scenarios.wait(5s)
     if is_indexed { _ = run_command(command_for(3)) }
-    (_, meddled) = sim.pause_at_file_operation(
-      operation,
-      1m,
-      () => run_command(command_for(3)),
-      _ => {
-        var tree = before
-        deliver(edit tree, Delivery { place: :top, calls: [Call { day: 1 }] })
-        scenarios.wait(5s)  // The file has come to rest again by the time that the run goes on.
-        tree
-      },
-    )
+    (_, meddled) = run_with_meddling(command_for(3), max_operations: 60, () => {
+      var tree = before
+      deliver(edit tree, Delivery { place: :top, calls: [Call { day: 1 }] })
+      scenarios.wait(5s)  // The file has come to rest again by the time that the run goes on.
+      tree
+    })
 
-    if operation == 60 {
-      expect meddled is none and run_command(command_for(3)).stdout.contains("0 read, 1 unchanged")
+    if meddled is none {
+      expect run_command(command_for(3)).stdout.contains("0 read, 1 unchanged")
     }
 
     var tree = meddled else return

@@ -1,11 +1,10 @@
 // These tests run the real main on a `.expire` that someone has planted.
 import file_details
-import sim
 import system { FileTime }
 import unix { FakeProcess, Process }
 import server/scenarios { read_file, run_command, write_file }
 import ./checksum
-import ./helpers { all_files, command, outdated, retained, with_files }
+import ./helpers { all_files, command, outdated, retained, run_with_meddling, with_files }
 
 with Process = FakeProcess.new()
 
@@ -124,13 +123,10 @@ test "a .expire is used only if it's root's, its folder's owner's or this user's
   })
 }
 
-const max_operations = 300
-
 test "another user's .expire is left alone, at whatever point of a run it appears" with scenarios {
   set_time_limit(300s)
   run_as_written()
   before: Text = each("", outdated) + retained  // It's only indexed, or else it's trimmed.
-  operation = each(1..=max_operations)
 
   // This would put their file in its place.
   change = Change {
@@ -142,20 +138,14 @@ test "another user's .expire is left alone, at whatever point of a run it appear
 
   with_files([("t/a.cdr", before)], () => {
     scenarios.wait(5s)
-    (outcome, meddled) = sim.pause_at_file_operation(
-      operation,
-      1m,
-      () => run_command(command),
-      _ => {
-        // In a drop box, they can't replace one that's there.
-        if scenarios.main_host().edit_disk(disk => disk.is_folder("t/.expire")) { return none }
-        plant(change, 1000)
-        write_file("t/.expire/1", "theirs")
-        some(files_below("t/"))
-      },
-    )
+    (outcome, meddled) = run_with_meddling(command, max_operations: 300, () => {
+      // In a drop box, they can't replace one that's there.
+      if scenarios.main_host().edit_disk(disk => disk.is_folder("t/.expire")) { return none }
+      plant(change, 1000)
+      write_file("t/.expire/1", "theirs")
+      some(files_below("t/"))
+    })
 
-    if operation == max_operations { expect meddled is none }  // So no operation was left out.
     some(some(planted)) = meddled else return
     expect files_below("t/") == planted
     if read_file("t/a.cdr") != retained { expect outcome.stdout.contains(foreign) }

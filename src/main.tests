@@ -1,9 +1,8 @@
 // These tests run the real main on a simulated machine.
 import file_details
-import sim
 import unix { FakeProcess, Process }
 import server/scenarios { CommandResult, read_file, run_command, write_file }
-import ./helpers { all_files, command, outdated, set_free_bytes, with_files }
+import ./helpers { all_files, command, outdated, run_with_meddling, set_free_bytes, with_files }
 
 with Process = FakeProcess.new()
 
@@ -653,14 +652,9 @@ test "two runs at once act as if one ran after the other" with scenarios {
   with_tree(() => scenarios.check_concurrent(command, other))
 }
 
-const max_operations = 400
-
-// Runs the command, and calls `meddle` before one of its file operations, trying each in turn.
-fn run_with_meddling(meddle: concurrent fn()) -> CommandResult {
-  operation = each(1..=max_operations)
-  (outcome, meddled) =
-    sim.pause_at_file_operation(operation, 1m, () => run_command(command), _ => meddle())
-  if operation == max_operations { expect meddled is none }  // So no operation was left out.
+// `meddle` comes at each point of the run in turn, and once the run has ended.
+fn run_beside(meddle: concurrent fn()) -> CommandResult {
+  (outcome, meddled) = run_with_meddling(command, max_operations: 400, meddle)
   if meddled is none { meddle() }
   outcome
 }
@@ -668,7 +662,7 @@ fn run_with_meddling(meddle: concurrent fn()) -> CommandResult {
 test "a run on part of the tree can overlap a run on all of it" with scenarios {
   set_time_limit(120s)
   with_tree(() => {
-    _ = run_with_meddling(() => {
+    _ = run_beside(() => {
       expect run_command("t/north --before 2020-01-01").exit_code == 0
     })
 
@@ -686,7 +680,7 @@ test "a delivery survives, at whatever point of a run it arrives" with scenarios
   )
 
   with_tree(() => {
-    _ = run_with_meddling(() => write_file(path, "{before}{late}"))
+    _ = run_beside(() => write_file(path, "{before}{late}"))
     expect read_file(path) is some(now) and now.ends_with(late)
 
     // This sender adds no row, so a file that it brings back may have none.
@@ -704,7 +698,7 @@ test "a file that's left because of a delivery is flagged as it now stands" with
   set_time_limit(120s)
   delivered = file_of([:header, :outdated, :joined])
   with_one_file(file_of([:outdated, :joined]), () => {
-    outcome = run_with_meddling(() => write_file("t/a.cdr", delivered))
+    outcome = run_beside(() => write_file("t/a.cdr", delivered))
     if outcome.exit_code == 3 {
       expect flagged_lines(outcome.stdout, "t/a.cdr") == marked_lines(delivered)
     }
@@ -716,7 +710,7 @@ test "a file that's delivered again just after its deletion has its stale row re
   set_time_limit(120s)
   with_one_file(expired, () => {
     write_file("t/INVENTORY", "a.cdr|2|3.10|2018-05-05|2019-12-31\n")
-    outcome = run_with_meddling(() => write_file("t/a.cdr", recent))
+    outcome = run_beside(() => write_file("t/a.cdr", recent))
     if read_file("t/INVENTORY") != "" {
       expect outcome.exit_code == 3 or not outcome.stdout.contains("delete t/a.cdr")
     }

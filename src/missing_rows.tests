@@ -1,7 +1,6 @@
 // These tests run the real main on files that their folder's inventory may not list.
-import sim
 import server/scenarios { CommandResult, read_file, run_command, write_file }
-import ./helpers { command, flags_in, mixed, with_files }
+import ./helpers { command, flags_in, mixed, run_with_meddling, with_files }
 
 test "a trimmed file whose row spells it another way is flagged once" with scenarios {
   rows = "./a.cdr|2|3.00|2019-12-31|2020-01-01\n"
@@ -143,27 +142,18 @@ test "a file with a bar in its name can have no row" with scenarios {
   })
 }
 
-const max_operations = 300
-
 test "a row that's respelled during a run is flagged, unless it had been corrected" with scenarios {
   set_time_limit(300s)
   run_as_written()
-  operation = each(1..=max_operations)
   rows = "a.cdr|9|9||\nb.cdr|9|9||\n"
   with_files([("t/INVENTORY", rows)], () => {
     for name in ["a", "b"] { write_file("t/{name}.cdr", Fate.trimmed.contents) }
-    (outcome, was_stale) = sim.pause_at_file_operation(
-      operation,
-      1m,
-      () => run_command(command),
-      _ => {
-        now = read_file("t/INVENTORY") else ""
-        write_file("t/INVENTORY", "./{now}")
-        now == rows
-      },
-    )
+    (outcome, was_stale) = run_with_meddling(command, max_operations: 300, () => {
+      now = read_file("t/INVENTORY") else ""
+      write_file("t/INVENTORY", "./{now}")
+      now == rows
+    })
 
-    if operation == max_operations { expect was_stale is none }  // So no operation was left out.
     if outcome.stdout.contains("Not finished:\n  t/INVENTORY: ") {
       expect outcome.exit_code == 3 and was_stale == true
       return
