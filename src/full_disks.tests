@@ -1,13 +1,54 @@
 // These tests run the real main on a disk that's short of room, or that refuses a call.
-import server/scenarios { CommandResult, read_file, run_command, write_file }
+import server/scenarios { read_file, run_command, write_file }
 import ./helpers {
-  command, day, outdated, problems_in, retained, run_with_meddling, set_free_bytes, with_files,
+  command, day, files_containing, outdated, problems_in, retained, run_with_meddling,
+  set_free_bytes, with_files, with_one_file,
 }
+import ./sample_tree { recent }
 
 test "a file whose trimmed copy doesn't fit is listed under its own name" with scenarios {
   with_files([("t/a.cdr", outdated + retained.repeat(1000))], () => {
     set_free_bytes(5000)
     expect problems_in(run_command(command)) == ["t/a.cdr: the disk is full"]
+  })
+}
+
+test "a folder is trimmed even if the disk can't hold all of its drafts at once" with scenarios {
+  with_one_file(recent, () => {
+    for number in 0..30 {
+      write_file("t/{number}.cdr", (outdated + retained).repeat(100))
+    }
+
+    set_free_bytes(40_000)
+    outcome = run_command(command)
+    expect outcome.exit_code == 0 and outcome.stdout.contains("Files: 1 kept, 30 trimmed")
+  })
+}
+
+type Sizes = List<u8> where it.size <= 12
+
+test "room for one draft is enough, and a run that changes nothing takes none" (
+  sizes: Sizes,
+  free_blocks: u8,
+) with scenarios {
+  set_time_limit(120s)
+  drafts = sizes.map(size => "SMS|2020-01-01|1|{"x".repeat(Int(size) * 64)}\n")
+  enough = (drafts.map(draft => draft.size).max() else 0) + 4096
+  free = each(enough, Int(free_blocks) * 64)
+  with_one_file("", () => {
+    for at, draft in drafts { write_file("t/{at}.cdr", outdated + draft) }
+    set_free_bytes(free)
+    exit_code = run_command(command).exit_code
+    left = files_containing(outdated)
+    expect exit_code == if left == 0 and read_file("t/.expire/journal") is none { 0 } else { 3 }
+    if free >= enough { expect exit_code == 0 }
+    if left == drafts.size and read_file("t/.expire/journal") is none {
+      expect files_containing("2020-01-01") == drafts.size
+    }
+
+    for at, draft in drafts {
+      expect read_file("t/{at}.cdr") is some(now) and now.trim_prefix(outdated) == draft
+    }
   })
 }
 

@@ -37,9 +37,13 @@ pub fn with_files(
   )
 }
 
+pub fn with_one_file(contents: Str, scene: fn()) { with_files([("t/a.cdr", contents)], scene) }
+
 pub fn all_files() -> Map<Text, List<u8>> {
   scenarios.main_host().edit_disk(disk => copy disk.files)
 }
+
+pub fn files_containing(text: Str) -> Int { all_files().count((_, bytes) => bytes.contains(text)) }
 
 pub fn set_free_bytes(free: Int) {
   scenarios.main_host().edit_disk(disk => disk.free_bytes = free)

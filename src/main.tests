@@ -1,40 +1,11 @@
 // These tests run the real main on a simulated machine.
 import file_details
-import unix { FakeProcess, Process }
 import server/scenarios { CommandResult, read_file, run_command, write_file }
-import ./helpers { all_files, command, outdated, run_with_meddling, set_free_bytes, with_files }
-
-with Process = FakeProcess.new()
-
-const expired = "HDR|old\nSMS|2019-12-31|0.10\nDATA|2018-05-05|3\nCOUNT|2\nTOTAL|3.10\n"
-const recent = "HDR|new\nSMS|2020-01-01|0.10\nCOUNT|1\nTOTAL|0.1"
-
-const before_trim = "HDR|mix\nVOICE|2024-02-02|2.50\nSMS|2019-12-31|0.10\nSMS|2020-01-01|0.25\n"
-  + "COUNT|3\nTOTAL|2.85\n"
-
-const after_trim = "HDR|mix\nVOICE|2024-02-02|2.50\nSMS|2020-01-01|0.25\nCOUNT|2\nTOTAL|2.75\n"
-
-const old_inventory = "2026.cdr|2|3.10|2018-05-05|2019-12-31\nlost.cdr|1|1||\n"
-  + "mixed.cdr|3|2.85|2019-12-31|2024-02-02\n"
-
-const new_inventory = "lost.cdr|1|1||\nmixed.cdr|2|2.75|2020-01-01|2024-02-02\n"
-
-fn with_tree(scene: fn()) {
-  with_files(
-    [
-      ("t/2001.cdr", recent),
-      ("t/notes.txt", expired),
-      ("t/north/2026.cdr", expired),
-      ("t/north/mixed.cdr", before_trim),
-      ("t/north/INVENTORY", old_inventory),
-    ],
-    scene,
-  )
+import ./helpers { command, files_containing, run_with_meddling, with_one_file }
+import ./sample_tree {
+  after_trim, before_trim, expect_finished, expired, new_inventory, old_inventory, recent,
+  with_tree,
 }
-
-fn with_one_file(contents: Str, scene: fn()) { with_files([("t/a.cdr", contents)], scene) }
-
-fn files_containing(text: Str) -> Int { all_files().count((_, bytes) => bytes.contains(text)) }
 
 const findings = """
   records dated before 2020-01-01
@@ -346,113 +317,6 @@ test "every flag names its line, as the run left it or found it" (
   })
 }
 
-test "a folder is trimmed even if the disk can't hold all of its drafts at once" with scenarios {
-  with_one_file(recent, () => {
-    for number in 0..30 {
-      write_file("t/{number}.cdr", file_of([:outdated, :retained]).repeat(100))
-    }
-
-    set_free_bytes(40_000)
-    outcome = run_command(command)
-    expect outcome.exit_code == 0 and outcome.stdout.contains("Files: 1 kept, 30 trimmed")
-  })
-}
-
-type Sizes = List<u8> where it.size <= 12
-
-test "room for one draft is enough, and a run that changes nothing takes none" (
-  sizes: Sizes,
-  free_blocks: u8,
-) with scenarios {
-  set_time_limit(120s)
-  drafts = sizes.map(size => "SMS|2020-01-01|1|{"x".repeat(Int(size) * 64)}\n")
-  enough = (drafts.map(draft => draft.size).max() else 0) + 4096
-  free = each(enough, Int(free_blocks) * 64)
-  with_one_file("", () => {
-    for at, draft in drafts { write_file("t/{at}.cdr", outdated + draft) }
-    set_free_bytes(free)
-    exit_code = run_command(command).exit_code
-    left = files_containing(outdated)
-    expect exit_code == if left == 0 and read_file("t/.expire/journal") is none { 0 } else { 3 }
-    if free >= enough { expect exit_code == 0 }
-    if left == drafts.size and read_file("t/.expire/journal") is none {
-      expect files_containing("2020-01-01") == drafts.size
-    }
-
-    for at, draft in drafts {
-      expect read_file("t/{at}.cdr") is some(now) and now.trim_prefix(outdated) == draft
-    }
-  })
-}
-
-data Access { user: Int, group: Int, mode: Int }
-
-// Has this user try to rewrite a billing file or an inventory that starts with the given access.
-// The folder's other files are their own.
-fn access_after_run(before: Access, user: Int, group: Int, is_refused: Bool = false) -> Access {
-  (path, original, rewritten): (Path, Text, Text) = each(
-    ("t/north/mixed.cdr", before_trim, after_trim),
-    ("t/north/INVENTORY", old_inventory, new_inventory),
-  )
-  var after = before
-  with_tree(() => {
-    scenarios.main_host().edit_disk(disk => with Fs, Disk, FileInfo, FileControl = edit disk {
-      for name in ["2026.cdr", "mixed.cdr", "INVENTORY"] {
-        file_details.chown("t/north/{name}", user, group)
-      }
-
-      file_details.chmod(path, before.mode)
-      file_details.chown(path, before.user, before.group)
-      Fs.user = user
-      Fs.group = group
-    })
-
-    Process.own_user = user
-    scenarios.wait(2h)
-    outcome = run_command(command)
-    if is_refused {
-      expect outcome.exit_code == 3 and read_file(path.display()) == original
-      expect outcome.stdout.contains("  {path.display()}: can't tell whether it's being written\n")
-    } else {
-      expect outcome.exit_code == 0 and read_file(path.display()) == rewritten
-    }
-
-    after = scenarios.main_host()
-      .edit_disk(disk => with Fs, Disk, FileInfo, FileControl = edit disk {
-        file = file_details.metadata(path, follow: false) else panic("it was just read")
-        Access { user: file.user, group: file.group, mode: file.mode }
-      })
-  })
-
-  after
-}
-
-test "root's run keeps a rewritten file's owner, group and mode" with scenarios {
-  before = Access { user: 1234, group: 5678, mode: each(0o440, 0o666) }
-  expect access_after_run(before, user: 0, group: 0) == before
-}
-
-test "a member of a file's group is refused" with scenarios {
-  before = Access { user: 1234, group: 5678, mode: 0o660 }
-  expect access_after_run(before, user: 1000, group: 5678, is_refused: true) == before
-}
-
-test "anyone else is refused" with scenarios {
-  before = Access { user: 1234, group: 5678, mode: 0o664 }
-  expect access_after_run(before, user: 1000, group: 1000, is_refused: true) == before
-}
-
-test "an owner who is in a file's group keeps its group and mode" with scenarios {
-  before = Access { user: 1234, group: 5678, mode: 0o660 }
-  expect access_after_run(before, user: 1234, group: 5678) == before
-}
-
-test "an owner who isn't in a file's group gives their own no more access" with scenarios {
-  before = Access { user: 1234, group: 5678, mode: 0o664 }
-  expect access_after_run(before, user: 1234, group: 1000)
-    == Access { user: 1234, group: 1000, mode: 0o644 }
-}
-
 test "a report that couldn't be printed comes with the next run's" with scenarios {
   with_tree(() => {
     process = scenarios.start_command(command)
@@ -616,13 +480,6 @@ test "a file's name can't forge a line of the report" with scenarios {
     write_file("t/x\nRecords: 0.cdr", expired)
     expect not run_command("{command} -n").stdout.contains("\nRecords: 0")
   })
-}
-
-fn expect_finished() {
-  expect read_file("t/2001.cdr") == recent and read_file("t/north/2026.cdr") is none
-  expect read_file("t/north/mixed.cdr") == after_trim
-  expect read_file("t/north/INVENTORY") == new_inventory
-  expect files_containing("|2019-12-31|") == 1
 }
 
 test "whatever fails, no record is lost, and the next run finishes and reports" with scenarios {

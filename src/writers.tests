@@ -1,9 +1,11 @@
-// These tests run the real main as various users, beside a sender that has a file open.
+// These tests run the real main as various users, on others' files and on those that a sender has
+// open.
 import file_details
 import io
 import unix { FakeProcess, Process }
 import server/scenarios { HostProcess, read_file, run_command }
 import ./helpers { command, outdated, retained, with_files }
+import ./sample_tree { after_trim, before_trim, new_inventory, old_inventory, with_tree }
 
 with Process = FakeProcess.new()
 
@@ -164,4 +166,72 @@ test "a stranger's run counts and indexes files with nothing to remove" with sce
       expect outcome.stdout.contains("Examined: {files_read} read")
     }
   })
+}
+
+data Access { user: Int, group: Int, mode: Int }
+
+// Has this user try to rewrite a billing file or an inventory that starts with the given access.
+// The folder's other files are their own.
+fn access_after_run(before: Access, user: Int, group: Int, is_refused: Bool = false) -> Access {
+  (path, original, rewritten): (Path, Text, Text) = each(
+    ("t/north/mixed.cdr", before_trim, after_trim),
+    ("t/north/INVENTORY", old_inventory, new_inventory),
+  )
+  var after = before
+  with_tree(() => {
+    scenarios.main_host().edit_disk(disk => with Fs, Disk, FileInfo, FileControl = edit disk {
+      for name in ["2026.cdr", "mixed.cdr", "INVENTORY"] {
+        file_details.chown("t/north/{name}", user, group)
+      }
+
+      file_details.chmod(path, before.mode)
+      file_details.chown(path, before.user, before.group)
+      Fs.user = user
+      Fs.group = group
+    })
+
+    Process.own_user = user
+    scenarios.wait(2h)
+    outcome = run_command(command)
+    if is_refused {
+      expect outcome.exit_code == 3 and read_file(path.display()) == original
+      expect outcome.stdout.contains("  {path.display()}: can't tell whether it's being written\n")
+    } else {
+      expect outcome.exit_code == 0 and read_file(path.display()) == rewritten
+    }
+
+    after = scenarios.main_host()
+      .edit_disk(disk => with Fs, Disk, FileInfo, FileControl = edit disk {
+        file = file_details.metadata(path, follow: false) else panic("it was just read")
+        Access { user: file.user, group: file.group, mode: file.mode }
+      })
+  })
+
+  after
+}
+
+test "root's run keeps a rewritten file's owner, group and mode" with scenarios {
+  before = Access { user: 1234, group: 5678, mode: each(0o440, 0o666) }
+  expect access_after_run(before, user: 0, group: 0) == before
+}
+
+test "a member of a file's group is refused" with scenarios {
+  before = Access { user: 1234, group: 5678, mode: 0o660 }
+  expect access_after_run(before, user: 1000, group: 5678, is_refused: true) == before
+}
+
+test "anyone else is refused" with scenarios {
+  before = Access { user: 1234, group: 5678, mode: 0o664 }
+  expect access_after_run(before, user: 1000, group: 1000, is_refused: true) == before
+}
+
+test "an owner who is in a file's group keeps its group and mode" with scenarios {
+  before = Access { user: 1234, group: 5678, mode: 0o660 }
+  expect access_after_run(before, user: 1234, group: 5678) == before
+}
+
+test "an owner who isn't in a file's group gives their own no more access" with scenarios {
+  before = Access { user: 1234, group: 5678, mode: 0o664 }
+  expect access_after_run(before, user: 1234, group: 1000)
+    == Access { user: 1234, group: 1000, mode: 0o644 }
 }
