@@ -71,3 +71,10 @@ pub fn run_with_meddling<T>(
   if operation == max_operations { expect meddled is none }  // So no operation was left out.
   (outcome, meddled)
 }
+
+// The same for `command`, except that `meddle` comes afterwards if the run ended first.
+pub fn run_beside(meddle: concurrent fn()) -> CommandResult {
+  (outcome, meddled) = run_with_meddling(command, max_operations: 400, meddle)
+  if meddled is none { meddle() }
+  outcome
+}
