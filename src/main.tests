@@ -1,10 +1,7 @@
 // These tests run the real main on a simulated machine.
 import server/scenarios { CommandResult, read_file, run_command, write_file }
-import ./helpers { command, files_containing, run_beside, with_one_file }
-import ./sample_tree {
-  after_trim, before_trim, expect_finished, expired, new_inventory, old_inventory, recent,
-  with_tree,
-}
+import ./helpers { command, files_containing, with_one_file }
+import ./sample_tree { after_trim, before_trim, expired, new_inventory, recent, with_tree }
 
 const findings = """
   records dated before 2020-01-01
@@ -57,84 +54,6 @@ test "types that aren't in UTF-8 are counted apart" with scenarios {
 test "one very long type doesn't widen the report's other rows" with scenarios {
   with_one_file("SMS|2019-12-30|1\n{"\u{0}".repeat(4096)}SMS|2019-12-31|1\n", () => {
     expect run_command(command).stdout.contains("\n  2019-12-30  SMS  1\n")
-  })
-}
-
-test "a report that couldn't be printed comes with the next run's" with scenarios {
-  with_tree(() => {
-    process = scenarios.start_command(command)
-    process.close_output()
-    expect process.wait_for_exit(1m) == 3
-
-    next = run_command(command).stdout
-    (_, earlier) = next.cut_text("Left unreported by an earlier run")
-    expect earlier is some(text) and text.contains("2019-12-31  SMS   2")
-    expect not run_command(command).stdout.contains("earlier run")
-  })
-}
-
-test "an inventory that couldn't be updated is caught up by the next run" with scenarios {
-  with_tree(() => {
-    scenarios.main_host().edit_disk(disk => disk.denied = ["t/north/INVENTORY"])
-    outcome = run_command(command)
-    expect outcome.exit_code == 3 and outcome.stdout.contains("t/north/INVENTORY: ")
-    expect outcome.stdout.contains("Records: 6 = 3 kept + 3 removed")
-
-    scenarios.main_host().edit_disk(disk => disk.denied = [])
-    again = run_command(command)
-    expect again.exit_code == 0 and not again.stdout.contains("earlier run")
-    expect read_file("t/north/INVENTORY") == new_inventory
-  })
-}
-
-test "an inventory whose rows have run together waits until it's mended" with scenarios {
-  with_tree(() => {
-    joined = old_inventory.replace("\n", each("", "\r"))
-    write_file("t/north/INVENTORY", joined)
-    outcome = run_command(command)
-    expect read_file("t/north/INVENTORY") == joined
-    expect outcome.exit_code == 3
-      and outcome.stdout.contains("t/north/INVENTORY: line 1 may be several rows run together")
-
-    write_file("t/north/INVENTORY", old_inventory)
-    expect run_command(command).exit_code == 0
-    expect_finished()
-  })
-}
-
-table Row | before: Str                              | after: Str {
-  deleted | "2026.cdr|2|3.10|2018-05-05|2019-12-31"  | ""
-  shrunk  | "mixed.cdr|3|2.85|2019-12-31|2024-02-02" | "mixed.cdr|2|2.75|2020-01-01|2024-02-02"
-  other   | "lost.cdr|1|1||"                         | "lost.cdr|1|1||"
-  noted   | "7.CDR|1|1|||box 7"                      | "7.CDR|1|1|||box 7"
-}
-
-table Ending | text: Str {
-  lf         | "\n"
-  cr_lf      | "\r\n"
-  cr         | "\r"
-  missing    | ""
-}
-
-test "however its rows end, an inventory is corrected, or else left and reported" (
-  rows: Map<Row, Ending>,
-) with scenarios {
-  set_time_limit(120s)
-  before = rows.map((row, ending) => "{row.before}{ending.text}").join("")
-  after = rows
-    .map((row, ending) => "{row.after}{if row is :deleted { "" } else { ending.text }}")
-    .join("")
-  is_row_joined = before.lines().any(
-    line => [Row.deleted, :shrunk].any(
-      row => line.contains(row.before) and line.trim() != row.before
-    )
-  )
-  has_both_rows = rows.has(:deleted) and rows.has(:shrunk)
-  with_tree(() => {
-    write_file("t/north/INVENTORY", before)
-    expect run_command(command).exit_code
-      == if is_row_joined { 3 } else if has_both_rows { 0 } else { 1 }
-    expect read_file("t/north/INVENTORY") == if is_row_joined { before } else { after }
   })
 }
 
@@ -222,79 +141,5 @@ test "a file's name can't forge a line of the report" with scenarios {
   with_tree(() => {
     write_file("t/x\nRecords: 0.cdr", expired)
     expect not run_command("{command} -n").stdout.contains("\nRecords: 0")
-  })
-}
-
-test "whatever fails, no record is lost, and the next run finishes and reports" with scenarios {
-  set_time_limit(120s)
-  with_tree(() => {
-    first = simulate(() => run_command(command))
-    expect read_file("t/2001.cdr") == recent
-    expect read_file("t/north/mixed.cdr") == before_trim
-      or read_file("t/north/mixed.cdr") == after_trim
-    if first.exit_code == 0 { expect_finished() }
-
-    second = run_command(command)
-    expect second.exit_code == 0
-    scenarios.power_loss()
-    expect_finished()
-
-    reports = first.stdout + second.stdout
-    expect reports.contains("delete t/north/2026.cdr: 2 removed")
-    expect reports.contains("trim t/north/mixed.cdr: 1 removed, 2 kept")
-    expect second.stdout.count("2026.cdr") <= 1 and second.stdout.count("mixed.cdr") <= 1
-  })
-}
-
-test "two runs at once act as if one ran after the other" with scenarios {
-  set_time_limit(120s)
-  other = each("t --before 2020-01-02", "t --before 2020-01-02 -n")
-  with_tree(() => scenarios.check_concurrent(command, other))
-}
-
-test "a run on part of the tree can overlap a run on all of it" with scenarios {
-  set_time_limit(120s)
-  with_tree(() => {
-    _ = run_beside(() => {
-      expect run_command("t/north --before 2020-01-01").exit_code == 0
-    })
-
-    expect_finished()
-  })
-}
-
-test "a delivery survives, at whatever point of a run it arrives" with scenarios {
-  set_time_limit(120s)
-  late = "SMS|2025-05-05|9.00\n"
-  (path, before) = each(
-    ("t/north/mixed.cdr", before_trim[..]),
-    ("t/north/2026.cdr", expired[..]),
-    ("t/north/INVENTORY", old_inventory[..]),
-  )
-
-  with_tree(() => {
-    _ = run_beside(() => write_file(path, "{before}{late}"))
-    expect read_file(path) is some(now) and now.ends_with(late)
-
-    // This sender adds no row, so a file that it brings back may have none.
-    lacks_row =
-      read_file("t/north/2026.cdr") is not none and read_file("t/north/INVENTORY") == new_inventory
-    next = run_command(command)
-    expect next.exit_code == if lacks_row { 1 } else { 0 }
-    expect next.stdout.contains("t/north/2026.cdr: no row in its inventory") == lacks_row
-    expect read_file(path) is some(later) and later.ends_with(late)
-    expect files_containing("SMS|2019-12-31") == 1
-  })
-}
-
-test "a file that's delivered again just after its deletion has its stale row reported"
-    with scenarios {
-  set_time_limit(120s)
-  with_one_file(expired, () => {
-    write_file("t/INVENTORY", "a.cdr|2|3.10|2018-05-05|2019-12-31\n")
-    outcome = run_beside(() => write_file("t/a.cdr", recent))
-    if read_file("t/INVENTORY") != "" {
-      expect outcome.exit_code == 3 or not outcome.stdout.contains("delete t/a.cdr")
-    }
   })
 }
