@@ -1,3 +1,4 @@
+import codec
 import system { FileTime }
 import ./helpers { day, policy_of }
 import ./sieve { DateRange }
@@ -63,4 +64,25 @@ test "an index reads back, unless any byte is damaged or missing" {
 test "an index that was made under the first rules for reading a line is ignored" {
   body = bytes.encode(sample())
   expect decode(concat([xxh.xxh64(body).le_bytes(), body])) is none
+}
+
+// It has one file, with a call of 2016 under its own cutoff and a message of 2021.
+const earlier_index = "da97205f59eb680182777eddfb62456b2e63647283b7579fa2f7fe83ce0cb6922d96"
+  + "82dc1e9fa219c44819a141021ae067356445564f49434519a1414019c44885050783a6b2ae77defcfa1a1c41"
+  + "981900fe621bc0f1406b1bf414f837621bc0f1406b1bf414f83718276145564f494345"
+
+test "an index that an earlier version wrote still vouches for its file" {
+  index = decode(codec.from_hex(earlier_index) else panic("that's hex")) else Index {}
+  written = FileTime { seconds: 1_799_418_304, subsecond_nanos: 939_005_172 }
+  now = Fingerprint {
+    device: 65024,
+    inode: 9_978_140,
+    size: 39,
+    modified: written,
+    changed: written,
+  }
+
+  entry = index.vouch_for("k.cdr", now, policy_of("2020-01-01", [("VOICE", "2016-01-01")]))
+  expect entry?.summary.records == 2
+  expect index.vouch_for("k.cdr", now, policy_of("2020-01-01", [("VOICE", "2016-01-02")])) is none
 }

@@ -1,4 +1,5 @@
-// These tests run the real main on a `.expire` that someone has planted.
+// These tests run the real main on a `.expire` that it finds in place, whoever left it there.
+import codec
 import file_details
 import system { FileTime }
 import unix { FakeProcess, Process }
@@ -149,5 +150,49 @@ test "another user's .expire is left alone, at whatever point of a run it appear
     some(some(planted)) = meddled else return
     expect files_below("t/") == planted
     if read_file("t/a.cdr") != retained { expect outcome.stdout.contains(foreign) }
+  })
+}
+
+// Two earlier runs wrote this. One deleted a.cdr, but couldn't update its row or print the report.
+// The other was killed as it trimmed b.cdr.
+const earlier_journal = "8333af83e645f16145612e636472a10320732f9613ee84df30fa304f3a3c6a45622e"
+  + "63647282f9acfcfa1f224d49dfc955fbd911492e6578706972652f3182f9acfcfa1fd42fc22d77f85d731822"
+  + "85050783a6b2ae77defcfa1a0241981900fe621bc5f1406b1aab64f2621bc5f1406b1aab64f2182289e20e59"
+  + "22d664938f0fa038af2cc04be663ec01020000822d967ae2006001822d967ae201626219554743534d530160"
+  + "61581f7472696d20742f622e6364723a20312072656d6f7665642c2031206b65707489e20e5922d664938f0f"
+  + "a038af2cc04be663ec00010001822d967ae2006000822d967ae201626219554743534d5301615838742f612e"
+  + "6364723a206c696e6520323a2074686520636f756e742077617320322c206275742073686f756c6420686176"
+  + "65206265656e203161581964656c65746520742f612e6364723a20312072656d6f766564"
+
+test "a journal that an earlier version wrote is finished and reported" with scenarios {
+  earlier = """
+    Left unreported by an earlier run, and not counted above:
+    Files: 0 kept, 1 trimmed, 1 deleted
+    Records: 3 = 1 kept + 2 removed
+
+    Removed by day and type:
+      2019-12-31  SMS  2
+
+    Changes:
+      delete t/a.cdr: 1 removed
+      trim t/b.cdr: 1 removed, 1 kept
+
+    Flagged:
+      t/a.cdr: line 2: the count was 2, but should have been 1
+
+    """
+
+  files: List<(Text, Text)> = [
+    ("t/b.cdr", retained),
+    ("t/.expire/1", outdated + retained),
+    ("t/INVENTORY", "a.cdr|1|1||\nb.cdr|2|3||\n"),
+  ]
+
+  with_files(files, () => {
+    write_file("t/.expire/journal", codec.from_hex(earlier_journal) else panic("that's hex"))
+    outcome = run_command(command)
+    expect outcome.exit_code == 1 and outcome.stdout.ends_with(earlier)
+    expect read_file("t/INVENTORY") == "b.cdr|1|2.00|2020-01-01|2020-01-01\n"
+    expect files_below("t/.expire/").is_empty()
   })
 }
