@@ -10,7 +10,7 @@ import ./retention
 import ./sieve { Summary }
 import ./work_folder
 
-const index_path = ".expire/index"
+const index_path = work_folder.path_of("index")
 
 // This seeds the checksum. Raise it when a line that wasn't flagged is now read differently, so
 // that older indexes are ignored.

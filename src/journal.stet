@@ -2,7 +2,6 @@
 // the work of one that crashed. The journal and the drafts are in the folder's own `.expire`, which
 // keeps them on the same disk as the files, wherever the folder is mounted or moved.
 import bytes { Bytes }
-import file_trees
 import io
 import system { FsError }
 import ./billing
@@ -11,14 +10,15 @@ import ./exchange { Change }
 import ./fingerprint { Fingerprint }
 import ./inventory
 import ./report { Account, Report, RowFault }
+import ./spares
 import ./stocktake
 import ./work_folder
 
-const journal_path = ".expire/journal"
+const journal_path = work_folder.path_of("journal")
 
 // The journal as it will be once a batch has been made. It's written before any file is touched, so
 // that a full disk can't keep a change from being recorded. Other spares are numbered from 1.
-const next_path = ".expire/0"
+const next_path = work_folder.path_of("0")
 
 // Changes share their syncs, until their drafts take up this much of the disk.
 const batch_bytes = 256 << 20
@@ -43,19 +43,19 @@ fn Plan.need(self) -> Need {
 }
 
 pub type Journal {
+  pub spare_names: spares.Namer = spares.Namer(),
   pub readonly changed: Set<Text> = Set(),  // This run has changed and reported these files.
   rowless: Set<Text> = Set(),  // This run has flagged these for having no inventory row.
   saved: Saved,
   batch: List<Plan> = [],
   draft_bytes: Int = 0,
-  spares: Int = 0,
   too_much: List<Need> = [],  // Each failed to fit by itself, and nothing has been changed since.
 }
 
 // Settles whatever an earlier run left pending, and adds what that run didn't report to `report`.
 pub fn recover(folder: io.Folder, edit report: Report) -> Journal {
   saved = load(folder) else {
-    discard_spares(folder)
+    spares.discard_all(folder)
     return Journal { saved: Saved {} }
   }
 
@@ -70,7 +70,7 @@ pub fn recover(folder: io.Folder, edit report: Report) -> Journal {
   }
 
   journal.record(folder, made)
-  discard_spares(folder)
+  spares.discard_all(folder)
   report.earlier.add(journal.saved.unreported)
   journal
 }
@@ -79,15 +79,8 @@ pub fn recover(folder: io.Folder, edit report: Report) -> Journal {
 // the journal or list the spares.
 pub fn read_stale_rows(folder: io.Folder) -> List<Text> {
   saved = load(folder) else Saved {}
-  _ = list_spares(folder)
+  _ = spares.list(folder)
   saved.stale_rows.keys()
-}
-
-// Returns a free name for a change's spare.
-pub fn Journal.new_spare(edit self, folder: io.Folder) -> Text {
-  if @spares == 0 { work_folder.make(folder) }
-  @spares += 1
-  "{work_folder.name}/{@spares}"
 }
 
 pub fn Journal.plan(edit self, take plan: Plan) {
@@ -118,7 +111,7 @@ pub fn Journal.commit(
   }
 
   // No old file is destroyed until the journal has its removals.
-  claim before discard_spares(_) { Change.start never called or Journal.record returned _ }
+  claim before spares.discard_all(_) { Change.start never called or Journal.record returned _ }
 
   // No companion goes until its billing file's deletion stands, and the journal says so.
   claim before Companions.delete(_, _, owner) {
@@ -139,7 +132,7 @@ pub fn Journal.commit(
     @save(folder, Saved { ..@saved, pending: batch })
     @stage_next(folder) catch e { fail work_folder.error(folder, e) }
   } catch e {
-    discard_spares(folder)  // They're all still drafts, and may be what has filled the disk.
+    spares.discard_all(folder)  // They're all still drafts, and may be what has filled the disk.
     if e.reason is not :full { fail e }
     if not @saved.pending.is_empty() { @record(folder, []) }
     if batch is [only] and not @is_hopeless(batch) { @too_much.push(only.need()) }
@@ -165,7 +158,7 @@ pub fn Journal.commit(
     }
   }
 
-  discard_spares(folder)
+  spares.discard_all(folder)
   refusals
 }
 
@@ -303,10 +296,7 @@ fn Journal.record(edit self, folder: io.Folder, made: [Plan], take staged: Saved
   }
 
   // These give up their room first. A pending change with no spare counts as never made.
-  old_files = Set.of(made.map(plan => plan.change.spare))
-  for name in list_spares(folder) {
-    if not old_files.has("{work_folder.name}/{name}") { discard_spare(folder, name) }
-  }
+  spares.discard_except(folder, Set.of(made.map(plan => plan.change.spare)))
 
   next = @saved.after(made)
   if next != Saved {} { return @save(folder, next) }
@@ -337,33 +327,10 @@ fn load(folder: io.Folder) -> Saved? {
 }
 
 fn Saved.names_only_own_files(self) -> Bool {
-  @pending.all(plan => is_own_file(plan.change.name) and is_spare(plan.change.spare))
+  @pending.all(plan => is_own_file(plan.change.name) and spares.is_spare(plan.change.spare))
     and @stale_rows.all(name => is_own_file(name))
 }
 
 fn is_own_file(name: Str) -> Bool {
   (billing.is_billing_name(name) or name == inventory.file_name) and not name.has('/')
-}
-
-fn is_spare(path: Str) -> Bool {
-  path.strip_prefix("{work_folder.name}/") is some(number) and number.to_u64() is not none
-}
-
-fn list_spares(folder: io.Folder) -> List<Text> {
-  if not work_folder.exists(folder) { return [] }
-  names = folder.list_names(work_folder.name)
-  names.filter(name => name.to_u64() is not none or file_trees.is_unfinished(name))
-}
-
-// This is what destroys the old files, so no change that has started may be pending.
-fn discard_spares(folder: io.Folder) {
-  spares = list_spares(folder)
-  for name in spares { discard_spare(folder, name) }
-  if not spares.is_empty() { folder.sync(work_folder.name) }
-}
-
-fn discard_spare(folder: io.Folder, name: Str) {
-  folder.remove("{work_folder.name}/{name}", durable: false) catch e {
-    fail work_folder.error(folder, e)
-  }
 }

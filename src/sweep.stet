@@ -177,7 +177,7 @@ fn plan_change(folder: io.Folder, name: Str, found: Examined, edit changes: Jour
     if plan.change.draft is none { found.sifted.kept.records == 0 }
   }
 
-  spare = changes.new_spare(folder)
+  spare = changes.spare_names.next(folder)
   var draft: Checksum? = none, version: io.Stat? = none
   if found.sifted.verdict() is not :delete {
     folder.stage_with(name, at: spare, durable: false, add => draft = found.write_trimmed(add))
@@ -229,7 +229,7 @@ fn rewrite_inventory(
   if revision.after == revision.before { return revision.repeated }
 
   name = inventory.file_name
-  spare = changes.new_spare(folder)
+  spare = changes.spare_names.next(folder)
   folder.stage(name, revision.after, at: spare, durable: false) catch e {
     fail folder.error(name, e.reason)
   }

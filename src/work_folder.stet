@@ -17,6 +17,9 @@ pub Foreign is Shown {
   fn text(self) -> Text { "{@path}: it belongs to another user" }
 }
 
+// The path of a file in it, from the folder that it serves.
+pub fn path_of(file: Str) -> Text { "{name}/{file}" }
+
 // Fails if it's there, and isn't root's, its folder's owner's or this user's.
 pub fn exists(folder: io.Folder) -> Bool {
   owner = file_details.metadata_in(folder, name)?.user else return false
