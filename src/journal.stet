@@ -9,9 +9,9 @@ import ./companions { Companions }
 import ./exchange { Change }
 import ./fingerprint { Fingerprint }
 import ./inventory
-import ./report { Account, Report, RowFault }
+import ./missing_rows { MissingRows }
+import ./report { Account, Report }
 import ./spares
-import ./stocktake
 import ./work_folder
 
 const journal_path = work_folder.path_of("journal")
@@ -45,7 +45,7 @@ fn Plan.need(self) -> Need {
 pub type Journal {
   pub spare_names: spares.Namer = spares.Namer(),
   pub readonly changed: Set<Text> = Set(),  // This run has changed and reported these files.
-  rowless: Set<Text> = Set(),  // This run has flagged these for having no inventory row.
+  pub readonly missing_rows: MissingRows = MissingRows(),
   saved: Saved,
   batch: List<Plan> = [],
   draft_bytes: Int = 0,
@@ -128,7 +128,7 @@ pub fn Journal.commit(
   next = {
     if @is_hopeless(batch) { fail folder.error(journal_path, :full) }
     folder.sync_all(drafts) catch e { fail work_folder.error(folder, e) }
-    @flag_missing_rows(folder, edit batch)
+    @missing_rows.flag_batch(folder, edit batch)
     @save(folder, Saved { ..@saved, pending: batch })
     @stage_next(folder) catch e { fail work_folder.error(folder, e) }
   } catch e {
@@ -169,67 +169,16 @@ fn Journal.is_hopeless(self, batch: [Plan]) -> Bool {
   @too_much.any(known => known.draft <= need.draft and known.entry <= need.entry)
 }
 
-// This comes before the batch is written down, so that a crash can't part a change from its flag.
-fn Journal.flag_missing_rows(edit self, folder: io.Folder, edit batch: [Plan]) {
-  if batch.all(plan => plan.account is none) { return }
-  listed = stocktake.row_counts(folder) else return
-  for edit plan in batch {
-    _ = @rowless.swap_remove(plan.change.name)  // It may have been in a batch that didn't fit.
-    if listed.has(plan.change.name) { continue }
-    edit account = plan.account else continue
-    account.flag_rows([folder.name_of(plan.change.name)], :missing)
-    @rowless.add(plan.change.name)
-  }
-}
-
-// A delivery can take a row away, or bring the first inventory, after this run has changed a file.
-pub fn Journal.flag_lost_rows(
-  edit self,
-  folder: io.Folder,
-  listed: Map<Text, Int>,
-  edit report: Report,
-) {
-  lost = @changed.filter(name => not listed.has(name) and not @rowless.has(name))
-  if lost.is_empty() { return }
-  @rowless.add_all(lost)
-  @save(folder, Saved {
-    ..@saved,
-    unreported: @flagged(folder, lost.keys(), :missing, edit report),
-  })
-}
-
-// Flags these files in the report, and returns what the journal has to keep until that's printed.
-fn Journal.flagged(
-  self,
-  folder: io.Folder,
-  names: [Text],
-  fault: RowFault,
-  edit report: Report,
-) -> Account {
-  paths = names.map(name => folder.name_of(name))
-  report.account.flag_rows(paths, fault)
-  var unreported = @saved.unreported
-  unreported.flag_rows(paths, fault)
-  unreported
-}
-
 pub fn Journal.stale_rows(self) -> List<Text> { @saved.stale_rows.keys() }
-
-// These files' rows no longer wait. Those in `repeated` were left as they were, and are flagged.
-pub fn Journal.release_rows(
-  edit self,
-  folder: io.Folder,
-  names: [Text],
-  repeated: [Text],
-  edit report: Report,
-) {
-  unreported = @flagged(folder, repeated, :repeated, edit report)
-  stale_rows = @saved.stale_rows.difference(Set.of(names))
-  @save(folder, Saved { ..@saved, unreported, stale_rows })
-}
 
 // The changes that the journal keeps until `acknowledge` says that they've been reported.
 pub fn Journal.unreported(self) -> Account { @saved.unreported }
+
+// Replaces what has to be reported. In the same write, the rows in `released` stop waiting.
+pub fn Journal.amend(edit self, folder: io.Folder, take unreported: Account, released: [Text]) {
+  stale_rows = @saved.stale_rows.difference(Set.of(released))
+  @save(folder, Saved { ..@saved, unreported, stale_rows })
+}
 
 // Drops the journal, unless it holds anything more than what was reported.
 pub fn acknowledge(folder: io.Folder, reported: Account) {

@@ -7,8 +7,9 @@ import ./companions { Companions }
 import ./exchange { Change }
 import ./inventory
 import ./journal { Journal, Plan }
+import ./missing_rows
 import ./reading { Examined }
-import ./report { Account, Report }
+import ./report { Account, Report, RowFault }
 import ./sieve { Summary }
 import ./stocktake { Corrections }
 import ./survey { Survey }
@@ -33,10 +34,7 @@ pub fn preview(folder: io.Folder, edit companions: Companions, edit report: Repo
     }
 
     var account = Account.of_file(found.file.name, found.sifted, is_dry_run: true)
-    if listed is some(names) and not names.has(name) {
-      account.flag_rows([found.file.name], :missing)
-    }
-
+    if listed is some(counts) { _ = missing_rows.flag(folder, name, counts, edit account) }
     report.account.add(account)
     if found.sifted.verdict() is :delete { companions.preview(folder, name, edit report.account) }
   }
@@ -206,7 +204,7 @@ fn update_inventory(
   corrections = stocktake.corrections_for(folder, stale_rows, summaries, versions, edit report)
   repeated =
     rewrite_inventory(folder, corrections, edit changes, edit companions, edit report) else return
-  changes.release_rows(folder, corrections.updates.keys(), repeated, edit report)
+  flag_rows(folder, repeated, :repeated, edit changes, edit report, corrections.updates.keys())
 }
 
 // Returns the files that had several rows, or none if the corrections have to wait. Deliveries add
@@ -225,7 +223,8 @@ fn rewrite_inventory(
   outcome = corrections.revise(folder, edit report)
   if outcome is :no_inventory { return [] }
   :revised(revision) = outcome else return none
-  changes.flag_lost_rows(folder, revision.row_counts, edit report)
+  lost = changes.missing_rows.lost(changes.changed, revision.row_counts)
+  if not lost.is_empty() { flag_rows(folder, lost, :missing, edit changes, edit report) }
   if revision.after == revision.before { return revision.repeated }
 
   name = inventory.file_name
@@ -245,4 +244,21 @@ fn rewrite_inventory(
   crowded_out = commit(folder, edit changes, edit companions, edit report)
   if not crowded_out.is_empty() { fail folder.error(name, :full) }
   if changes.changed.has(name) { revision.repeated } else { none }
+}
+
+// Flags these files in the report, and in the journal, which keeps the flags until that's printed.
+// The rows in `released` stop waiting in the same write, so that no crash can lose their flags.
+fn flag_rows(
+  folder: io.Folder,
+  names: [Text],
+  fault: RowFault,
+  edit changes: Journal,
+  edit report: Report,
+  released: [Text] = [],
+) {
+  paths = names.map(name => folder.name_of(name))
+  report.account.flag_rows(paths, fault)
+  var unreported = changes.unreported()
+  unreported.flag_rows(paths, fault)
+  changes.amend(folder, unreported, released)
 }
