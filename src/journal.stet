@@ -5,7 +5,6 @@ import bytes { Bytes }
 import io
 import system { FsError }
 import ./billing
-import ./companions { Companions }
 import ./exchange { Change }
 import ./fingerprint { Fingerprint }
 import ./inventory
@@ -20,9 +19,6 @@ const journal_path = work_folder.path_of("journal")
 // that a full disk can't keep a change from being recorded. Other spares are numbered from 1.
 const next_path = work_folder.path_of("0")
 
-// Changes share their syncs, until their drafts take up this much of the disk.
-const batch_bytes = 256 << 20
-
 // `seen` is the file's fingerprint from before it was read. `account` is what to report, and is
 // none for a change to the inventory.
 pub data Plan { change: Change, seen: Fingerprint, account: Account? }
@@ -35,21 +31,18 @@ data Saved {
 
 Saved is Bytes { is_saved = true }
 
-// The room that one change takes, in bytes. A deletion has no draft, not even an empty one.
-data Need { draft: Int, entry: Int }
+// The size of a journal that has only this change.
+pub fn Plan.entry_bytes(self) -> Int { bytes.encode(Saved { pending: [self] }).size }
 
-fn Plan.need(self) -> Need {
-  Need { draft: @change.draft?.size else -1, entry: bytes.encode(Saved { pending: [self] }).size }
-}
+// What became of a batch. `refusals` says why each of its other changes wasn't made.
+pub data Outcome { made: List<Plan>, refusals: Map<Text, FsError> }
 
 pub type Journal {
   pub spare_names: spares.Namer = spares.Namer(),
   pub readonly changed: Set<Text> = Set(),  // This run has changed and reported these files.
   pub readonly missing_rows: MissingRows = MissingRows(),
   saved: Saved,
-  batch: List<Plan> = [],
-  draft_bytes: Int = 0,
-  too_much: List<Need> = [],  // Each failed to fit by itself, and nothing has been changed since.
+  staged: Saved? = none,  // This is what's at `next_path`.
 }
 
 // Settles whatever an earlier run left pending, and adds what that run didn't report to `report`.
@@ -83,25 +76,15 @@ pub fn read_stale_rows(folder: io.Folder) -> List<Text> {
   saved.stale_rows.keys()
 }
 
-pub fn Journal.plan(edit self, take plan: Plan) {
-  if plan.change.draft is some(draft) { @draft_bytes += draft.size }
-  @batch.push(plan)
-}
-
-pub fn Journal.planned(self) -> List<Text> { @batch.map(plan => plan.change.name) }
-
-pub fn Journal.batch_size(self) -> Int { @batch.size }
-
-pub fn Journal.is_batch_full(self) -> Bool { @draft_bytes >= batch_bytes }
-
-// Carries out the planned changes, reports those that were made, and returns why each other wasn't.
-// If this fails, the folder mustn't be changed until `recover` has run.
+// Carries out the changes and records them. `clear_up` has to follow, once they've been reported.
+// It returns none, and discards their drafts, if there's no room to write them down. If it fails,
+// the folder mustn't be changed until `recover` has run.
 pub fn Journal.commit(
   edit self,
   folder: io.Folder,
-  edit companions: Companions,
+  edit batch: List<Plan>,
   edit report: Report,
-) -> Map<Text, FsError> {
+) -> Outcome? {
   // No file is touched until the drafts are synced, and the journal on the disk lists its change.
   claim before Change.start(change, _) {
     last io.Folder.sync_all(_, synced) returned _
@@ -110,36 +93,50 @@ pub fn Journal.commit(
       and saved.pending.any(plan => plan.change == change)
   }
 
-  // No old file is destroyed until the journal has its removals.
-  claim before spares.discard_all(_) { Change.start never called or Journal.record returned _ }
-
-  // No companion goes until its billing file's deletion stands, and the journal says so.
-  claim before Companions.delete(_, _, owner) {
-    last Journal.record(_, _, recorded) returned _
-      and recorded.any(plan => plan.change.name == owner)
-      and any Change.settle(change) returned true { change.name == owner and change.draft is none }
+  {
+    if not @write_down(folder, edit batch) { return none }
+    outcome = carry_out_all(folder, batch)
+    @record(folder, outcome.made)
+    for plan in outcome.made { @changed.add(plan.change.name) }
+    outcome
+  } catch io.Error(e) {
+    report_unmade(folder, batch.map(plan => plan.change.name), e, edit report)
+    fail e
   }
+}
 
-  var refusals = Map<Text, FsError>()
-  if @batch.is_empty() { return refusals }
-  var batch = replace(edit @batch, [])
-  @draft_bytes = 0
+// Discards what a batch has left in `.expire`: the old files, and the drafts of those in `unmade`.
+pub fn clear_up(folder: io.Folder, unmade: [Text], edit report: Report) {
+  spares.discard_all(folder) catch io.Error(e) {
+    report_unmade(folder, unmade, e, edit report)
+    fail e
+  }
+}
+
+// A failure that stops the whole folder is also listed under each file whose change it stopped.
+fn report_unmade(folder: io.Folder, names: [Text], cause: io.Error, edit report: Report) {
+  for name in names { report.add_failure(folder.error(name, cause.reason)) }
+}
+
+// Returns false if there's no room.
+fn Journal.write_down(edit self, folder: io.Folder, edit batch: List<Plan>) -> Bool {
   drafts = batch.filter(plan => plan.change.draft is not none).map(plan => plan.change.spare)
-  next = {
-    if @is_hopeless(batch) { fail folder.error(journal_path, :full) }
+  {
     folder.sync_all(drafts) catch e { fail work_folder.error(folder, e) }
     @missing_rows.flag_batch(folder, edit batch)
-    @save(folder, Saved { ..@saved, pending: batch })
-    @stage_next(folder) catch e { fail work_folder.error(folder, e) }
+    @begin(folder, batch)
   } catch e {
     spares.discard_all(folder)  // They're all still drafts, and may be what has filled the disk.
     if e.reason is not :full { fail e }
     if not @saved.pending.is_empty() { @record(folder, []) }
-    if batch is [only] and not @is_hopeless(batch) { @too_much.push(only.need()) }
-    return Map.of(batch, plan => (plan.change.name, FsError.full))
+    return false
   }
 
-  var made = List<Plan>()
+  true
+}
+
+fn carry_out_all(folder: io.Folder, batch: [Plan]) -> Outcome {
+  var made = List<Plan>(), refusals = Map<Text, FsError>()
   for plan in batch {
     // This is what ties a companion's deletion to its billing file's.
     invariant every done in made { Change.settle(done.change) returned true }
@@ -148,25 +145,7 @@ pub fn Journal.commit(
     if refusal is some(reason) { refusals[plan.change.name] = reason } else { made.push(plan) }
   }
 
-  @record(folder, made, if refusals.is_empty() { next } else { none })
-  @too_much.clear()
-  for plan in made {
-    @changed.add(plan.change.name)
-    if plan.account is some(account) { report.account.add(account) }
-    if plan.change.draft is none {
-      companions.delete(folder, plan.change.name, edit report.account)
-    }
-  }
-
-  spares.discard_all(folder)
-  refusals
-}
-
-// Without this, a large folder on a full disk would write its whole journal again for every file.
-fn Journal.is_hopeless(self, batch: [Plan]) -> Bool {
-  [only] = batch else return false
-  need = only.need()
-  @too_much.any(known => known.draft <= need.draft and known.entry <= need.entry)
+  Outcome { made, refusals }
 }
 
 pub fn Journal.stale_rows(self) -> List<Text> { @saved.stale_rows.keys() }
@@ -220,21 +199,28 @@ fn Saved.after(self, made: [Plan]) -> Saved {
   next
 }
 
-fn Journal.stage_next(self, folder: io.Folder) -> Saved {
-  next = @saved.after(@saved.pending)
-  folder.stage(journal_path, bytes.encode(next), at: next_path, durable: false)
-  folder.sync(next_path)
-  next
+// Lists the changes as pending, and takes the room to record that they were all made.
+fn Journal.begin(edit self, folder: io.Folder, batch: [Plan]) {
+  @save(folder, Saved { ..@saved, pending: batch })
+  next = @saved.after(batch)
+  {
+    folder.stage(journal_path, bytes.encode(next), at: next_path, durable: false)
+    folder.sync(next_path)
+  } catch e {
+    fail work_folder.error(folder, e)
+  }
+
+  @staged = next
 }
 
-// Ends the pending changes, of which these were made. `staged` is what's at `next_path`, if that's
-// how they turned out.
-fn Journal.record(edit self, folder: io.Folder, made: [Plan], take staged: Saved? = none) {
+// Ends the pending changes, of which these were made.
+fn Journal.record(edit self, folder: io.Folder, made: [Plan]) {
   folder.sync(work_folder.name)
   folder.sync()
   if @saved.pending.is_empty() { return }
 
-  if take staged is some(next) {
+  staged = @staged.take()
+  if made.size == @saved.pending.size and take staged is some(next) {
     folder.rename(next_path, journal_path, durable: false) catch e {
       fail work_folder.error(folder, e)
     }

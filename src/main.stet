@@ -159,7 +159,7 @@ fn revisit(top: io.Folder, below: Str, visit: fn(io.Folder) fails io.Error | wor
 fn run(path: Path, rules: Frozen<Policy>, deletes_companions: Bool, is_dry_run: Bool) -> u8 {
   claim if is_dry_run { enforce never called }
   claim never uses files except [preview, enforce]
-  claim never uses Companions.delete except [journal.Journal.commit]
+  claim never uses Companions.delete except [sweep.commit]
 
   if is_dry_run {
     preview(path, rules, deletes_companions)

@@ -1,6 +1,6 @@
 // Applies the age limit to one folder.
 import io
-import ./backlog { Backlog }
+import ./backlog { Backlog, Batch }
 import ./billing
 import ./checksum { Checksum }
 import ./companions { Companions }
@@ -11,6 +11,7 @@ import ./missing_rows
 import ./reading { Examined }
 import ./report { Account, Report, RowFault }
 import ./sieve { Summary }
+import ./spares
 import ./stocktake { Corrections }
 import ./survey { Survey }
 import ./work_folder
@@ -98,8 +99,8 @@ fn expire_files(
   var versions = stocktake.versions_of(folder, changes.stale_rows())
   var backlog = Backlog(list_files(folder, report, edit companions))
   loop {
-    while changes.batch_size() < backlog.batch_limit and not changes.is_batch_full() {
-      name = backlog.next() else break
+    var batch = Batch()
+    while backlog.next_for(batch) is some(name) {
       found = files.find_expired(folder, name, edit report) else {
         _ = flagged.swap_remove(name)  // If this was a second look, it has reported the flags.
         continue
@@ -108,21 +109,28 @@ fn expire_files(
       if found.sifted.verdict() is :trim { trimmed[name] = found.sifted.kept }
       if not found.sifted.flags.is_empty() { flagged.add(name) }
       {
-        if plan_change(folder, name, found, edit changes) is some(draft) { versions[name] = draft }
+        spare = changes.spare_names.next(folder)
+        if plan_change(folder, name, spare, found, edit batch) is some(draft) {
+          versions[name] = draft
+        }
       } catch io.Error(e) {
         if e.reason is :full {
-          backlog.put_back([name], changes.batch_size() + 1)
+          backlog.note_no_draft(name, batch)
         } else {
           report.add_failure(folder.error(name, e.reason))
         }
       }
     }
 
-    size = changes.batch_size()
-    if size == 0 { break }
-    crowded_out = commit(folder, edit changes, edit companions, edit report)
-    if crowded_out.size < size { backlog.note_progress(size) }
-    if not crowded_out.is_empty() { backlog.put_back(crowded_out, size) }
+    if batch.plans.is_empty() { break }
+    if backlog.is_hopeless(batch) {
+      journal.clear_up(folder, batch.names(), edit report)
+      backlog.note_no_room(batch)
+    } else if commit(folder, edit batch, edit changes, edit companions, edit report) is some(rest) {
+      backlog.note_carried_out(batch, crowded_out: rest)
+    } else {
+      backlog.note_no_room(batch)
+    }
   }
 
   for name in backlog.misfits.sorted() { report.add_failure(folder.error(name, :full)) }
@@ -133,31 +141,42 @@ fn expire_files(
     if trimmed.get(name) is some(summary) { summaries[name] = summary }
   }
 
-  update_inventory(folder, summaries, versions, edit changes, edit companions, edit report)
+  update_inventory(folder, summaries, versions, edit changes, edit report)
 }
 
-// Carries out the planned changes, and lists each one that isn't made under its own file's name.
-// Those that had no room are returned instead.
+// Carries out the changes, and lists each one that isn't made under its own file's name. Those that
+// had no room are returned instead. It returns none if there was no room to try any of them.
 fn commit(
   folder: io.Folder,
+  edit batch: Batch,
   edit changes: Journal,
   edit companions: Companions,
   edit report: Report,
-) -> List<Text> {
-  planned = changes.planned()
-  refusals = changes.commit(folder, edit companions, edit report) catch io.Error(e) {
-    for name in planned {
-      if not changes.changed.has(name) { report.add_failure(folder.error(name, e.reason)) }
-    }
+) -> List<Text>? {
+  // No old file is destroyed until the journal has its removals.
+  claim before spares.discard_all(_) { Change.start never called or Journal.record returned _ }
 
-    fail e
+  // No companion goes until its billing file's deletion stands, and the journal says so.
+  claim before Companions.delete(_, _, owner) {
+    last Journal.record(_, _, recorded) returned _
+      and recorded.any(plan => plan.change.name == owner)
+      and any Change.settle(change) returned true { change.name == owner and change.draft is none }
   }
 
-  for name, reason in refusals {
+  outcome = try changes.commit(folder, edit batch.plans, edit report)
+  for plan in outcome.made {
+    if plan.account is some(account) { report.account.add(account) }
+    if plan.change.draft is none {
+      companions.delete(folder, plan.change.name, edit report.account)
+    }
+  }
+
+  journal.clear_up(folder, outcome.refusals.keys(), edit report)
+  for name, reason in outcome.refusals {
     if reason is not :full { report.add_failure(folder.error(name, reason)) }
   }
 
-  refusals.filter((_, reason) => reason is :full).keys()
+  outcome.refusals.filter((_, reason) => reason is :full).keys()
 }
 
 // Returns the billing files' names. Their companions come from the same listing, so that no file
@@ -169,20 +188,25 @@ fn list_files(folder: io.Folder, report: Report, edit companions: Companions) ->
 }
 
 // Returns the draft's size, time and identity, which it keeps when it takes the file's place.
-fn plan_change(folder: io.Folder, name: Str, found: Examined, edit changes: Journal) -> io.Stat? {
+fn plan_change(
+  folder: io.Folder,
+  name: Str,
+  spare: Str,
+  found: Examined,
+  edit batch: Batch,
+) -> io.Stat? {
   // A change with no draft deletes the file.
-  claim before Journal.plan(_, plan) {
+  claim before Batch.add(_, plan) {
     if plan.change.draft is none { found.sifted.kept.records == 0 }
   }
 
-  spare = changes.spare_names.next(folder)
   var draft: Checksum? = none, version: io.Stat? = none
   if found.sifted.verdict() is not :delete {
     folder.stage_with(name, at: spare, durable: false, add => draft = found.write_trimmed(add))
     version = folder.stat(spare)
   }
 
-  changes.plan(Plan {
+  batch.add(Plan {
     change: Change { name, spare, examined: found.checksum, draft },
     seen: found.state.fingerprint,
     account: Account.of_file(found.file.name, found.sifted, is_dry_run: false),
@@ -196,14 +220,12 @@ fn update_inventory(
   summaries: Map<Text, Summary>,
   versions: Map<Text, io.Stat?>,
   edit changes: Journal,
-  edit companions: Companions,
   edit report: Report,
 ) {
   stale_rows = changes.stale_rows()
   if stale_rows.is_empty() { return }
   corrections = stocktake.corrections_for(folder, stale_rows, summaries, versions, edit report)
-  repeated =
-    rewrite_inventory(folder, corrections, edit changes, edit companions, edit report) else return
+  repeated = rewrite_inventory(folder, corrections, edit changes, edit report) else return
   flag_rows(folder, repeated, :repeated, edit changes, edit report, corrections.updates.keys())
 }
 
@@ -213,12 +235,14 @@ fn rewrite_inventory(
   folder: io.Folder,
   corrections: Corrections,
   edit changes: Journal,
-  edit companions: Companions,
   edit report: Report,
 ) -> List<Text>? {
-  claim before Journal.plan(_, _) {
+  claim before Journal.commit(_, _, _, _) {
     last reading.state_of returned state and state.has_writer == false and state.links <= 1
   }
+
+  // The old inventory isn't destroyed until the journal says that it was replaced.
+  claim before spares.discard_all(_) { Change.start never called or Journal.record returned _ }
 
   outcome = corrections.revise(folder, edit report)
   if outcome is :no_inventory { return [] }
@@ -240,10 +264,11 @@ fn rewrite_inventory(
     draft: checksum.of_bytes(revision.after),
   }
 
-  changes.plan(Plan { change, seen: revision.seen, account: none })
-  crowded_out = commit(folder, edit changes, edit companions, edit report)
-  if not crowded_out.is_empty() { fail folder.error(name, :full) }
-  if changes.changed.has(name) { revision.repeated } else { none }
+  var batch: List<Plan> = [Plan { change, seen: revision.seen, account: none }]
+  done = changes.commit(folder, edit batch, edit report) else fail folder.error(name, :full)
+  journal.clear_up(folder, done.refusals.keys(), edit report)
+  if done.refusals.get(name) is some(reason) { fail folder.error(name, reason) }
+  revision.repeated
 }
 
 // Flags these files in the report, and in the journal, which keeps the flags until that's printed.
