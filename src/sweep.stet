@@ -2,6 +2,7 @@
 import io
 import ./backlog { Backlog, Batch }
 import ./billing
+import ./changer { Changer, clear_up }
 import ./checksum { Checksum }
 import ./companions { Companions }
 import ./exchange { Change }
@@ -20,7 +21,8 @@ import ./work_folder
 pub fn preview(folder: io.Folder, edit companions: Companions, edit report: Report) {
   claim never uses files except [files.read]
 
-  var stale_rows = journal.read_stale_rows(folder)
+  var stale_rows = journal.open(folder)?.stale_rows() else []
+  _ = spares.list(folder)  // A real run stops if it can't do this.
   versions = stocktake.versions_of(folder, stale_rows)
   var files = Survey(folder, report.rules)
   var listed: Map<Text, Int>? = none
@@ -52,11 +54,11 @@ pub fn preview(folder: io.Folder, edit companions: Companions, edit report: Repo
 pub data Remainder { to_acknowledge: Account, index_to_save: List<u8>? }
 
 pub fn enforce(folder: io.Folder, edit companions: Companions, edit report: Report) -> Remainder {
-  var changes = journal.recover(folder, edit report), flagged = Set<Text>()
+  var changer = Changer.recover(folder, edit report), flagged = Set<Text>()
   var index_to_save: List<u8>? = none
   expire_files(
     folder,
-    edit changes,
+    edit changer,
     edit flagged,
     edit index_to_save,
     edit companions,
@@ -74,10 +76,10 @@ pub fn enforce(folder: io.Folder, edit companions: Companions, edit report: Repo
   }
 
   for name in flagged {
-    if not changes.changed.has(name) { flag_unfinished(folder, name, edit report) }
+    if not changer.changed.has(name) { flag_unfinished(folder, name, edit report) }
   }
 
-  Remainder { to_acknowledge: changes.unreported(), index_to_save }
+  Remainder { to_acknowledge: changer.journal.unreported(), index_to_save }
 }
 
 // The file is read again, since a delivery or a half-finished change may have moved its lines.
@@ -89,14 +91,14 @@ fn flag_unfinished(folder: io.Folder, name: Str, edit report: Report) {
 // Adds to `flagged` each file with flags that it sets out to change.
 fn expire_files(
   folder: io.Folder,
-  edit changes: Journal,
+  edit changer: Changer,
   edit flagged: Set<Text>,
   edit index_to_save: List<u8>?,
   edit companions: Companions,
   edit report: Report,
 ) {
   var files = Survey(folder, report.rules), trimmed = Map<Text, Summary>()
-  var versions = stocktake.versions_of(folder, changes.stale_rows())
+  var versions = stocktake.versions_of(folder, changer.journal.stale_rows())
   var backlog = Backlog(list_files(folder, report, edit companions))
   loop {
     var batch = Batch()
@@ -109,7 +111,7 @@ fn expire_files(
       if found.sifted.verdict() is :trim { trimmed[name] = found.sifted.kept }
       if not found.sifted.flags.is_empty() { flagged.add(name) }
       {
-        spare = changes.spare_names.next(folder)
+        spare = changer.spare_names.next(folder)
         if plan_change(folder, name, spare, found, edit batch) is some(draft) {
           versions[name] = draft
         }
@@ -124,9 +126,9 @@ fn expire_files(
 
     if batch.plans.is_empty() { break }
     if backlog.is_hopeless(batch) {
-      journal.clear_up(folder, batch.names(), edit report)
+      clear_up(folder, batch.names(), edit report)
       backlog.note_no_room(batch)
-    } else if commit(folder, edit batch, edit changes, edit companions, edit report) is some(rest) {
+    } else if commit(folder, edit batch, edit changer, edit companions, edit report) is some(rest) {
       backlog.note_carried_out(batch, crowded_out: rest)
     } else {
       backlog.note_no_room(batch)
@@ -137,11 +139,11 @@ fn expire_files(
   index_to_save = files.save_index(folder)
 
   var summaries = copy files.kept
-  for name in changes.changed {
+  for name in changer.changed {
     if trimmed.get(name) is some(summary) { summaries[name] = summary }
   }
 
-  update_inventory(folder, summaries, versions, edit changes, edit report)
+  update_inventory(folder, summaries, versions, edit changer, edit report)
 }
 
 // Carries out the changes, and lists each one that isn't made under its own file's name. Those that
@@ -149,7 +151,7 @@ fn expire_files(
 fn commit(
   folder: io.Folder,
   edit batch: Batch,
-  edit changes: Journal,
+  edit changer: Changer,
   edit companions: Companions,
   edit report: Report,
 ) -> List<Text>? {
@@ -163,7 +165,7 @@ fn commit(
       and any Change.settle(change) returned true { change.name == owner and change.draft is none }
   }
 
-  outcome = try changes.commit(folder, edit batch.plans, edit report)
+  outcome = try changer.commit(folder, edit batch.plans, edit report)
   for plan in outcome.made {
     if plan.account is some(account) { report.account.add(account) }
     if plan.change.draft is none {
@@ -171,7 +173,7 @@ fn commit(
     }
   }
 
-  journal.clear_up(folder, outcome.refusals.keys(), edit report)
+  clear_up(folder, outcome.refusals.keys(), edit report)
   for name, reason in outcome.refusals {
     if reason is not :full { report.add_failure(folder.error(name, reason)) }
   }
@@ -219,14 +221,14 @@ fn update_inventory(
   folder: io.Folder,
   summaries: Map<Text, Summary>,
   versions: Map<Text, io.Stat?>,
-  edit changes: Journal,
+  edit changer: Changer,
   edit report: Report,
 ) {
-  stale_rows = changes.stale_rows()
+  stale_rows = changer.journal.stale_rows()
   if stale_rows.is_empty() { return }
   corrections = stocktake.corrections_for(folder, stale_rows, summaries, versions, edit report)
-  repeated = rewrite_inventory(folder, corrections, edit changes, edit report) else return
-  flag_rows(folder, repeated, :repeated, edit changes, edit report, corrections.updates.keys())
+  repeated = rewrite_inventory(folder, corrections, edit changer, edit report) else return
+  flag_rows(folder, repeated, :repeated, edit changer, edit report, corrections.updates.keys())
 }
 
 // Returns the files that had several rows, or none if the corrections have to wait. Deliveries add
@@ -234,10 +236,10 @@ fn update_inventory(
 fn rewrite_inventory(
   folder: io.Folder,
   corrections: Corrections,
-  edit changes: Journal,
+  edit changer: Changer,
   edit report: Report,
 ) -> List<Text>? {
-  claim before Journal.commit(_, _, _, _) {
+  claim before Changer.commit(_, _, _, _) {
     last reading.state_of returned state and state.has_writer == false and state.links <= 1
   }
 
@@ -247,12 +249,12 @@ fn rewrite_inventory(
   outcome = corrections.revise(folder, edit report)
   if outcome is :no_inventory { return [] }
   :revised(revision) = outcome else return none
-  lost = changes.missing_rows.lost(changes.changed, revision.row_counts)
-  if not lost.is_empty() { flag_rows(folder, lost, :missing, edit changes, edit report) }
+  lost = changer.missing_rows.lost(changer.changed, revision.row_counts)
+  if not lost.is_empty() { flag_rows(folder, lost, :missing, edit changer, edit report) }
   if revision.after == revision.before { return revision.repeated }
 
   name = inventory.file_name
-  spare = changes.spare_names.next(folder)
+  spare = changer.spare_names.next(folder)
   folder.stage(name, revision.after, at: spare, durable: false) catch e {
     fail folder.error(name, e.reason)
   }
@@ -265,8 +267,8 @@ fn rewrite_inventory(
   }
 
   var batch: List<Plan> = [Plan { change, seen: revision.seen, account: none }]
-  done = changes.commit(folder, edit batch, edit report) else fail folder.error(name, :full)
-  journal.clear_up(folder, done.refusals.keys(), edit report)
+  done = changer.commit(folder, edit batch, edit report) else fail folder.error(name, :full)
+  clear_up(folder, done.refusals.keys(), edit report)
   if done.refusals.get(name) is some(reason) { fail folder.error(name, reason) }
   revision.repeated
 }
@@ -277,13 +279,13 @@ fn flag_rows(
   folder: io.Folder,
   names: [Text],
   fault: RowFault,
-  edit changes: Journal,
+  edit changer: Changer,
   edit report: Report,
   released: [Text] = [],
 ) {
   paths = names.map(name => folder.name_of(name))
   report.account.flag_rows(paths, fault)
-  var unreported = changes.unreported()
+  var unreported = copy changer.journal.unreported()
   unreported.flag_rows(paths, fault)
-  changes.amend(folder, unreported, released)
+  changer.journal.amend(folder, unreported, released)
 }

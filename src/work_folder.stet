@@ -35,5 +35,11 @@ pub fn make(folder: io.Folder, durable: Bool = true) {
   if not exists(folder) { fail folder.error(name, :missing) }
 }
 
+// Makes every move within it, or between it and its folder, outlast a power cut.
+pub fn sync_moves(folder: io.Folder) {
+  folder.sync(name)
+  folder.sync()
+}
+
 // The same failure, of the whole folder. A spare's number would mean nothing in a report.
 pub fn error(folder: io.Folder, cause: io.Error) -> io.Error { folder.error(name, cause.reason) }
