@@ -12,6 +12,7 @@ import ./index
 import ./journal
 import ./policy { Policy }
 import ./policy_file
+import ./preview
 import ./report { Account, Report }
 import ./retention { Limit, Period }
 import ./sweep
@@ -79,7 +80,7 @@ fn sync_report() {
   file.sync() catch io.Error { reason: :invalid | :unsupported, .. } {}
 }
 
-fn preview(path: Path, rules: Frozen<Policy>, deletes_companions: Bool) -> u8 {
+fn dry_run(path: Path, rules: Frozen<Policy>, deletes_companions: Bool) -> u8 {
   claim never uses files except [files.read, io.Folder.lock]
 
   top = io.Folder.open_to_read(path)
@@ -89,7 +90,7 @@ fn preview(path: Path, rules: Frozen<Policy>, deletes_companions: Bool) -> u8 {
     top,
     "",
     edit report,
-    (folder, _, edit companions, edit findings) => sweep.preview(
+    (folder, _, edit companions, edit findings) => preview.foresee(
       folder,
       edit companions,
       edit findings,
@@ -158,11 +159,11 @@ fn revisit(top: io.Folder, below: Str, visit: fn(io.Folder) fails io.Error | wor
 
 fn run(path: Path, rules: Frozen<Policy>, deletes_companions: Bool, is_dry_run: Bool) -> u8 {
   claim if is_dry_run { enforce never called }
-  claim never uses files except [preview, enforce]
+  claim never uses files except [dry_run, enforce]
   claim never uses Companions.delete except [sweep.commit]
 
   if is_dry_run {
-    preview(path, rules, deletes_companions)
+    dry_run(path, rules, deletes_companions)
   } else {
     enforce(path, rules, deletes_companions)
   }

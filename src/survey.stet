@@ -1,5 +1,7 @@
 // Finds out which of a folder's files have expired records.
 import io
+import ./billing
+import ./companions { Companions }
 import ./fingerprint
 import ./index { Entry, Index }
 import ./policy { Policy }
@@ -17,6 +19,14 @@ pub type Survey {
 
 pub fn Survey.new(folder: io.Folder, rules: Policy) -> Survey {
   Survey { old_index: index.load(folder), new_index: Index { kinds: Set.of(rules.kinds()) } }
+}
+
+// Returns the billing files' names. Their companions come from the same listing, so that no file
+// that a delivery adds later is taken for one.
+pub fn list_files(folder: io.Folder, report: Report, edit companions: Companions) -> List<Text> {
+  names = folder.list_names()
+  if report.deletes_companions { companions = Companions.among(names) }
+  names.filter(name => billing.is_billing_name(name))
 }
 
 // Returns the file if it has expired records and may be changed. Otherwise it reports on it.

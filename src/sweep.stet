@@ -1,54 +1,19 @@
 // Applies the age limit to one folder.
 import io
 import ./backlog { Backlog, Batch }
-import ./billing
 import ./changer { Changer, clear_up }
 import ./checksum { Checksum }
 import ./companions { Companions }
 import ./exchange { Change }
-import ./inventory
 import ./journal { Journal, Plan }
-import ./missing_rows
 import ./reading { Examined }
-import ./report { Account, Report, RowFault }
+import ./report { Account, Report }
+import ./restock
 import ./sieve { Summary }
 import ./spares
-import ./stocktake { Corrections }
+import ./stocktake
 import ./survey { Survey }
 import ./work_folder
-
-// Reports what `enforce` would, as far as reading can show it.
-pub fn preview(folder: io.Folder, edit companions: Companions, edit report: Report) {
-  claim never uses files except [files.read]
-
-  var stale_rows = journal.open(folder)?.stale_rows() else []
-  _ = spares.list(folder)  // A real run stops if it can't do this.
-  versions = stocktake.versions_of(folder, stale_rows)
-  var files = Survey(folder, report.rules)
-  var listed: Map<Text, Int>? = none
-  var updates = Map<Text, inventory.Update>()
-  for name in list_files(folder, report, edit companions) {
-    found = files.find_expired(folder, name, edit report) else continue
-    if updates.is_empty() { listed = stocktake.row_counts(folder) }
-    updates[name] = if found.sifted.verdict() is :delete {
-      :deleted
-    } else {
-      :holds(found.sifted.kept)
-    }
-
-    var account = Account.of_file(found.file.name, found.sifted, is_dry_run: true)
-    if listed is some(counts) { _ = missing_rows.flag(folder, name, counts, edit account) }
-    report.account.add(account)
-    if found.sifted.verdict() is :delete { companions.preview(folder, name, edit report.account) }
-  }
-
-  if stale_rows.is_empty() and updates.is_empty() { return }
-  stale_rows.retain(name => not updates.has(name))
-  var corrections = stocktake.corrections_for(folder, stale_rows, files.kept, versions, edit report)
-  for name, update in updates { corrections.updates[name] = update }
-  :revised(revision) = corrections.revise(folder, edit report) else return
-  report.account.flag_rows(revision.repeated.map(name => folder.name_of(name)), :repeated)
-}
 
 // What's left to do in a folder once the report has been printed.
 pub data Remainder { to_acknowledge: Account, index_to_save: List<u8>? }
@@ -99,7 +64,7 @@ fn expire_files(
 ) {
   var files = Survey(folder, report.rules), trimmed = Map<Text, Summary>()
   var versions = stocktake.versions_of(folder, changer.journal.stale_rows())
-  var backlog = Backlog(list_files(folder, report, edit companions))
+  var backlog = Backlog(survey.list_files(folder, report, edit companions))
   loop {
     var batch = Batch()
     while backlog.next_for(batch) is some(name) {
@@ -143,7 +108,7 @@ fn expire_files(
     if trimmed.get(name) is some(summary) { summaries[name] = summary }
   }
 
-  update_inventory(folder, summaries, versions, edit changer, edit report)
+  restock.update_inventory(folder, summaries, versions, edit changer, edit report)
 }
 
 // Carries out the changes, and lists each one that isn't made under its own file's name. Those that
@@ -181,14 +146,6 @@ fn commit(
   outcome.refusals.filter((_, reason) => reason is :full).keys()
 }
 
-// Returns the billing files' names. Their companions come from the same listing, so that no file
-// that a delivery adds later is taken for one.
-fn list_files(folder: io.Folder, report: Report, edit companions: Companions) -> List<Text> {
-  names = folder.list_names()
-  if report.deletes_companions { companions = Companions.among(names) }
-  names.filter(name => billing.is_billing_name(name))
-}
-
 // Returns the draft's size, time and identity, which it keeps when it takes the file's place.
 fn plan_change(
   folder: io.Folder,
@@ -215,77 +172,4 @@ fn plan_change(
   })
 
   version
-}
-
-fn update_inventory(
-  folder: io.Folder,
-  summaries: Map<Text, Summary>,
-  versions: Map<Text, io.Stat?>,
-  edit changer: Changer,
-  edit report: Report,
-) {
-  stale_rows = changer.journal.stale_rows()
-  if stale_rows.is_empty() { return }
-  corrections = stocktake.corrections_for(folder, stale_rows, summaries, versions, edit report)
-  repeated = rewrite_inventory(folder, corrections, edit changer, edit report) else return
-  flag_rows(folder, repeated, :repeated, edit changer, edit report, corrections.updates.keys())
-}
-
-// Returns the files that had several rows, or none if the corrections have to wait. Deliveries add
-// to the inventory too, so it's replaced as carefully as a billing file.
-fn rewrite_inventory(
-  folder: io.Folder,
-  corrections: Corrections,
-  edit changer: Changer,
-  edit report: Report,
-) -> List<Text>? {
-  claim before Changer.commit(_, _, _, _) {
-    last reading.state_of returned state and state.has_writer == false and state.links <= 1
-  }
-
-  // The old inventory isn't destroyed until the journal says that it was replaced.
-  claim before spares.discard_all(_) { Change.start never called or Journal.record returned _ }
-
-  outcome = corrections.revise(folder, edit report)
-  if outcome is :no_inventory { return [] }
-  :revised(revision) = outcome else return none
-  lost = changer.missing_rows.lost(changer.changed, revision.row_counts)
-  if not lost.is_empty() { flag_rows(folder, lost, :missing, edit changer, edit report) }
-  if revision.after == revision.before { return revision.repeated }
-
-  name = inventory.file_name
-  spare = changer.spare_names.next(folder)
-  folder.stage(name, revision.after, at: spare, durable: false) catch e {
-    fail folder.error(name, e.reason)
-  }
-
-  change = Change {
-    name,
-    spare,
-    examined: checksum.of_bytes(revision.before),
-    draft: checksum.of_bytes(revision.after),
-  }
-
-  var batch: List<Plan> = [Plan { change, seen: revision.seen, account: none }]
-  done = changer.commit(folder, edit batch, edit report) else fail folder.error(name, :full)
-  clear_up(folder, done.refusals.keys(), edit report)
-  if done.refusals.get(name) is some(reason) { fail folder.error(name, reason) }
-  revision.repeated
-}
-
-// Flags these files in the report, and in the journal, which keeps the flags until that's printed.
-// The rows in `released` stop waiting in the same write, so that no crash can lose their flags.
-fn flag_rows(
-  folder: io.Folder,
-  names: [Text],
-  fault: RowFault,
-  edit changer: Changer,
-  edit report: Report,
-  released: [Text] = [],
-) {
-  paths = names.map(name => folder.name_of(name))
-  report.account.flag_rows(paths, fault)
-  var unreported = copy changer.journal.unreported()
-  unreported.flag_rows(paths, fault)
-  changer.journal.amend(folder, unreported, released)
 }
