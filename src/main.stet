@@ -8,6 +8,7 @@ import time { Date }
 import unix { FileInfo }
 import zone
 import ./companions { Companions }
+import ./expiry
 import ./index
 import ./journal
 import ./policy { Policy }
@@ -160,7 +161,7 @@ fn revisit(top: io.Folder, below: Str, visit: fn(io.Folder) fails io.Error | wor
 fn run(path: Path, rules: Frozen<Policy>, deletes_companions: Bool, is_dry_run: Bool) -> u8 {
   claim if is_dry_run { enforce never called }
   claim never uses files except [dry_run, enforce]
-  claim never uses Companions.delete except [sweep.commit]
+  claim never uses Companions.delete except [expiry.Expiry.commit]
 
   if is_dry_run {
     dry_run(path, rules, deletes_companions)
