@@ -71,17 +71,28 @@ pub fn load(folder: io.Folder) -> Index {
   decode(contents) else Index {}
 }
 
-// Takes what `encode` returned. Its checksum stands in for a sync: what a power cut garbles is
-// ignored.
-pub fn save(folder: io.Folder, encoded: [u8]) {
-  work_folder.make(folder, durable: false)
-  if encoded.is_empty() { return folder.remove(index_path) }
-  folder.save(index_path, encoded, work_folder.file_mode, durable: false)
+// How a saved index has to change. `grow` and `refresh` both have its new contents, but only `grow`
+// has more files than before.
+pub type Update = grow(List<u8>) | refresh(List<u8>) | remove
+
+// Returns none if the saved index can stay as it is.
+pub fn Index.update_for(self, saved: Index) -> Update? {
+  if @files.size > saved.files.size { return :grow(@encode()) }
+  if saved.files.is_empty() or self == saved { return none }
+  if @files.is_empty() { :remove } else { :refresh(@encode()) }
 }
 
-// An index of no files has no bytes.
-pub fn Index.encode(self) -> List<u8> {
-  if @files.is_empty() { return [] }
+// The checksum stands in for a sync: what a power cut garbles is ignored.
+pub fn Update.apply(self, folder: io.Folder) {
+  work_folder.make(folder, durable: false)
+  match self {
+    :grow(contents) | :refresh(contents) =>
+      folder.save(index_path, contents, work_folder.file_mode, durable: false)
+    :remove => folder.remove(index_path)
+  }
+}
+
+fn Index.encode(self) -> List<u8> {
   body = bytes.encode(self)
   concat([xxh.xxh64(body, reading_version).le_bytes(), body])
 }

@@ -61,6 +61,14 @@ test "an index reads back, unless any byte is damaged or missing" {
   }
 }
 
+test "an index is written only if it has changed, and removed once it has no files" {
+  expect sample().update_for(Index {}) == :grow(sample().encode())
+  expect grouped_sample().update_for(sample()) == :refresh(grouped_sample().encode())
+  expect Index {}.update_for(sample()) == :remove
+  expect sample().update_for(sample()) is none
+  expect Index { kinds: grouped_sample().kinds }.update_for(Index {}) is none
+}
+
 test "an index that was made under the first rules for reading a line is ignored" {
   body = bytes.encode(sample())
   expect decode(concat([xxh.xxh64(body).le_bytes(), body])) is none

@@ -121,11 +121,11 @@ fn enforce(path: Path, rules: Frozen<Policy>, deletes_companions: Bool) -> u8 {
   top = io.Folder.open_to_edit(path)
   _lock = top.lock()
   var report = Report { rules, is_dry_run: false, deletes_companions }
-  var changed = List<(Text, Account)>(), indexes = List<(Text, List<u8>)>()
+  var work_folders = List<(Text, Account)>(), grown_indexes = List<(Text, index.Update)>()
   tree.walk(top, "", edit report, (folder, below, edit companions, edit findings) => {
     rest = sweep.enforce(folder, edit companions, edit findings)
-    if work_folder.exists(folder) { changed.push((below, rest.to_acknowledge)) }
-    if rest.index_to_save is some(encoded) { indexes.push((below, encoded)) }
+    if work_folder.exists(folder) { work_folders.push((below, rest.to_acknowledge)) }
+    if rest.grown_index is some(update) { grown_indexes.push((below, update)) }
   })
 
   print(report)
@@ -134,28 +134,16 @@ fn enforce(path: Path, rules: Frozen<Policy>, deletes_companions: Bool) -> u8 {
   }
 
   var exit_code = report.exit_code()
-  for (below, changes) in changed {
-    revisit(top, below, folder => journal.acknowledge(folder, changes)) catch e {
+  for (below, reported) in work_folders {
+    tree.revisit(top, below, folder => journal.acknowledge(folder, reported)) catch e {
       exit_code = io.report(3, "expire: the next run may report some of these changes again: {e}")
     }
   }
 
   // The next run will need what room there is.
   if report.ran_out_of_room { return exit_code }
-  for (below, encoded) in indexes {
-    revisit(top, below, folder => index.save(folder, encoded)) catch e {
-      Log.line("expire: couldn't save an index: {e}")
-    }
-  }
-
+  for (below, update) in grown_indexes { sweep.save_index(top, below, update) }
   exit_code
-}
-
-fn revisit(top: io.Folder, below: Str, visit: fn(io.Folder) fails io.Error | work_folder.Foreign) {
-  if below.is_empty() { return visit(top) }
-  folder = top.subfolder(below)
-  _lock = folder.lock()
-  visit(folder)
 }
 
 fn run(path: Path, rules: Frozen<Policy>, deletes_companions: Bool, is_dry_run: Bool) -> u8 {

@@ -68,18 +68,7 @@ pub fn Survey.find_expired(
   none
 }
 
-// The index only saves time, so a folder where it can't be written is still finished. One that has
-// grown is returned instead, so that it takes no room until the run's changes are made.
-pub fn Survey.save_index(self, folder: io.Folder) -> List<u8>? {
-  if @new_index.files.size > @old_index.files.size { return @new_index.encode() }
-  if @new_index != @old_index and not @old_index.files.is_empty() {
-    index.save(folder, @new_index.encode()) catch e {
-      Log.line("expire: couldn't save an index: {e}")
-    }
-  }
-
-  none
-}
+pub fn Survey.index_update(self) -> index.Update? { @new_index.update_for(@old_index) }
 
 // Returns false if the file has to be read.
 fn Survey.keep_unread(edit self, folder: io.Folder, name: Str, edit report: Report) -> Bool {

@@ -52,3 +52,15 @@ pub fn walk(
     }
   }
 }
+
+// Takes a path that `walk` gave. The caller has locked `top`.
+pub fn revisit(
+  top: io.Folder,
+  below: Str,
+  visit: fn(io.Folder) fails io.Error | work_folder.Foreign,
+) {
+  if below.is_empty() { return visit(top) }
+  folder = top.subfolder(below)
+  _lock = folder.lock()
+  visit(folder)
+}
