@@ -3,6 +3,7 @@ import io
 import system
 import ./billing
 import ./exchange
+import ./problem { Problem }
 import ./reading
 import ./report { Account }
 
@@ -48,7 +49,7 @@ fn owner_of(name: Str) -> Str? {
 pub type Companions {
   by_owner: Map<Text, List<Text>> = Map(),
   pub readonly deleted: Set<Text> = Set(),  // In a dry run, these would be.
-  pub readonly problems: List<Text> = [],
+  pub readonly problems: List<Problem> = [],
 }
   claim every owner, names in @by_owner {
     every name in names { belongs_to(name, owner) }
@@ -69,7 +70,7 @@ pub fn Companions.preview(edit self, folder: io.Folder, owner: Str, edit account
     {
       if @may_delete(folder, name) { @report_deleted(folder, name, edit account) }
     } catch e {
-      @report_failure(folder, name, e)
+      @report_problem(folder, name, :failed(e.reason))
     }
   }
 }
@@ -96,7 +97,8 @@ pub fn Companions.delete(edit self, folder: io.Folder, owner: Str, edit account:
         @report_deleted(folder, name, edit account)
       }
     } catch e {
-      @report_failure(folder, name, e)
+      // The line names the companion, even if what failed was the look at its billing file.
+      @report_problem(folder, name, :failed(e.reason))
     }
   }
 }
@@ -110,12 +112,12 @@ fn Companions.names_for(self, owner: Str) -> List<Text> {
 // A file that's being written, such as a.cdr.part, may be the next delivery.
 fn Companions.may_delete(edit self, folder: io.Folder, name: Str) -> Bool {
   if folder.stat(name)?.kind != :file { return false }
-  obstacle = reading.writer_obstacle(folder.is_open_for_writing(name)) else {
+  obstacle: problem.Reason = reading.writer_obstacle(folder.is_open_for_writing(name)) else {
     if not may_hold_records(folder, name) { return true }
-    "it may hold records"
+    :may_hold_records
   }
 
-  @problems.push("{folder.name_of(name)}: {obstacle}")
+  @report_problem(folder, name, obstacle)
   false
 }
 
@@ -132,7 +134,6 @@ fn Companions.report_deleted(edit self, folder: io.Folder, name: Str, edit accou
   account.add_companion(folder.name_of(name))
 }
 
-// The line names the companion, even if what failed was the look at its billing file.
-fn Companions.report_failure(edit self, folder: io.Folder, name: Str, cause: io.Error) {
-  @problems.push(folder.error(name, cause.reason).unquoted())
+fn Companions.report_problem(edit self, folder: io.Folder, name: Str, reason: problem.Reason) {
+  @problems.push(Problem { path: folder.name_of(name), reason })
 }

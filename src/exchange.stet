@@ -5,7 +5,6 @@
 // it isn't the file that was examined, it's put back. Nothing in this module discards a file.
 import io
 import ./checksum { Checksum }
-import ./reading
 
 // For a replacement, `spare` starts out as the draft of the new file. A deletion has no draft.
 pub data Change { name: Text, spare: Text, examined: Checksum, draft: Checksum? }
@@ -14,14 +13,7 @@ pub const rescued_suffix = ".rescued"
 
 // Linux won't say whether a version of this file is being written, so keeping its change and
 // undoing it could each lose a delivery.
-pub type Unsettled { name: Text }
-
-pub fn Unsettled.problems(self, folder: io.Folder) -> List<Text> {
-  [
-    "{folder.name_of(@name)}: {reading.writer_unknown}",
-    "{folder.name}: left until root or that file's owner finishes its interrupted change",
-  ]
-}
+pub data Unsettled { name: Text }
 
 // Moves the old file to the spare name. `settle` has to follow, even if this fails.
 pub fn Change.start(self, folder: io.Folder) {

@@ -86,7 +86,7 @@ fn dry_run(path: Path, rules: Frozen<Policy>, deletes_companions: Bool) -> u8 {
 
   top = io.Folder.open_to_read(path)
   _lock = top.lock(shared: true)
-  var report = Report { rules, is_dry_run: true, deletes_companions }
+  var report = Report(rules, is_dry_run: true, deletes_companions)
   tree.walk(
     top,
     "",
@@ -120,7 +120,7 @@ fn enforce(path: Path, rules: Frozen<Policy>, deletes_companions: Bool) -> u8 {
 
   top = io.Folder.open_to_edit(path)
   _lock = top.lock()
-  var report = Report { rules, is_dry_run: false, deletes_companions }
+  var report = Report(rules, is_dry_run: false, deletes_companions)
   var work_folders = List<(Text, Account)>(), grown_indexes = List<(Text, index.Update)>()
   tree.walk(top, "", edit report, (folder, below, edit companions, edit findings) => {
     rest = sweep.enforce(folder, edit companions, edit findings)

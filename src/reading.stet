@@ -5,6 +5,7 @@ import streams
 import ./checksum { Checksum, Hasher }
 import ./fingerprint { Fingerprint }
 import ./policy { Policy }
+import ./problem
 import ./sieve { Sieve }
 
 const piece_bytes = 1 << 16
@@ -12,10 +13,8 @@ const piece_bytes = 1 << 16
 // A line is held whole, so without a limit one damaged file could use up the memory at every run.
 const max_line_bytes = 256 << 20
 
-// Linux tells only a file's owner or root whether it's open for writing, and only on a local disk.
-pub const writer_unknown = "can't tell whether it's being written"
-
-// Where it won't say, a file gets into the index once it has gone unchanged for this long.
+// Where Linux won't say whether a file is open for writing, it gets into the index once it has gone
+// unchanged for this long.
 const quiet_period = 1h
 
 // The coarsest timestamps, which are FAT's, go in steps of two seconds.
@@ -43,19 +42,15 @@ pub fn FileState.will_show_changes(self) -> Bool {
 }
 
 // Returns the reason that the file mustn't be replaced or deleted now, if there is one.
-pub fn FileState.obstacle(self) -> Text? {
+pub fn FileState.obstacle(self) -> problem.Reason? {
   if writer_obstacle(@has_writer) is some(obstacle) { return obstacle }
-  if @links > 1 {
-    return "it has other hard links, which would keep its old contents"
-  }
-
-  none
+  if @links > 1 { :hard_links } else { none }
 }
 
-pub fn writer_obstacle(has_writer: Bool?) -> Text? {
+pub fn writer_obstacle(has_writer: Bool?) -> problem.Reason? {
   match has_writer {
-    none => writer_unknown
-    some(true) => "it may still be being written"
+    none => :writer_unknown
+    some(true) => :has_writer
     some(false) => none
   }
 }

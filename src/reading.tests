@@ -11,8 +11,7 @@ expect state(24h, has_writer: true).obstacle() is not none
 expect state(24h, has_writer: false, links: 2).obstacle() is not none
 
 test "where Linux won't say who is writing, a file is left alone however old it is" {
-  expect state(each(0s, 59m, 60m, 10_000h), has_writer: none).obstacle()
-    == "can't tell whether it's being written"
+  expect state(each(0s, 59m, 60m, 10_000h), has_writer: none).obstacle() == :writer_unknown
 }
 
 test "a fingerprint is trusted only once the file has come to rest" {

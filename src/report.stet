@@ -6,6 +6,7 @@ import time { Date }
 import unicode
 import ./billing
 import ./policy { Policy }
+import ./problem { Problem }
 import ./sieve { Sieve }
 import ./tally { Held, Tally }
 
@@ -135,17 +136,30 @@ fn Account.text(self) -> Text {
     + section("Flagged", @flags)
 }
 
-pub data Report {
-  rules: Frozen<Policy>,
+pub type Report {
+  pub rules: Frozen<Policy>,
+  pub is_dry_run: Bool,
+  pub deletes_companions: Bool,
+  pub account: Account = Account(),
+  pub earlier: Account = Account(),  // Earlier runs made these changes, but didn't report them.
+  pub files_read: Int = 0,
+  pub files_skipped: Int = 0,  // The index vouched for these.
+  pub other_files: Int = 0,    // These aren't billing files.
+  pub readonly ran_out_of_room: Bool = false,
+  problems: List<Text> = [],
+}
+
+pub fn Report.new(
+  take rules: Frozen<Policy>,
   is_dry_run: Bool,
   deletes_companions: Bool,
-  account: Account = Account(),
-  earlier: Account = Account(),  // Earlier runs made these changes, but didn't report them.
-  files_read: Int = 0,
-  files_skipped: Int = 0,     // The index vouched for these.
-  other_files: Int = 0,       // These aren't billing files.
-  problems: List<Text> = [],  // Expired records may remain in these places.
-  ran_out_of_room: Bool = false,
+) -> Report {
+  Report { rules, is_dry_run, deletes_companions }
+}
+
+// These two are the only ways to list something under "Not finished".
+pub fn Report.add_problem(edit self, path: Str, reason: problem.Reason) {
+  @problems.push(Problem { path, reason }.line())
 }
 
 pub fn Report.add_failure(edit self, failure: io.Error) {

@@ -57,7 +57,7 @@ pub fn corrections_for(
         and (seen is none or versions.get(name) == some(now)) {
       updates[name] = :holds(summary)
     } else if seen is not none {
-      report.problems.push("{folder.name_of(name)}: its inventory row is left for a later run")
+      report.add_problem(folder.name_of(name), :row_waits)
     }
   }
 
@@ -80,12 +80,12 @@ pub fn Corrections.revise(self, folder: io.Folder, edit report: Report) -> Outco
 
   // Not knowing who is writing it only matters if it has to be replaced.
   if state.obstacle() is some(obstacle) and (after != before or state.has_writer is not none) {
-    report.problems.push("{file.name}: {obstacle}")
+    report.add_problem(file.name, obstacle)
     return :has_to_wait
   }
 
   if inventory.find_joined_rows(before, @updates) is some(line) {
-    report.problems.push("{file.name}: line {line} may be several rows run together")
+    report.add_problem(file.name, :joined_rows(line))
     return :has_to_wait
   }
 

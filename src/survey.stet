@@ -63,7 +63,7 @@ pub fn Survey.find_expired(
 
   @expired.add(name)
   obstacle = found.state.obstacle() else return found
-  report.problems.push("{found.file.name}: {obstacle}")
+  report.add_problem(found.file.name, obstacle)
   report.account.add(Account.of_unfinished_file(found.file.name, found.sifted))
   none
 }

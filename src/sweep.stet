@@ -3,14 +3,12 @@
 import io
 import ./changer { Changer }
 import ./companions { Companions }
-import ./exchange
 import ./expiry { Expiry }
 import ./index
 import ./report { Account, Report }
 import ./restock
 import ./survey { Survey }
 import ./tree
-import ./work_folder
 
 // What's left to do in a folder once the report has been printed. An index that has grown waits
 // until then, so that it takes no room that the run's changes need. Any other may free some.
@@ -20,8 +18,8 @@ pub fn enforce(folder: io.Folder, edit companions: Companions, edit report: Repo
   changer = Changer.recover(folder, edit report)
   var expiry = Expiry(changer, Survey(folder, report.rules))
   var grown_index: index.Update? = none
-  {
-    expiry.run(folder, edit companions, edit report)
+  tree.attempt(folder, edit report, (edit findings) => {
+    expiry.run(folder, edit companions, edit findings)
     match take expiry.survey.index_update() {
       some(:grow(contents)) => grown_index = :grow(contents)
       some(update) => save_index(folder, "", update)
@@ -29,14 +27,8 @@ pub fn enforce(folder: io.Folder, edit companions: Companions, edit report: Repo
     }
 
     summaries = expiry.summaries()
-    restock.update_inventory(folder, summaries, expiry.versions, edit expiry.changer, edit report)
-  } catch e {
-    match e {
-      io.Error(cause) => report.add_failure(cause)
-      exchange.Unsettled(change) => report.problems.extend(change.problems(folder))
-      work_folder.Foreign(stranger) => fail stranger
-    }
-  }
+    restock.update_inventory(folder, summaries, expiry.versions, edit expiry.changer, edit findings)
+  })
 
   if not companions.deleted.is_empty() {
     folder.sync() catch e { report.add_failure(e) }

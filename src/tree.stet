@@ -22,16 +22,14 @@ pub fn walk(
   ) fails io.Error | exchange.Unsettled | work_folder.Foreign,
 ) {
   var companions = Companions.among([])
-  visit(folder, path, edit companions, edit report) catch e {
-    match e {
-      io.Error(cause) => report.add_failure(cause)
-      exchange.Unsettled(change) => report.problems.extend(change.problems(folder))
-      work_folder.Foreign(stranger) => report.problems.push(stranger.text())
-    }
+  attempt(folder, edit report, (edit findings) => {
+    visit(folder, path, edit companions, edit findings)
+  }) catch stranger {
+    report.add_problem(stranger.path, :foreign_work_folder)
   }
 
   // These wait until now because a real run meets them later than a dry run does.
-  report.problems.extend(companions.problems)
+  for left in companions.problems { report.add_problem(left.path, left.reason) }
 
   entries = folder.list() catch e { return report.add_failure(e) }
   for entry in entries {
@@ -46,9 +44,28 @@ pub fn walk(
         report.add_failure(e)
       }
     } else if name.ends_with(exchange.rescued_suffix) {
-      report.problems.push("{folder.name_of(name)}: a delivery was set aside, and needs merging")
+      report.add_problem(folder.name_of(name), :set_aside)
     } else if not billing.is_billing_name(name) and name != inventory.file_name {
       report.other_files += 1
+    }
+  }
+}
+
+// Does some work in a folder, and lists the failure that stops it. It only fails itself if the
+// folder's `.expire` is another user's, since nothing more may be done there.
+pub fn attempt(
+  folder: io.Folder,
+  edit report: Report,
+  work: fn(edit Report) fails io.Error | exchange.Unsettled | work_folder.Foreign,
+) {
+  work(edit report) catch e {
+    match e {
+      io.Error(cause) => report.add_failure(cause)
+      exchange.Unsettled(change) => {
+        report.add_problem(folder.name_of(change.name), :writer_unknown)
+        report.add_problem(folder.name, :unsettled_change)
+      }
+      work_folder.Foreign(stranger) => fail stranger
     }
   }
 }

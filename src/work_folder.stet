@@ -4,6 +4,7 @@
 import file_details
 import io
 import unix { Process }
+import ./problem { Problem }
 
 pub const name = ".expire"
 
@@ -11,10 +12,10 @@ pub const name = ".expire"
 const folder_mode = 0o755
 pub const file_mode = 0o644
 
-pub type Foreign { path: Text }
+pub data Foreign { path: Text }
 
 pub Foreign is Shown {
-  fn text(self) -> Text { "{@path}: it belongs to another user" }
+  fn text(self) -> Text { Problem { path: @path, reason: :foreign_work_folder }.line() }
 }
 
 // The path of a file in it, from the folder that it serves.
