@@ -45,7 +45,7 @@ fn owner_of(name: Str) -> Str? {
   none
 }
 
-// One folder's companions, and what has become of them. Without --delete-companions, it has none.
+// One folder's companions, and what has become of them.
 pub type Companions {
   by_owner: Map<Text, List<Text>> = Map(),
   pub readonly deleted: Set<Text> = Set(),  // In a dry run, these would be.

@@ -28,9 +28,9 @@ pub fn Expiry.new(take changer: Changer, take survey: Survey) -> Expiry {
   Expiry { changer, survey }
 }
 
-pub fn Expiry.run(edit self, folder: io.Folder, edit companions: Companions, edit report: Report) {
+pub fn Expiry.run(edit self, folder: io.Folder, edit companions: Companions?, edit report: Report) {
   @versions = stocktake.versions_of(folder, @changer.journal.stale_rows())
-  var backlog = Backlog(survey.list_files(folder, report, edit companions))
+  var backlog = Backlog(@survey.list_files(folder, edit companions))
   loop {
     var batch = @plan_batch(folder, edit backlog, edit report)
     if batch.plans.is_empty() { break }
@@ -62,7 +62,7 @@ pub fn Expiry.summaries(self) -> Map<Text, Summary> {
 pub fn Expiry.flag_unfinished(self, folder: io.Folder, edit report: Report) {
   for name in @flagged {
     if @changer.changed.has(name) { continue }
-    found = reading.examine(folder, name, report.rules) catch e {
+    found = reading.examine(folder, name, @survey.job.rules) catch e {
       report.add_failure(e)
       continue
     }
@@ -127,7 +127,7 @@ fn Expiry.commit(
   edit self,
   folder: io.Folder,
   edit batch: Batch,
-  edit companions: Companions,
+  edit companions: Companions?,
   edit report: Report,
 ) -> List<Text>? {
   // No old file is destroyed until the journal has its removals.
@@ -143,8 +143,8 @@ fn Expiry.commit(
   outcome = try @changer.commit(folder, edit batch.plans, edit report)
   for plan in outcome.made {
     if plan.account is some(account) { report.account.add(account) }
-    if plan.change.draft is none {
-      companions.delete(folder, plan.change.name, edit report.account)
+    if plan.change.draft is none and edit companions is some(beside) {
+      beside.delete(folder, plan.change.name, edit report.account)
     }
   }
 

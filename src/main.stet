@@ -10,6 +10,7 @@ import zone
 import ./companions { Companions }
 import ./expiry
 import ./index
+import ./job { Job }
 import ./journal
 import ./policy { Policy }
 import ./policy_file
@@ -63,8 +64,8 @@ fn Options.rules(self) -> Policy {
 
 type ReportLost { cause: io.Error }
 
-fn print(report: Report) {
-  io.write_stdout(report.text()) catch cause { fail ReportLost { cause } }
+fn print(report: Report, job: Job) {
+  io.write_stdout(report.text(job)) catch cause { fail ReportLost { cause } }
 }
 
 // It does nothing unless the output is a regular file that this user can open again and sync.
@@ -81,27 +82,21 @@ fn sync_report() {
   file.sync() catch io.Error { reason: :invalid | :unsupported, .. } {}
 }
 
-fn dry_run(path: Path, rules: Frozen<Policy>, deletes_companions: Bool) -> u8 {
+fn dry_run(path: Path, job: Job) -> u8 {
   claim never uses files except [files.read, io.Folder.lock]
 
   top = io.Folder.open_to_read(path)
   _lock = top.lock(shared: true)
-  var report = Report(rules, is_dry_run: true, deletes_companions)
-  tree.walk(
-    top,
-    "",
-    edit report,
-    (folder, _, edit companions, edit findings) => preview.foresee(
-      folder,
-      edit companions,
-      edit findings,
-    ),
-  )
-  print(report)
+  var report = Report()
+  tree.walk(top, "", job, edit report, (folder, _, edit companions, edit findings) => {
+    preview.foresee(folder, job, edit companions, edit findings)
+  })
+
+  print(report, job)
   report.exit_code()
 }
 
-fn enforce(path: Path, rules: Frozen<Policy>, deletes_companions: Bool) -> u8 {
+fn enforce(path: Path, job: Job) -> u8 {
   // No removal is forgotten until it has been reported.
   claim before journal.acknowledge(_, _) { io.write_stdout returned _ }
 
@@ -120,15 +115,15 @@ fn enforce(path: Path, rules: Frozen<Policy>, deletes_companions: Bool) -> u8 {
 
   top = io.Folder.open_to_edit(path)
   _lock = top.lock()
-  var report = Report(rules, is_dry_run: false, deletes_companions)
+  var report = Report()
   var work_folders = List<(Text, Account)>(), grown_indexes = List<(Text, index.Update)>()
-  tree.walk(top, "", edit report, (folder, below, edit companions, edit findings) => {
-    rest = sweep.enforce(folder, edit companions, edit findings)
+  tree.walk(top, "", job, edit report, (folder, below, edit companions, edit findings) => {
+    rest = sweep.enforce(folder, job, edit companions, edit findings)
     if work_folder.exists(folder) { work_folders.push((below, rest.to_acknowledge)) }
     if rest.grown_index is some(update) { grown_indexes.push((below, update)) }
   })
 
-  print(report)
+  print(report, job)
   sync_report() catch e {
     return io.report(3, "expire: couldn't sync the report, so the journals are kept: {e}")
   }
@@ -146,16 +141,12 @@ fn enforce(path: Path, rules: Frozen<Policy>, deletes_companions: Bool) -> u8 {
   exit_code
 }
 
-fn run(path: Path, rules: Frozen<Policy>, deletes_companions: Bool, is_dry_run: Bool) -> u8 {
-  claim if is_dry_run { enforce never called }
+fn run(path: Path, job: Job) -> u8 {
+  claim if job.is_dry_run { enforce never called }
   claim never uses files except [dry_run, enforce]
   claim never uses Companions.delete except [expiry.Expiry.commit]
 
-  if is_dry_run {
-    dry_run(path, rules, deletes_companions)
-  } else {
-    enforce(path, rules, deletes_companions)
-  }
+  if job.is_dry_run { dry_run(path, job) } else { enforce(path, job) }
 }
 
 fn main() -> u8 {
@@ -170,7 +161,13 @@ fn main() -> u8 {
     }
   }
 
-  run(options.top.path(), Frozen.of(rules), options.delete_companions, options.dry_run) catch e {
+  job = Job {
+    rules: Frozen.of(rules),
+    is_dry_run: options.dry_run,
+    deletes_companions: options.delete_companions,
+  }
+
+  run(options.top.path(), job) catch e {
     match e {
       io.Error(cause) => io.report(2, "expire: {cause}")
       ReportLost(lost) => io.report(3, "expire: couldn't print the report: {lost.cause}")

@@ -5,6 +5,7 @@ import printf
 import time { Date }
 import unicode
 import ./billing
+import ./job { Job }
 import ./policy { Policy }
 import ./problem { Problem }
 import ./sieve { Sieve }
@@ -137,9 +138,6 @@ fn Account.text(self) -> Text {
 }
 
 pub type Report {
-  pub rules: Frozen<Policy>,
-  pub is_dry_run: Bool,
-  pub deletes_companions: Bool,
   pub account: Account = Account(),
   pub earlier: Account = Account(),  // Earlier runs made these changes, but didn't report them.
   pub files_read: Int = 0,
@@ -149,13 +147,7 @@ pub type Report {
   problems: List<Text> = [],
 }
 
-pub fn Report.new(
-  take rules: Frozen<Policy>,
-  is_dry_run: Bool,
-  deletes_companions: Bool,
-) -> Report {
-  Report { rules, is_dry_run, deletes_companions }
-}
+pub fn Report.new() -> Report { Report {} }
 
 // These two are the only ways to list something under "Not finished".
 pub fn Report.add_problem(edit self, path: Str, reason: problem.Reason) {
@@ -167,14 +159,15 @@ pub fn Report.add_failure(edit self, failure: io.Error) {
   if failure.reason is :full { @ran_out_of_room = true }
 }
 
-pub fn Report.text(self) -> Text {
+pub fn Report.text(self, job: Job) -> Text {
   claim lists(result, @account.flags) and lists(result, @problems)
   claim if not @earlier.flags.is_empty() { lists(result, @earlier.flags) }
 
-  title = if @is_dry_run { "Dry run: would remove" } else { "Removed" }
-  var text = "{title} records dated before {@rules.cutoff}{exception(@rules)}\n" + @account.text()
+  title = if job.is_dry_run { "Dry run: would remove" } else { "Removed" }
+  var text = "{title} records dated before {job.rules.cutoff}{exception(job.rules)}\n"
+  text += @account.text()
   text += section("Not finished", @problems)
-  text += policy_sections(@rules, @account.held)
+  text += policy_sections(job.rules, @account.held)
   text += "\nExamined: {@files_read} read, {@files_skipped} unchanged, "
   text += "{@other_files} not billing files\n"
 

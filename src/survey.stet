@@ -4,28 +4,30 @@ import ./billing
 import ./companions { Companions }
 import ./fingerprint
 import ./index { Entry, Index }
-import ./policy { Policy }
+import ./job { Job }
 import ./reading { Examined }
 import ./report { Account, Report }
 import ./sieve { Summary }
 
 // `kept` has the files in which nothing has expired.
 pub type Survey {
+  pub readonly job: Job,
   pub readonly kept: Map<Text, Summary> = Map(),
   old_index: Index,
   new_index: Index,
   expired: Set<Text> = Set(),  // These are read again if their batch doesn't fit.
 }
 
-pub fn Survey.new(folder: io.Folder, rules: Policy) -> Survey {
-  Survey { old_index: index.load(folder), new_index: Index { kinds: Set.of(rules.kinds()) } }
+pub fn Survey.new(folder: io.Folder, job: Job) -> Survey {
+  new_index = Index { kinds: Set.of(job.rules.kinds()) }
+  Survey { job, old_index: index.load(folder), new_index }
 }
 
 // Returns the billing files' names. Their companions come from the same listing, so that no file
 // that a delivery adds later is taken for one.
-pub fn list_files(folder: io.Folder, report: Report, edit companions: Companions) -> List<Text> {
+pub fn Survey.list_files(self, folder: io.Folder, edit companions: Companions?) -> List<Text> {
   names = folder.list_names()
-  if report.deletes_companions { companions = Companions.among(names) }
+  if @job.deletes_companions { companions = Companions.among(names) }
   names.filter(name => billing.is_billing_name(name))
 }
 
@@ -49,7 +51,7 @@ pub fn Survey.find_expired(
 
   found = {
     if @keep_unread(folder, name, edit report) { return none }
-    reading.examine(folder, name, report.rules)
+    reading.examine(folder, name, @job.rules)
   } catch e {
     if e.reason is not :is_folder { report.add_failure(e) }  // The walk goes into folders.
     return none
@@ -73,7 +75,7 @@ pub fn Survey.index_update(self) -> index.Update? { @new_index.update_for(@old_i
 // Returns false if the file has to be read.
 fn Survey.keep_unread(edit self, folder: io.Folder, name: Str, edit report: Report) -> Bool {
   now = fingerprint.of_name(folder, name) else return false
-  entry = @old_index.vouch_for(name, now, report.rules) else return false
+  entry = @old_index.vouch_for(name, now, @job.rules) else return false
   report.files_skipped += 1
   report.account.add(Account.of_kept_file(entry.summary.records))
   @kept[name] = entry.summary
@@ -90,7 +92,7 @@ fn Survey.keep(edit self, name: Str, found: Examined, edit report: Report) {
   }
 
   summary = found.sifted.kept
-  report.account.add(Account.of_file(found.file.name, found.sifted, report.is_dry_run))
+  report.account.add(Account.of_file(found.file.name, found.sifted, @job.is_dry_run))
   @kept[name] = summary
 
   // A flagged file is left out, so that every run flags it until someone mends it.

@@ -5,6 +5,7 @@ import ./changer { Changer }
 import ./companions { Companions }
 import ./expiry { Expiry }
 import ./index
+import ./job { Job }
 import ./report { Account, Report }
 import ./restock
 import ./survey { Survey }
@@ -14,9 +15,14 @@ import ./tree
 // until then, so that it takes no room that the run's changes need. Any other may free some.
 pub data Remainder { to_acknowledge: Account, grown_index: index.Update? }
 
-pub fn enforce(folder: io.Folder, edit companions: Companions, edit report: Report) -> Remainder {
+pub fn enforce(
+  folder: io.Folder,
+  job: Job,
+  edit companions: Companions?,
+  edit report: Report,
+) -> Remainder {
   changer = Changer.recover(folder, edit report)
-  var expiry = Expiry(changer, Survey(folder, report.rules))
+  var expiry = Expiry(changer, Survey(folder, job))
   var grown_index: index.Update? = none
   tree.attempt(folder, edit report, (edit findings) => {
     expiry.run(folder, edit companions, edit findings)
@@ -30,7 +36,7 @@ pub fn enforce(folder: io.Folder, edit companions: Companions, edit report: Repo
     restock.update_inventory(folder, summaries, expiry.versions, edit expiry.changer, edit findings)
   })
 
-  if not companions.deleted.is_empty() {
+  if companions is some(found) and not found.deleted.is_empty() {
     folder.sync() catch e { report.add_failure(e) }
   }
 

@@ -4,24 +4,28 @@ import ./billing
 import ./companions { Companions }
 import ./exchange
 import ./inventory
+import ./job { Job }
 import ./report { Report }
 import ./work_folder
 
 // Calls `visit` with each folder and its path from the top of the tree. A failure is reported, and
 // the walk goes on. The caller locks `folder`. Each one below it is locked here, since another run
 // may have been given just that part of the tree.
+//
+// If the job deletes companions, `visit` also hands back the folder's, even if it then fails.
 pub fn walk(
   folder: io.Folder,
   path: Str,
+  job: Job,
   edit report: Report,
   visit: fn(
     io.Folder,
     Str,
-    edit Companions,
+    edit Companions?,
     edit Report,
   ) fails io.Error | exchange.Unsettled | work_folder.Foreign,
 ) {
-  var companions = Companions.among([])
+  var companions: Companions? = none
   attempt(folder, edit report, (edit findings) => {
     visit(folder, path, edit companions, edit findings)
   }) catch stranger {
@@ -29,17 +33,20 @@ pub fn walk(
   }
 
   // These wait until now because a real run meets them later than a dry run does.
-  for left in companions.problems { report.add_problem(left.path, left.reason) }
+  if companions is some(found) {
+    for left in found.problems { report.add_problem(left.path, left.reason) }
+  }
 
   entries = folder.list() catch e { return report.add_failure(e) }
   for entry in entries {
     name = entry.name
-    if name == work_folder.name or companions.deleted.has(name) { continue }
+    if name == work_folder.name or companions?.deleted.has(name) == true { continue }
     if entry.stat.kind is :folder {
       {
         subfolder = folder.subfolder(name)
-        _lock = subfolder.lock(shared: report.is_dry_run)
-        walk(subfolder, if path.is_empty() { name } else { "{path}/{name}" }, edit report, visit)
+        _lock = subfolder.lock(shared: job.is_dry_run)
+        below = if path.is_empty() { name } else { "{path}/{name}" }
+        walk(subfolder, below, job, edit report, visit)
       } catch e {
         report.add_failure(e)
       }
