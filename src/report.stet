@@ -26,7 +26,7 @@ pub type Account {
   original: Int = 0,
   kept: Int = 0,
   removed: Tally = Tally(),
-  changes: List<Text> = [],
+  changes: List<Text> = [],  // These and the flags are kept as the lines that the report prints.
   flags: List<Text> = [],
   held: Held = Held(),
 }
@@ -89,6 +89,11 @@ fn flag_lines(path: Str, file: Sieve, was_trimmed: Bool) -> List<Text> {
   file.flags.map(flag => "{path}: {flag.describe(was_trimmed)}")
 }
 
+// The path in one of `flag_lines`. It has to be read back from the text, since that's all that
+// journals have of a flag, including those that are already on disks. A path may have ": line" in
+// it too, but what follows can't: a count or total with letters in its figure is never quoted.
+fn path_in(flag: Str) -> Str { flag.cut_last_text(": line").0 }
+
 // Each flag goes straight after those about its file's lines, if there are any.
 pub fn Account.flag_rows(edit self, paths: [Text], fault: RowFault) {
   claim every path in paths { @flags.has("{path}: {fault.text}") }
@@ -96,7 +101,7 @@ pub fn Account.flag_rows(edit self, paths: [Text], fault: RowFault) {
 
   if paths.is_empty() { return }
   var places = Map<Text, Int>()
-  for at, flag in @flags { places[flag.cut_last_text(": line").0] = at }
+  for at, flag in @flags { places[path_in(flag)] = at }
   var placed = List.filled_by(@flags.size, at => (at, @flags[at]))
   placed += paths.map(path => (places.get(path) else @flags.size, "{path}: {fault.text}"))
   @flags = placed.sorted_by(item => item.0).map(item => item.1)
