@@ -22,20 +22,6 @@ const number_bytes = ascii_set("0123456789+-., ")
 
 pub fn is_billing_name(name: Str) -> Bool { name.lower_ascii().ends_with(".cdr") }
 
-// How a report names a record's type. If it isn't UTF-8, each byte outside ASCII is written as
-// \xNN, since U+FFFD in their place would add different types together.
-pub fn kind_name(kind: [u8]) -> Text {
-  claim if is_utf8(kind) { result == kind }
-
-  if kind.utf8() is some(text) { return text }
-  var name = ""
-  for byte in kind {
-    name.add(if byte < 0x80 { "{Char(byte)}" } else { "\\x{Int(byte).hex(2)}" })
-  }
-
-  name
-}
-
 // These spec functions give the format as README.md does, by a line's fields.
 pub spec fn content_of(line: [u8]) -> [u8] {
   if line.ends_with("\r\n") { return line[..line.size - 2] }

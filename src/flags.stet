@@ -1,4 +1,4 @@
-// Lines that were kept, but that a person should look at.
+// Lines that a person should look at. A file has flags whether it's kept, trimmed or deleted.
 
 pub type Reason =
   | unreadable_date

@@ -4,11 +4,11 @@ import io
 import printf
 import time { Date }
 import unicode
-import ./billing
 import ./job { Job }
 import ./policy { Policy }
 import ./problem { Problem }
 import ./sieve { Sieve }
+import ./spelling
 import ./tally { Held, Tally }
 
 const max_aligned_kind_bytes = 80
@@ -197,9 +197,8 @@ fn exception(rules: Policy) -> Text {
 }
 
 fn policy_sections(rules: Policy, held: Held) -> Text {
-  cutoffs = rules.kinds().map(kind => "{billing.kind_name(kind)}: {rules.cutoff_for(kind)}")
-  holds =
-    rules.name_ids().map(id => "{billing.kind_name(rules.names.key_at(id))}: {held.count_of(id)}")
+  cutoffs = rules.kinds().map(kind => "{spelling.of(kind)}: {rules.cutoff_for(kind)}")
+  holds = rules.name_ids().map(id => "{spelling.of(rules.names.key_at(id))}: {held.count_of(id)}")
   section("Cutoffs by type", cutoffs) + section("Held past their cutoff", holds, " {held.total}")
 }
 

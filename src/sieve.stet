@@ -5,6 +5,7 @@ import ./flags { Flag, Mark }
 import ./money
 import ./policy { NameId, Policy }
 import ./retention
+import ./spelling
 import ./tally { Held, Tally }
 
 pub data DateRange { oldest: Date, newest: Date }
@@ -161,7 +162,7 @@ pub fn Sieve.sift(edit self, line: [u8], edit output: List<u8>) {
     is_removed = billing.parse(line) is :record(record)
       and record.date == key.0
       and not is_retained(line, record, @rules)
-      and billing.kind_name(record.kind) == key.1
+      and spelling.of(record.kind) == key.1
     @removed.count_of(key) == (old @removed).count_of(key) + if is_removed { 1 } else { 0 }
   }
 
@@ -247,7 +248,7 @@ fn Sieve.admit(edit self, line: [u8], record: Record) -> Bool {
   @total.original += amount
   if record.date is some(day) and retention.is_expired(day, @rules.cutoff_for(record.kind)) {
     if @rules.holds.is_empty() or not count_if_held(@rules, line, day, edit @held) {
-      @removed.add(day, billing.kind_name(record.kind), 1)
+      @removed.add(day, spelling.of(record.kind), 1)
       return false
     }
   }
