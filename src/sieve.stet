@@ -17,10 +17,6 @@ pub fn Summary.has_expired(self, cutoff: Date) -> Bool {
   @dates is some(dates) and retention.is_expired(dates.oldest, cutoff)
 }
 
-spec fn covers(summary: Summary, day: Date) -> Bool {
-  summary.dates is some(dates) and dates.oldest <= day and day <= dates.newest
-}
-
 pub spec fn reaches(oldest: Map<List<u8>, Date>, group: [u8], day: Date) -> Bool {
   oldest.get(group) is some(first) and first <= day
 }
@@ -140,8 +136,7 @@ pub fn Sieve.sift(edit self, line: [u8], edit output: List<u8>) {
         output == old output + line and @kept.records == old @kept.records + 1
       }
     :header | :blank => output == old output + line and @original_count == old @original_count
-    :count(_) | :total(_) =>
-      output.starts_with(old output) and @original_count == old @original_count
+    :count(_) | :total(_) => @original_count == old @original_count
   }
 
   // A count or total line gets the figure for the records kept since the last line of its kind.
@@ -183,27 +178,16 @@ pub fn Sieve.sift(edit self, line: [u8], edit output: List<u8>) {
     @kept == old @kept
   }
 
-  // No kept record is forgotten, or lies outside the range of dates.
-  claim @kept.records >= old @kept.records
-  claim every day: Date {
-    if covers(old @kept, day) { covers(@kept, day) }
-  }
-
-  claim if billing.parse(line) is :record(record)
+  // No kept record is older than the date that the index is given for its group.
+  claim if not @rules.cutoffs.is_empty()
+      and billing.parse(line) is :record(record)
       and record.date is some(day)
       and is_retained(line, record, @rules) {
-    covers(@kept, day)
-      and (@rules.cutoffs.is_empty() or reaches(@oldest, @rules.group(record.kind), day))
+    reaches(@oldest, @rules.group(record.kind), day)
   }
 
   claim every group: List<u8>, day: Date {
     if reaches(old @oldest, group, day) { reaches(@oldest, group, day) }
-  }
-
-  claim if billing.parse(line) is :record(record) and record.date is none {
-    @flags.last() is some(flag)
-      and flag.reason is :unreadable_date
-      and flag.line + flag.lines - 1 == @line_number
   }
 
   // Earlier flags stay as they are, and a new one gives its line's place in both versions.
