@@ -7,8 +7,9 @@ import system
 import time { Date }
 import unix { FileInfo }
 import zone
+import ./changer { Changer }
 import ./companions { Companions }
-import ./expiry
+import ./expiry { Expiry }
 import ./index
 import ./job { Job }
 import ./journal
@@ -16,6 +17,7 @@ import ./policy { Policy }
 import ./policy_file
 import ./preview
 import ./report { Account, Report }
+import ./restock
 import ./retention { Limit, Period }
 import ./sweep
 import ./tree
@@ -144,7 +146,10 @@ fn enforce(path: Path, job: Job) -> u8 {
 fn run(path: Path, job: Job) -> u8 {
   claim if job.is_dry_run { enforce never called }
   claim never uses files except [dry_run, enforce]
-  claim never uses Companions.delete except [expiry.Expiry.commit]
+
+  // These have the claims on when a companion or an old file may be destroyed.
+  claim never uses Companions.delete except [Expiry.commit]
+  claim never uses Changer.commit except [Expiry.commit, restock.rewrite]
 
   if job.is_dry_run { dry_run(path, job) } else { enforce(path, job) }
 }
