@@ -76,9 +76,9 @@ pub fn Backlog.note_no_room(edit self, batch: Batch) {
   @put_back(batch.names(), batch.plans.size)
 }
 
-// The batch has been carried out, though the changes in `crowded_out` then found no room.
-pub fn Backlog.note_carried_out(edit self, batch: Batch, crowded_out: [Text]) {
-  size = batch.plans.size
+// A batch of this size has been carried out, though the changes in `crowded_out` then found no
+// room.
+pub fn Backlog.note_carried_out(edit self, size: Int, crowded_out: [Text]) {
   @too_much.clear()
   if crowded_out.size < size {
     @batch_limit = max(@batch_limit, 2 * size)

@@ -50,9 +50,10 @@ fn Changer.settle_pending(edit self, folder: io.Folder, edit report: Report) {
   @journal.record(folder, made)
 }
 
-// Carries out the changes and records them. `clear_up` has to follow, once they've been reported.
-// It returns none, and discards their drafts, if there's no room to write them down. If it fails,
-// the folder mustn't be changed until `recover` has run.
+// Takes the changes out of `batch`, carries them out and records them. `clear_up` has to follow,
+// once they've been reported. If there's no room to write them down, it leaves them there, discards
+// their drafts and returns none. If it fails, the folder mustn't be changed until `recover` has
+// run.
 pub fn Changer.commit(
   edit self,
   folder: io.Folder,
@@ -67,14 +68,15 @@ pub fn Changer.commit(
       and saved.pending.any(plan => plan.change == change)
   }
 
+  names = batch.map(plan => plan.change.name)
   {
     if not @write_down(folder, edit batch) { return none }
-    outcome = carry_out_all(folder, batch)
+    outcome = carry_out_all(folder, replace(edit batch, []))
     @journal.record(folder, outcome.made)
     for plan in outcome.made { @changed.add(plan.change.name) }
     outcome
   } catch io.Error(e) {
-    report_unmade(folder, batch.map(plan => plan.change.name), e, edit report)
+    report_unmade(folder, names, e, edit report)
     fail e
   }
 }
@@ -109,9 +111,9 @@ fn Changer.write_down(edit self, folder: io.Folder, edit batch: List<Plan>) -> B
   true
 }
 
-fn carry_out_all(folder: io.Folder, batch: [Plan]) -> Outcome {
+fn carry_out_all(folder: io.Folder, take batch: List<Plan>) -> Outcome {
   var made = List<Plan>(), refusals = Map<Text, FsError>()
-  for plan in batch {
+  for plan in take batch {
     // This is what ties a companion's deletion to its billing file's.
     invariant every done in made { Change.settle(done.change) returned true }
 

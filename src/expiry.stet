@@ -33,12 +33,13 @@ pub fn Expiry.run(edit self, folder: io.Folder, edit companions: Companions?, ed
   var backlog = Backlog(@survey.list_files(folder, edit companions))
   loop {
     var batch = @plan_batch(folder, edit backlog, edit report)
-    if batch.plans.is_empty() { break }
+    size = batch.plans.size
+    if size == 0 { break }
     if backlog.is_hopeless(batch) {
       clear_up(folder, batch.names(), edit report)
       backlog.note_no_room(batch)
     } else if @commit(folder, edit batch, edit companions, edit report) is some(crowded_out) {
-      backlog.note_carried_out(batch, crowded_out)
+      backlog.note_carried_out(size, crowded_out)
     } else {
       backlog.note_no_room(batch)
     }
