@@ -228,4 +228,4 @@ One rule is checked as the program runs: a billing file or an inventory is disca
 - Both make their changes through `changer`, which has `journal` write them down before `exchange` moves a file.
 - `report` prints the outcome, in words from `flags` and `problem`.
 
-The tests share helpers.tests and sample_tree.tests. The model in model.tests and the spec functions share no code with what they check, and have to stay that way.
+The tests share helpers.tests and sample_tree.tests. The model in model.tests and the spec functions are written apart from the code that they check, and have to stay apart.
